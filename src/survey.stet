@@ -1,0 +1,158 @@
+// The record of the tests, and what it says about each outlet. Nothing here knows about rooms or
+// the screen, and a verdict is never stored, so it can't fall out of step with the answers.
+
+// Breakers are numbered from 1. A number has to fit in one cell of the plan, which is two columns.
+pub type Breaker = Int where 1 <= it <= 99
+pub type OutletId = Size
+pub type Lamp = lit | dark
+
+// What might be supplying an outlet. The last two are suspects as much as any breaker is, or a
+// broken outlet would be blamed on whichever breaker happened to be off in every round.
+pub type Feed =
+  | breaker(Breaker)
+  | nothing    // It's dark whatever the panel does.
+  | elsewhere  // It's lit whatever the panel does.
+
+// The breakers in `off` are switched off together, and all the others are on.
+pub data Round { off: List<Breaker> }
+
+// `round` is a position in the survey's rounds.
+pub data Answer { round: Size, lamp: Lamp, is_set_aside: Bool = false }
+
+pub type Verdict =
+  | assigned(Breaker)
+  | open      // It needs more tests.
+  | conflict  // No breaker fits, so it needs a retest.
+
+pub type Survey {
+  pub readonly breaker_count: Breaker,
+  pub readonly rounds: List<Round> = [],
+  answers: Map<OutletId, List<Answer>> = Map(),
+}
+  claim every _, given in @answers {
+    every answer in given { answer.round < @rounds.size }
+  }
+  // **Nothing is erased.** No method changes a round, or removes or rewrites an answer.
+  claim every method { @rounds.size >= (old @rounds).size }
+  claim every method { @rounds[..(old @rounds).size] == old @rounds }
+  claim every method {
+    every outlet: OutletId { keeps((old self).answers_at(outlet), @answers_at(outlet)) }
+  }
+
+spec fn keeps(before: [Answer], after: [Answer]) -> Bool {
+  before.size <= after.size and every i in 0..before.size {
+    after[i].round == before[i].round and after[i].lamp == before[i].lamp
+  }
+}
+
+pub fn Survey.new(breaker_count: Breaker) -> Survey { Survey { breaker_count } }
+
+// Returns every answer that was given at the outlet, oldest first, even those set aside.
+pub fn Survey.answers_at(self, outlet: OutletId) -> [Answer] {
+  if @answers.get(outlet) is some(given) { given[..] } else { [] }
+}
+
+pub fn Survey.set_breaker_count(edit self, count: Breaker) { @breaker_count = count }
+
+pub fn Survey.start_round(edit self, take round: Round) {
+  claim @rounds == old @rounds + [old round]
+  claim identical(@answers, old @answers)
+
+  @rounds.push(round)
+}
+
+// Adds an answer to the latest round, whether or not it agrees with the earlier ones.
+pub fn Survey.record(edit self, outlet: OutletId, lamp: Lamp) {
+  require not @rounds.is_empty()
+
+  claim @answers_at(outlet)
+    == (old self).answers_at(outlet) + [Answer { round: @rounds.size - 1, lamp }]
+  claim every other: OutletId {
+    other == outlet or @answers_at(other) == (old self).answers_at(other)
+  }
+
+  answer = Answer { round: @rounds.size - 1, lamp }
+  @answers.get_or_insert(outlet, []).push(answer)
+}
+
+// Returns what the lamp would show at an outlet with this feed.
+pub fn Feed.lamp(self, off: [Breaker]) -> Lamp {
+  match self {
+    :breaker(breaker) => if off.has(breaker) { :dark } else { :lit }
+    :nothing => :dark
+    :elsewhere => :lit
+  }
+}
+
+fn Survey.fits(self, outlet: OutletId, feed: Feed) -> Bool {
+  @answers_at(outlet).all(answer => {
+    answer.is_set_aside or answer.lamp == feed.lamp(@rounds[answer.round].off)
+  })
+}
+
+// Returns the breakers that fit all the answers that count, in order.
+pub fn Survey.candidates(self, outlet: OutletId) -> List<Breaker> {
+  claim every breaker: Breaker { result.has(breaker) == @explains(outlet, breaker) }
+  claim every i in 1..result.size { result[i - 1] < result[i] }
+
+  var found = List<Breaker>()
+  for number in 1..@breaker_count + 1 {
+    invariant every breaker: Breaker {
+      found.has(breaker) == (breaker < number and @explains(outlet, breaker))
+    }
+
+    invariant every i in 1..found.size { found[i - 1] < found[i] }
+
+    if @fits(outlet, :breaker(number)) { found.push(number) }
+  }
+
+  found
+}
+
+// Returns the candidates, and the other feeds that haven't been ruled out.
+pub fn Survey.suspects(self, outlet: OutletId) -> List<Feed> {
+  others = [Feed.nothing, Feed.elsewhere].filter(feed => @fits(outlet, feed))
+  @candidates(outlet).map(breaker => Feed.breaker(breaker)) + others
+}
+
+pub fn Survey.verdict(self, outlet: OutletId) -> Verdict {
+  // **Exactly one.** It's assigned to a breaker just when that's the only one that fits, and the
+  // lamp has been both lit and dark there.
+  claim every breaker: Breaker {
+    (result == :assigned(breaker))
+      == (@is_only_explanation(outlet, breaker)
+        and @has_seen(outlet, :lit)
+        and @has_seen(outlet, :dark))
+  }
+
+  // **Contradictions show.** It's a conflict just when no breaker fits.
+  claim (result is :conflict) == every breaker: Breaker { not @explains(outlet, breaker) }
+
+  match @candidates(outlet) {
+    [] => :conflict
+    [only] if not @fits(outlet, :nothing) and not @fits(outlet, :elsewhere) => :assigned(only)
+    else => :open
+  }
+}
+
+// The panel has this breaker, and the lamp was dark just when it was off.
+spec fn Survey.explains(self, outlet: OutletId, breaker: Breaker) -> Bool {
+  breaker <= @breaker_count and every answer in @answers_at(outlet) {
+    answer.is_set_aside or (answer.lamp is :dark) == @rounds[answer.round].off.has(breaker)
+  }
+}
+
+spec fn Survey.is_only_explanation(self, outlet: OutletId, breaker: Breaker) -> Bool {
+  every other: Breaker { @explains(outlet, other) == (other == breaker) }
+}
+
+spec fn Survey.has_seen(self, outlet: OutletId, lamp: Lamp) -> Bool {
+  any answer in @answers_at(outlet) { not answer.is_set_aside and answer.lamp == lamp }
+}
+
+// **No false label.** If the owner reports what she sees at an outlet that's really on `actual`,
+// it's never given another breaker, and she's never sent to retest it.
+pub proof fn true_answers_never_mislead(survey: Survey, outlet: OutletId, actual: Breaker) {
+  require survey.explains(outlet, actual)
+  claim survey.verdict(outlet) == :open or survey.verdict(outlet) == :assigned(actual)
+}

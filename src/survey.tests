@@ -1,0 +1,41 @@
+// Each pair is the breakers that were off in a round, and the answer at outlet 0.
+fn surveyed(breaker_count: Breaker, tests: [(List<Breaker>, Lamp)]) -> Survey {
+  var survey = Survey.new(breaker_count)
+  for (off, lamp) in tests {
+    survey.start_round(Round { off })
+    survey.record(0, lamp)
+  }
+
+  survey
+}
+
+test "each answer narrows the candidates, until one is left" {
+  expect surveyed(4, []).candidates(0) == [1, 2, 3, 4]
+  expect surveyed(4, [([1, 2], :dark)]).candidates(0) == [1, 2]
+  expect surveyed(4, [([1, 2], :dark)]).verdict(0) == :open
+  expect surveyed(4, [([1, 2], :dark), ([1, 3], :lit)]).verdict(0) == :assigned(2)
+}
+
+test "an answer says nothing about another outlet" {
+  expect surveyed(4, [([1], :dark)]).candidates(1) == [1, 2, 3, 4]
+}
+
+test "an outlet that has only been dark, or only lit, isn't assigned" {
+  dark = surveyed(2, [([1], :dark)])
+  expect dark.suspects(0) == [:breaker(1), :nothing] and dark.verdict(0) == :open
+  lit = surveyed(2, [([1], :lit)])
+  expect lit.suspects(0) == [:breaker(2), :elsewhere] and lit.verdict(0) == :open
+  expect surveyed(1, []).verdict(0) == :open
+}
+
+test "a contradiction takes an assignment away, however many answers agree with it" {
+  survey = surveyed(2, [([1], :dark), ([2], :lit), ([1], :dark), ([1], :lit), ([1], :dark)])
+  expect survey.verdict(0) == :conflict and survey.answers_at(0).size == 5
+}
+
+test "a breaker that's counted later was on in the earlier rounds" {
+  var survey = surveyed(2, [([1], :lit), ([2], :lit)])
+  expect survey.verdict(0) == :conflict
+  survey.set_breaker_count(3)
+  expect survey.suspects(0) == [:breaker(3), :elsewhere]
+}
