@@ -1,0 +1,99 @@
+// Chooses the breakers to switch off in the next round, and the outlets worth visiting in it.
+//
+// An answer can at best halve an outlet's suspects, so the fewest trips come from a group that
+// halves them at every outlet at once. A poor choice would only cost time, since the survey's
+// verdicts don't depend on how its rounds were chosen.
+import ./survey { Breaker, Feed, OutletId, Round, Survey }
+
+// How many open outlets have each list of suspects.
+type Unknowns = Map<List<Feed>, Int>
+
+// Returns the next round for these outlets, or none if none of them is open.
+pub fn propose(survey: Survey, outlets: [OutletId]) -> Round? {
+  var unknowns: Unknowns = Map()
+  for outlet in outlets {
+    if survey.verdict(outlet) is :open { unknowns.increment(survey.suspects(outlet)) }
+  }
+
+  if unknowns.is_empty() { return none }
+  off = improve(first_halves(unknowns), survey.breaker_count, group => cost(unknowns, group))
+  Round { off }
+}
+
+// Returns whether an answer at this outlet in the latest round would rule something out.
+pub fn is_worth_visiting(survey: Survey, outlet: OutletId) -> Bool {
+  round = survey.rounds.last() else return false
+  if survey.verdict(outlet) is not :open { return false }
+  suspects = survey.suspects(outlet)
+  0 < dark_count(suspects, round.off) < suspects.size
+}
+
+fn dark_count(suspects: [Feed], off: [Breaker]) -> Size {
+  suspects.count(feed => feed.lamp(off) is :dark)
+}
+
+// Switches off the lower half of each list, which gives runs of neighbors that are easy to find on
+// the panel. When every outlet was visited in every round, no lists overlap and this is the best.
+fn first_halves(unknowns: Unknowns) -> List<Breaker> {
+  var off = List<Breaker>(), decided = Set<Breaker>()
+  for suspects in unknowns.keys().sorted_by(suspects => suspects.size) {
+    // A broken outlet is unlikely, so an odd suspect joins its half. The likelier half is then
+    // the smaller, and leaves the walk sooner.
+    wanted = if suspects.has(:nothing) { suspects.size.ceil_div(2) } else { suspects.size / 2 }
+    for feed in suspects {
+      :breaker(breaker) = feed else continue
+      if not decided.has(breaker) and dark_count(suspects, off) < wanted { off.push(breaker) }
+      decided.add(breaker)
+    }
+  }
+
+  off
+}
+
+// Returns the rounds that the unluckiest outlet would still need, and then how uneven the splits
+// are. A lower cost is better.
+fn cost(unknowns: Unknowns, off: [Breaker]) -> (Int, Int) {
+  var most_left = 1, unevenness = 0
+  for suspects, outlet_count in unknowns {
+    dark = dark_count(suspects, off)
+    lit = suspects.size - dark
+    most_left = max(most_left, max(dark, lit))
+    unevenness += outlet_count * (dark - lit).pow(2)
+  }
+
+  (halvings(most_left), unevenness)
+}
+
+// Returns how many times the count has to be halved to leave one.
+fn halvings(count: Int) -> Int {
+  var times = 0, left = count
+  while left > 1 { (times, left) = (times + 1, left.ceil_div(2)) }
+  times
+}
+
+// Flips one breaker at a time for as long as that lowers the cost, and returns the group in order.
+fn improve(
+  take start: List<Breaker>,
+  breaker_count: Breaker,
+  cost_of: fn([Breaker]) -> (Int, Int),
+) -> List<Breaker> {
+  var best = start.sorted(), lowest = cost_of(best)
+  loop {
+    before = lowest
+    for breaker in 1..=breaker_count {
+      tried = flipped(best, breaker)
+      tried_cost = cost_of(tried)
+      if tried_cost < lowest { (best, lowest) = (tried, tried_cost) }
+    }
+
+    if lowest == before { return best }
+  }
+}
+
+// Returns the group, in order, with this breaker switched the other way.
+pub fn flipped(off: [Breaker], breaker: Breaker) -> List<Breaker> {
+  if off.has(breaker) { return off.filter(other => other != breaker) }
+  var more = copy off
+  more.push(breaker)
+  more.sorted()
+}
