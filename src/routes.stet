@@ -1,0 +1,103 @@
+// Where the figure can walk, and a short way around a round's stops.
+import graph { Network }
+import ./house { House, Spot }
+
+// A flight of stairs counts as this many paces, so a tour finishes a floor before it leaves it.
+const stairs_paces = 12
+
+// The cells that can be stood on, numbered as the nodes of a network whose edges are steps.
+pub type Routes { spots: List<Spot>, nodes: Map<Spot, Size>, network: Network, paces: List<u32> }
+
+pub fn Routes.new(sketch: House) -> Routes {
+  var spots = copy sketch.doors
+  for room in sketch.rooms {
+    outline = room.outline
+    for y in outline.top + 1..outline.bottom {
+      for x in outline.left + 1..outline.right { spots.push(Spot { x, y, floor: outline.floor }) }
+    }
+  }
+
+  var nodes = Map<Spot, Size>()
+  for node, spot in spots { nodes[spot] = node }
+
+  var edges = List<(Int, Int)>(), paces = List<u32>()
+  for spot, node in nodes {
+    for (right, down, floors_up) in [(1, 0, 0), (0, 1, 0), (0, 0, 1)] {
+      if floors_up == 1 and not sketch.stairs.has(spot) { continue }
+      neighbor = nodes.get(spot.moved(right, down, floors_up) else continue) else continue
+      edges.push((node, neighbor))
+      paces.push(if floors_up == 1 { stairs_paces } else { 1 })
+    }
+  }
+
+  network = Network.undirected(spots.size, edges) else panic("every edge joins two of the spots")
+  Routes { spots, nodes, network, paces }
+}
+
+// Returns whether one step, or one flight of stairs, leads from one spot to the other.
+pub fn Routes.can_step(self, from: Spot, to: Spot) -> Bool {
+  (some(start), some(end)) = (@nodes.get(from), @nodes.get(to)) else return false
+  @network.successors(start).has(u32(end))
+}
+
+// Returns the spots along a shortest way, including both ends.
+pub fn Routes.trail(self, from: Spot, to: Spot) -> List<Spot>? {
+  path = try @network.shortest_path(try @nodes.get(from), try @nodes.get(to), @paces)
+  path.nodes.map(node => @spots[node])
+}
+
+// Returns the paces to each of the goals, or none for one that can't be reached.
+pub fn Routes.distances(self, from: Spot, goals: [Spot]) -> List<Int?> {
+  starts: List<Int> = if @nodes.get(from) is some(node) { [node] } else { [] }
+  paths = @network.shortest_paths(starts, @paces)
+  goals.map(goal => paths.cost(try @nodes.get(goal)))
+}
+
+// `order` has each position in the list of stops once.
+pub data Tour { order: List<Size>, paces: Int }
+
+// Returns a short round trip from the start through all of the stops, which have to be reachable.
+pub fn Routes.tour(self, start: Spot, stops: [Spot]) -> Tour {
+  places = stops + [start]
+  between = places.map(from => {
+    @distances(from, places).map(paces => paces else panic("a tour's stops can be reached"))
+  })
+
+  var circuit = nearest_first(between, stops.size)
+  uncross(between, edit circuit)
+  var paces = 0
+  for leg in 1..circuit.size { paces += between[circuit[leg - 1]][circuit[leg]] }
+  Tour { order: circuit[1..circuit.size - 1], paces }
+}
+
+// Returns a circuit from `home` and back that always goes on to the nearest place not yet visited.
+// The other places are those numbered below `home`.
+fn nearest_first(between: [List<Int>], home: Size) -> List<Size> {
+  var circuit: List<Size> = [home], left = List.filled_by(home, place => Size(place)), here = home
+  while left.find_min_by(place => between[here][place]) is some(nearest) {
+    here = left.remove(nearest)
+    circuit.push(here)
+  }
+
+  circuit.push(home)
+  circuit
+}
+
+// Walks a stretch of the circuit backward wherever that's shorter, until it never is (2-opt).
+fn uncross(between: [List<Int>], edit circuit: List<Size>) {
+  var has_improved = true
+  while has_improved {
+    has_improved = false
+    for first in 1..circuit.size - 1 {
+      for last in first + 1..circuit.size - 1 {
+        (before, after) = (circuit[first - 1], circuit[last + 1])
+        forward = between[before][circuit[first]] + between[circuit[last]][after]
+        backward = between[before][circuit[last]] + between[circuit[first]][after]
+        if backward < forward {
+          circuit[first..last + 1].reverse()
+          has_improved = true
+        }
+      }
+    }
+  }
+}
