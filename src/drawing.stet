@@ -1,6 +1,6 @@
 // Draws one floor of the house on a frame. A cell is two columns wide, which looks square.
 import extra/tui { Frame, Style }
-import ./house { Floor, House, Outline, Spot }
+import ./house { Floor, House, Outline, Room, Spot }
 
 // The cells that a frame shows, including all four edges.
 pub data Window { floor: Floor, left: Int, top: Int, right: Int, bottom: Int }
@@ -46,6 +46,13 @@ pub fn Window.shows(self, spot: Spot) -> Bool {
 pub fn Window.put(self, edit frame: Frame, spot: Spot, text: Str, style: Style) {
   if not @shows(spot) { return }
   frame.put((spot.x - @left) * 2, spot.y - @top, text.pad_end(2), style)
+}
+
+// Returns what has been drawn in the spot's cell.
+pub fn Window.text_at(self, frame: Frame, spot: Spot) -> Text {
+  var cell = Frame.new((2, 1))
+  if frame.runs().get(spot.y - @top) is some(row) { cell.put_row((@left - spot.x) * 2, 0, row) }
+  cell.text().trim_suffix("\n")
 }
 
 // A wall cell's bits say which of its neighbors it's joined to.
@@ -94,8 +101,9 @@ pub fn Window.draw_rooms(self, edit frame: Frame, sketch: House) {
 
 // Draws the rooms' names, the stairs and the panel.
 pub fn Window.draw_contents(self, edit frame: Frame, sketch: House) {
+  obstacles = sketch.occupied_spots().filter(spot => @shows(spot))
   for room in sketch.rooms {
-    if room.outline.floor == @floor { @draw_name(edit frame, room.name, room.outline) }
+    if room.outline.floor == @floor { @draw_name(edit frame, room, obstacles) }
   }
 
   for foot in sketch.stairs {
@@ -106,16 +114,23 @@ pub fn Window.draw_contents(self, edit frame: Frame, sketch: House) {
   if sketch.panel is some(spot) { @put(edit frame, spot, "[]", Style { reverse: true }) }
 }
 
-// Centers the name on the part of the room that's in view.
-fn Window.draw_name(self, edit frame: Frame, name: Str, outline: Outline) {
+// Centers the name on the part of the room that's in view, on the row where the least is in its
+// way.
+fn Window.draw_name(self, edit frame: Frame, room: Room, obstacles: [Spot]) {
+  outline = room.outline
   (left, right) = (max(outline.left + 1, @left), min(outline.right - 1, @right))
   (top, bottom) = (max(outline.top + 1, @top), min(outline.bottom - 1, @bottom))
   if left > right or top > bottom { return }
 
   columns = (right - left + 1) * 2
-  shown = tui.truncate(name, columns)
-  column = (left - @left) * 2 + (columns - tui.display_width(shown)) / 2
-  frame.put(column, (top + bottom).floor_div(2) - @top, shown, Style { italic: true })
+  name = tui.truncate(room.name, columns)
+  width = tui.display_width(name)
+  start = left * 2 + (columns - width) / 2
+  in_the_way = obstacles.filter(spot => start - 2 < spot.x * 2 < start + width)
+  rows = List.filled_by(bottom - top + 1, row => top + row)
+  y = rows.min_by(y => (in_the_way.count(spot => spot.y == y), (2 * y - top - bottom).abs()))
+    else panic("the room has a row in view")
+  frame.put(start - @left * 2, y - @top, name, Style { italic: true })
 }
 
 // Draws each outlet as its letters.

@@ -108,6 +108,14 @@ fn House.stairs_at(self, spot: Spot) -> Spot? {
   @stairs.first_where(foot => foot == spot or foot.moved(0, 0, 1) == spot)
 }
 
+// Returns where the outlets, the panel and both ends of each staircase are.
+pub fn House.occupied_spots(self) -> List<Spot> {
+  var spots = @outlets.map((_, outlet) => outlet.at) + @stairs
+  spots.append(@stairs.filter_map(foot => foot.moved(0, 0, 1)))
+  if @panel is some(spot) { spots.push(spot) }
+  spots
+}
+
 // Returns the letters that stand for an outlet: A to Z, then AA. Numbers are kept for breakers.
 pub fn tag(id: OutletId) -> Text {
   letter = Char(u8('A' + id % 26))
@@ -126,11 +134,9 @@ pub fn House.check_outline(self, outline: Outline) {
   if @rooms.any(room => room.outline.overlaps(outline)) { fail Refusal.overlaps }
 }
 
-fn House.check_free_floor(self, spot: Spot) {
+pub fn House.check_free_floor(self, spot: Spot) {
   if @room_at(spot) is none { fail Refusal.not_in_a_room }
-  if @outlet_at(spot) is not none or @panel == spot or @stairs_at(spot) is not none {
-    fail Refusal.taken
-  }
+  if @occupied_spots().has(spot) { fail Refusal.taken }
 }
 
 fn label(typed: Str) -> Label {
