@@ -12,6 +12,8 @@ pub data App {
   window: Window? = none,
   // What the last key did, or why it was refused.
   notice: Text = "",
+  // Why the project couldn't be saved. It stays until a save works.
+  save_problem: Text = "",
   tool: Tool = :free,
   question: Question? = none,
   typed: Text = "",

@@ -1,5 +1,6 @@
 // The owner's sketch: rooms, doors, stairs, outlets and the panel, on a grid of cells that are each
 // about a pace across.
+import json { Json }
 import unicode
 import ./survey { OutletId }
 
@@ -84,6 +85,8 @@ pub type House {
   // An id is never used twice, so a new outlet can't inherit a removed one's answers.
   claim every id, _ in @outlets { id < @next_outlet }
   claim every method { @next_outlet >= old @next_outlet }
+
+pub House is Json
 
 pub fn House.new() -> House { House {} }
 

@@ -1,44 +1,79 @@
-// breakers
+// breakers FILE
 //
-// Maps a home's outlets to its circuit breakers.
+// Maps a home's outlets to its circuit breakers. The work is saved in FILE as it changes, and if
+// FILE is already there, it carries on from that.
 import cli
 import io
 import screen_io { ScreenIo }
+import system
 import terminal
 import extra/term_ui as ui
 import ./app { App }
-import ./project { Project }
+import ./storage { Failure, ProjectFile }
 import ./view
 
-// Maps a home's outlets to its circuit breakers.
-data Options is cli.Cli {}
+// Maps a home's outlets to its circuit breakers, and keeps the work in FILE.
+data Options { file: cli.File }
+
+Options is cli.Cli { file as "FILE" }
 
 // How long the program has to finish after a signal such as SIGTERM.
 const time_to_stop = 5s
+const save_delay = 200ms
 
-// Takes over the terminal, runs the view until it ends, and then puts the terminal back.
-fn run_on_screen(edit app: App) -> ui.Ending {
+type State { app: App, file: ProjectFile }
+
+fn State.has_unsaved_work(self) -> Bool { @app.project != @file.saved }
+
+// After a failure the owner can go on testing, with a warning, and the save is tried again.
+fn autosave(path: Path, edit state: State) {
+  if not state.has_unsaved_work() { return state.app.save_problem.clear() }
+  if ui.every("save", save_delay) {
+    state.file.save(path, state.app.project) catch e { state.app.save_problem = e.message }
+  }
+}
+
+fn run_on_screen(path: Path, edit state: State) -> ui.Ending {
+  // Nothing uses Alt or the mouse, and without them a quick key after Esc isn't lost.
+  options = ui.Options { uses_alt: false, uses_mouse: false }
   (ending, received) = terminal.full_screen(time_to_stop, screen => with ScreenIo = screen.io() {
-    ui.run(edit app, (edit draft, edit provider) => with ui.View = edit provider {
-      view.show(edit draft)
+    ui.run(edit state, options, (edit draft, edit provider) => with ui.View = edit provider {
+      autosave(path, edit draft)  // This comes first, so that the screen shows how it went.
+      view.show(edit draft.app)
     })
-  })
+  }) catch e {
+    fail Failure { message: "can't use the terminal: {e}" }
+  }
 
   // If a signal stopped the program, it exits by that signal once main has returned.
   if received is some(signal) { Signals.exit_with_signal(signal) }
   ending
 }
 
-fn main() -> u8 {
-  _ = cli.read<Options>("breakers") catch e { return cli.report(e) }
-  var app = App.new(Project.new())
-  ending = run_on_screen(edit app) catch e {
-    return io.report(1, "breakers: can't use the terminal: {e}")
+fn save_before_leaving(path: Path, edit state: State) {
+  if not state.has_unsaved_work() { return }
+  state.file.save(path, state.app.project) catch e {
+    Console.print(storage.encode(state.app.project))
+    fail Failure { message: "can't save your work, so it's printed above: {e.message}" }
+  }
+}
+
+fn run(path: Path) -> u8 {
+  file = ProjectFile.open(path)
+  var state = State { app: App.new(file.saved), file }
+  ending = run_on_screen(path, edit state) catch e {
+    save_before_leaving(path, edit state)
+    fail e
   }
 
-  // Save the user's work however it ended, but act on what they chose only after a quit.
+  save_before_leaving(path, edit state)
   match ending {
     :quit => 0
     :interrupted => 130  // as a shell reports Ctrl-C
   }
+}
+
+fn main() -> u8 {
+  options = cli.read<Options>("breakers") catch e { return cli.report(e) }
+  run(options.file.path()) catch e { io.report(1, "breakers: {system.unquoted_line(e.message)}") }
 }

@@ -1,38 +1,131 @@
-// These tests run the real main on a fake terminal. Time is simulated, so waiting takes no time.
-import sockets { FakeSignals }
-import system { FakeEnv, FakeLog, FakeStdin, FakeStdout }
-import unix { FakeTerminal }
+// These tests run the real main on a simulated machine, with a terminal and a disk.
+import json
+import extra/tui
+import server/scenarios {
+  HostProcess, becomes_true, main_host, read_file, run_command, start_command, wait, write_file,
+}
+import ./project { Project }
+import ./samples { flat }
+import ./survey { Survey }
+import ./typing { right }
 
-with Env = FakeEnv.new(),
-  Log = FakeLog.new(),
-  Signals = FakeSignals.new(),
-  Stdin = FakeStdin { input: [], stays_open: true },
-  Stdout, Console = FakeStdout.new(),
-  Terminal = FakeTerminal.new()
-
-test "q quits, and the terminal is put back" {
-  // If the q were lost, the program would rightly keep running.
-  run_as_written()
-  Stdin.after(1s, "+")
-  Stdin.after(2s, "q")
-  expect main() == 0 and Terminal.mode is :normal
-  expect Stdout.out.contains("Upstairs")
+fn screen(program: HostProcess) -> Text {
+  var pane = tui.Pane.new(80, 24, 0)
+  _ = pane.push(program.terminal_output().bytes)
+  pane.frame(0).text()
 }
 
-test "Ctrl-C isn't a success" {
-  run_as_written()
-  Stdin.after(1s, "\x03")
-  expect main() == 130
+// Types the keys, and waits for the screen to show the text.
+fn press(program: HostProcess, keys: Str, expected: Str) {
+  program.type_text(keys)
+  expect becomes_true(2s, () => screen(program).contains(expected))
 }
 
-test "the terminal is put back after SIGTERM" {
-  run_as_written()  // If the signal were lost, the program would rightly keep running.
-  Signals.after(1s, :term)
-  _ = main()
-  expect Terminal.mode is :normal and Signals.exit_signal == :term
+fn open_house() -> HostProcess {
+  program = start_command("house.json", has_terminal: true)
+  press(program, "", "Ground floor")
+  program
 }
 
-test "it says so if there's no terminal" {
-  Terminal.attached = false
-  expect main() == 1 and Log.lines.any(line => line.contains("can't use the terminal"))
+fn save_flat() {
+  write_file("house.json", storage.encode(Project { sketch: flat(), survey: Survey.new(4) }))
+}
+
+fn saved() -> Project { json.decode<Project>(read_file("house.json") else "") }
+
+test "a new house is saved on quitting, and is there the next time" with scenarios {
+  scenarios.run(main, autostart: false, () => {
+    first = open_house()
+    first.type_text("r{right}{right}{typing.down}{typing.down}\rLarder\rq")
+    expect first.wait_for_exit(2s) == 0 and saved().sketch.rooms[0].name == "Larder"
+    press(open_house(), "{right}{typing.down}", "Larder")
+  })
+}
+
+test "work is kept after Ctrl-C, a hangup, or a kill a moment later" with scenarios {
+  scenarios.run(main, autostart: false, () => {
+    save_flat()
+    program = open_house()
+    press(program, "{right}o", "Kitchen D")
+    match each(0..3) {
+      0 => {
+        program.type_text("\x03")
+        expect program.wait_for_exit(2s) == 130
+      }
+      1 => program.signal(:hup)
+      else => {
+        wait(500ms)
+        program.signal(:kill)
+      }
+    }
+
+    expect program.wait_for_exit(2s) is not none and saved().sketch.outlets.size == 4
+  })
+}
+
+test "whatever fails during a save, the file holds the old house or the new one" with scenarios {
+  scenarios.run(main, autostart: false, () => {
+    save_flat()
+    var exit_code: Int? = none
+    simulate(() => {
+      program = start_command("house.json", has_terminal: true)
+      wait(1s)
+      program.type_text("{right}o")
+      wait(1s)
+      program.type_text("q")
+      exit_code = program.wait_for_exit(1m)
+    })
+
+    outlet_count = saved().sketch.outlets.size
+    expect outlet_count == 4 or (outlet_count == 3 and exit_code != 0)
+  })
+}
+
+test "a second copy can't overwrite the first one's work, and prints its own" with scenarios {
+  scenarios.run(main, autostart: false, () => {
+    save_flat()
+    (first, second) = (open_house(), open_house())
+    press(first, "{right}o", "Kitchen D")
+    wait(1s)
+    press(second, "{right}nPantry\r", "NOT SAVED: another program has changed the file")
+    second.type_text("q")
+    expect second.wait_for_exit(2s) == 1 and second.terminal_output().contains(`"KitchenPantry"`)
+    expect saved().sketch.outlets.size == 4 and saved().sketch.rooms[0].name == "Kitchen"
+  })
+}
+
+test "a full disk is shown, and the work is saved once there's room" with scenarios {
+  scenarios.run(main, autostart: false, () => {
+    save_flat()
+    program = open_house()
+    main_host().edit_disk((edit disk) => disk.free_bytes = 0)
+    press(program, "{right}o", "NOT SAVED")
+    main_host().edit_disk((edit disk) => disk.free_bytes = 1 << 30)
+    expect becomes_true(2s, () => not screen(program).contains("NOT SAVED"))
+    expect saved().sketch.outlets.size == 4
+  })
+}
+
+test "a file that isn't a house is left alone" with scenarios {
+  scenarios.run(main, autostart: false, () => {
+    house = json.encode(Project { sketch: flat(), survey: Survey.new(4) })
+    contents = each(
+      "shopping list",
+      house.replace(`"breaker_count":4`, `"breaker_count":0`),
+      house.replace(`"next_outlet":3`, `"next_outlet":2`),
+      house.replace(`"answers":[]`, `"answers":[[0,[{"round":0,"lamp":"lit"}]]]`),
+      house.replace(`"rooms"`, `"cellars":[],"rooms"`),
+    )
+    write_file("house.json", contents)
+    result = run_command("house.json")
+    expect result.exit_code == 1 and result.stderr.contains("doesn't hold a house")
+    expect read_file("house.json") == contents
+  })
+}
+
+test "it says so if there's no terminal" with scenarios {
+  scenarios.run(main, autostart: false, () => {
+    result = run_command("house.json")
+    expect result.exit_code == 1 and result.stderr.contains("can't use the terminal")
+  })
 }

@@ -1,5 +1,6 @@
 // The record of the tests, and what it says about each outlet. Nothing here knows about rooms or
 // the screen, and a verdict is never stored, so it can't fall out of step with the answers.
+import json { Json }
 
 // Breakers are numbered from 1. A number has to fit in one cell of the plan, which is two columns.
 pub type Breaker = Int where 1 <= it <= 99
@@ -38,6 +39,8 @@ pub type Survey {
   claim every method {
     every outlet: OutletId { keeps((old self).answers_at(outlet), @answers_at(outlet)) }
   }
+
+pub Survey is Json
 
 spec fn keeps(before: [Answer], after: [Answer]) -> Bool {
   before.size <= after.size and every i in 0..before.size {

@@ -14,6 +14,7 @@ const sidebar_columns = 31
 const strong = Style { bold: true }
 const faint = Style { dim: true }
 const attention = Style { color: :yellow, bold: true }
+const alarm = Style { color: :red, bold: true }
 const figure_style = Style { color: :cyan, bold: true, reverse: true }
 
 pub fn show(edit state: App) {
@@ -26,6 +27,7 @@ pub fn show(edit state: App) {
   if ui.is_pressed(:char('q')) { ui.quit() }
 
   ui.label(if state.question is none { state.notice } else { "" }, style: attention)
+  if not state.save_problem.is_empty() { ui.label("NOT SAVED: {state.save_problem}", style: alarm) }
   ui.label(wording.caution, style: faint)
 }
 
