@@ -1,13 +1,22 @@
 // The state of the interface, and what the owner can do to it. It uses no ports.
-part sketching
+part sketching, testing
 
 import ./drawing { Window }
 import ./house { Outline, Refusal, Spot }
+import ./planner
 import ./project { Project }
-import ./survey { Breaker, OutletId }
+import ./routes { Routes }
+import ./survey { Breaker, Lamp, OutletId, Round }
+import ./wording
+
+pub table Screen | key: Char | title: Str {
+  sketch         | '1'       | "Sketch"
+  test           | '2'       | "Test"
+}
 
 pub data App {
   project: Project,
+  screen: Screen = :sketch,
   cursor: Spot = Spot {},
   window: Window? = none,
   // What the last key did, or why it was refused.
@@ -17,10 +26,23 @@ pub data App {
   tool: Tool = :free,
   question: Question? = none,
   typed: Text = "",
+  stage: Stage = :idle,
+  // These are worked out again each time the test screen opens, since the sketch may have changed.
+  routes: Frozen<Routes>,
 }
 
 pub fn App.new(take project: Project) -> App {
-  App { cursor: project.sketch.panel else Spot {}, project }
+  App {
+    cursor: project.sketch.panel else Spot {},
+    routes: Frozen.of(Routes.new(project.sketch)),
+    project,
+  }
+}
+
+pub fn App.open(edit self, screen: Screen) {
+  if screen == @screen { return }
+  @cancel()
+  if screen is :test { @open_testing() } else { @screen = screen }
 }
 
 pub fn App.move_cursor(edit self, right: Int, down: Int, floors_up: Int) {

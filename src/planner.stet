@@ -20,9 +20,8 @@ pub fn propose(survey: Survey, outlets: [OutletId]) -> Round? {
   Round { off }
 }
 
-// Returns whether an answer at this outlet in the latest round would rule something out.
-pub fn is_worth_visiting(survey: Survey, outlet: OutletId) -> Bool {
-  round = survey.rounds.last() else return false
+// Returns whether an answer at this outlet in this round would rule something out.
+pub fn is_worth_visiting(survey: Survey, outlet: OutletId, round: Round) -> Bool {
   if survey.verdict(outlet) is not :open { return false }
   suspects = survey.suspects(outlet)
   0 < dark_count(suspects, round.off) < suspects.size

@@ -22,12 +22,12 @@ fn finish(edit survey: Survey, wiring: [Feed]) -> List<Int> {
   var walks = List<Int>()
   while propose(survey, outlets(wiring)) is some(round) {
     survey.start_round(round)
-    stops = outlets(wiring).filter(outlet => is_worth_visiting(survey, outlet))
+    stops = outlets(wiring).filter(outlet => is_worth_visiting(survey, outlet, round))
     expect not stops.is_empty()
     for outlet in stops {
       before = survey.suspects(outlet).size
       survey.record(outlet, lamp_at(wiring[outlet], round.off))
-      expect survey.suspects(outlet).size < before and not is_worth_visiting(survey, outlet)
+      expect survey.suspects(outlet).size < before and not is_worth_visiting(survey, outlet, round)
     }
 
     walks.push(stops.size)

@@ -78,6 +78,12 @@ pub fn Survey.record(edit self, outlet: OutletId, lamp: Lamp) {
   @answers.get_or_insert(outlet, []).push(answer)
 }
 
+// Returns the last answer that counts at this outlet, if it was given in the latest round.
+pub fn Survey.latest_lamp(self, outlet: OutletId) -> Lamp? {
+  answer = try @answers_at(outlet).last_where(answer => not answer.is_set_aside)
+  if answer.round == @rounds.size - 1 { answer.lamp } else { none }
+}
+
 // Returns what the lamp would show at an outlet with this feed.
 pub fn Feed.lamp(self, off: [Breaker]) -> Lamp {
   match self {

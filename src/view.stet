@@ -1,12 +1,14 @@
 // What the screen shows, and what each key does. The view runs several times for each key, so the
 // project is changed only inside a handler, such as `if ui.is_pressed(…)`.
-part sketch_view
+part outlet_view, sketch_view, testing_view
 
 import extra/term_ui as ui
-import extra/tui { Frame, Style }
-import ./app { App, Question }
+import extra/tui { Frame, Run, Style }
+import ./app { App, Proposal, Question, Screen, Walk }
 import ./drawing { Window }
 import ./house { Outline, Spot }
+import ./planner
+import ./survey { Breaker, Lamp, OutletId, Round, Verdict }
 import ./wording
 
 const sidebar_columns = 31
@@ -23,12 +25,27 @@ pub fn show(edit state: App) {
     false
   })
 
-  sketch_screen(edit state)
-  if ui.is_pressed(:char('q')) { ui.quit() }
+  screen_tabs(edit state)
+  match state.screen {
+    :sketch => sketch_screen(edit state)
+    :test => test_screen(edit state)
+  }
 
   ui.label(if state.question is none { state.notice } else { "" }, style: attention)
   if not state.save_problem.is_empty() { ui.label("NOT SAVED: {state.save_problem}", style: alarm) }
   ui.label(wording.caution, style: faint)
+}
+
+fn screen_tabs(edit state: App) {
+  ui.row(() => {
+    for screen in Screen.all {
+      ui.label(" {screen.key} {screen.title} ", style: Style { reverse: screen == state.screen })
+      if ui.is_pressed(:char(screen.key)) { state.open(screen) }
+    }
+
+    ui.label(" q Quit")
+    if ui.is_pressed(:char('q')) { ui.quit() }
+  })
 }
 
 // Shows the floor that the focus is on, with `draw` adding to its walls.
@@ -53,11 +70,13 @@ fn sidebar(children: fn()) {
   ui.column(width: :fixed(sidebar_columns), height: :fill, padding: (1, 0), children)
 }
 
+fn blank_line() { ui.label(" ") }
+
 // Lists a key in the sidebar.
 fn hint(keys: Str, action: Str) {
   key_style = Style { color: :cyan, bold: true }
   ui.styled_text(
-    [tui.Run { text: keys.pad_end(7), style: key_style }, tui.Run { text: action }],
+    [Run { text: keys.pad_end(7), style: key_style }, Run { text: action }],
     wraps: false,
   )
 }

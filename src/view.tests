@@ -56,3 +56,66 @@ test "the cursor changes floors, but not while a room is being drawn" {
   _ = sitting.press(escape)
   expect sitting.press("--").contains("The sheet ends here.")
 }
+
+test "testing waits for a sketch that can be walked" {
+  expect Sitting.new(Project.new()).press("2").contains("First sketch a room")
+  expect in_flat().press("x2").contains("First press p")
+  expect in_flat().press("{right}x2").contains("The panel has to be inside a room.")
+  expect in_flat().press("{right.repeat(5)}x2").contains("to Outlet C. Move it into a room.")
+
+  var sitting = in_flat()
+  expect sitting.press("{right.repeat(3)}x2").contains("to Den C. Add a door or stairs.")
+  expect sitting.state.screen == :sketch and sitting.state.cursor == at(7, 1)
+}
+
+test "a round is proposed, walked and answered, and the next one follows" {
+  var sitting = in_flat()
+  expect sitting.press("2").contains("Switch OFF 1, 2. Switch all the others on.")
+  expect sitting.press("\r").contains("Round 1: 3 stops left")
+  expect sitting.press("l").contains("Walk onto an outlet first.")
+  expect sitting.press("{up}d").contains("Kitchen A: Could be 1, 2.")
+  expect sitting.press("{down}{down}{right}{right}l").contains("Kitchen B: Could be 3, 4.")
+  expect sitting.press("{up}{right.repeat(4)}{up}d").contains("Round 1: 0 stops left")
+  expect sitting.press("\r").contains("Switch OFF 1, 3.")
+  expect sitting.press("\r{up}l").contains("Kitchen A: Breaker 2.")
+}
+
+test "the figure can't walk through a wall or a ceiling" {
+  var sitting = in_flat()
+  _ = sitting.press("2\r{up}{up}{right.repeat(9)}+")
+  expect sitting.state.stage is :walking(walk) and walk.figure == at(3, 1)
+}
+
+test "an answer is recorded against the breakers that she confirmed" {
+  var sitting = in_flat()
+  expect sitting.press("2 {down} ").contains("Switch OFF 2, 3.")
+  expect sitting.press("12").contains("Switch OFF 2, 3.")
+  expect sitting.press("\r{up}d").contains("Kitchen A: Could be 2, 3.")
+}
+
+test "no answer can be given at the panel, or in a new sitting, until the round is confirmed" {
+  var sitting = in_flat()
+  _ = sitting.press("2\r{up}d")
+  before = copy sitting.state.project
+  sitting = Sitting.new(before)
+  expect sitting.press("2{up}l").contains("At the panel") and sitting.state.project == before
+  expect sitting.press("b\r").contains("Round 1: 2 stops left")
+}
+
+test "ending a round early has to be confirmed" {
+  var sitting = in_flat()
+  expect sitting.press("2\r{up}d\r").contains("2 stops have no answer yet")
+  expect sitting.press("{escape}").contains("Round 1: 2 stops left")
+  expect sitting.press("\ry").contains("Then visit 3 outlets.")
+}
+
+test "a repeated answer is kept once, and a contrary one is kept and shown" {
+  var sitting = in_flat()
+  expect sitting.press("2\r{up}dddl").contains("No breaker fits all of its answers.")
+  expect sitting.state.project.survey.answers_at(0).map(answer => answer.lamp) == [:dark, :lit]
+}
+
+test "an outlet that's sketched during a round joins the walk" {
+  var sitting = in_flat()
+  expect sitting.press("2\r{up}d1{right}o2").contains("Round 1: 3 stops left")
+}

@@ -1,4 +1,49 @@
 // Words that the screen and the printed directory share.
+import ./survey { Breaker, OutletId, Survey }
 
 // This is on every screen and every printout. A dark lamp only shows that the lamp was dark.
 pub const caution = "These are lamp test results only. Treat all wiring as live."
+
+// Returns a list such as "1-5, 8, 9".
+pub fn numbers(breakers: [Breaker]) -> Text {
+  var runs = List<(Breaker, Breaker)>()
+  for breaker in breakers.sorted() {
+    if edit runs.last() is some(run) and breaker <= run.1 + 1 {
+      run.1 = breaker
+    } else {
+      runs.push((breaker, breaker))
+    }
+  }
+
+  if runs.is_empty() { return "none" }
+  parts = runs.map(((first, last)) => match last - first {
+    0 => "{first}"
+    1 => "{first}, {last}"
+    else => "{first}-{last}"
+  })
+
+  parts.join(", ")
+}
+
+expect numbers([]) == "none" and numbers([9, 1, 2, 3, 5, 8]) == "1-3, 5, 8, 9"
+
+pub fn instruction(off: [Breaker]) -> Text {
+  if off.is_empty() { return "Switch every breaker on." }
+  "Switch OFF {numbers(off)}. Switch all the others on."
+}
+
+// Says what the answers at an outlet show.
+pub fn finding(survey: Survey, outlet: OutletId) -> Text {
+  suspects = survey.suspects(outlet)
+  candidates = survey.candidates(outlet)
+  match survey.verdict(outlet) {
+    :assigned(breaker) => "Breaker {breaker}."
+    :open if candidates.size > 1 => "Could be {numbers(candidates)}."
+    :open if suspects.has(:nothing) => "Could be {numbers(candidates)}, but not yet seen lit."
+    :open => "Could be {numbers(candidates)}, but not yet seen dark."
+    :conflict if suspects.has(:nothing) =>
+      "Never lit. Check the lamp, and any switch or reset button."
+    :conflict if suspects.has(:elsewhere) => "Never went dark. It may be on another panel."
+    :conflict => "No breaker fits all of its answers."
+  }
+}

@@ -1,0 +1,42 @@
+// How an outlet's answers and verdict look, on the map and in the sidebar.
+part of view
+
+// Light colors from the 256, with neighbors far apart in hue. They repeat on a larger panel, where
+// the numbers still tell breakers apart.
+const breaker_colors: [u8; 24] = [
+  209, 39, 77, 220, 171, 44, 211, 148, 105, 208, 79, 183,
+  174, 117, 34, 229, 205, 73, 180, 154, 141, 178, 159, 250,
+]
+
+fn breaker_color(breaker: Breaker) -> tui.Color {
+  :numbered(breaker_colors[(breaker - 1) % breaker_colors.size])
+}
+
+fn breaker_mark(breaker: Breaker) -> Run {
+  style = Style { color: :numbered(16), background: breaker_color(breaker) }
+  Run { text: "{breaker}".pad_start(2), style }
+}
+
+fn verdict_mark(verdict: Verdict) -> Run {
+  match verdict {
+    :assigned(breaker) => breaker_mark(breaker)
+    :open => Run { text: "○", style: faint }
+    :conflict => Run { text: "!!", style: Style { ..alarm, reverse: true } }
+  }
+}
+
+fn lamp_mark(lamp: Lamp) -> Run {
+  match lamp {
+    :lit => Run { text: "☼", style: attention }
+    :dark => Run { text: "●", style: Style { color: :blue } }
+  }
+}
+
+fn outlet_summary(state: App, id: OutletId) {
+  survey = state.project.survey
+  ui.label(state.project.sketch.outlet_name(id), style: strong)
+  ui.text(
+    wording.finding(survey, id),
+    style: if survey.verdict(id) is :conflict { alarm } else { Style {} },
+  )
+}

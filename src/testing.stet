@@ -1,0 +1,137 @@
+// What the owner can do while she tests: set the panel, then walk the house with a lamp.
+part of app
+
+// Answers can be given only while walking, and the only way there is to confirm a round at the
+// panel. A stage isn't saved, since the breakers may have been switched back on between sittings.
+pub type Stage = idle | at_panel(Proposal) | walking(Walk)
+
+// `selected` is the position of a breaker, counted from 0.
+pub data Proposal { round: Round, selected: Size = 0, is_her_own: Bool = false }
+
+pub data Walk { figure: Spot, is_confirming_end: Bool = false }
+
+// Returns the outlets where an answer in this round would tell her something.
+pub fn App.stops(self, round: Round) -> List<OutletId> {
+  outlets = @project.sketch.outlets.keys()
+  outlets.filter(outlet => planner.is_worth_visiting(@project.survey, outlet, round))
+}
+
+pub fn App.current_round(self) -> Round {
+  @project.survey.rounds.last() else panic("a walk begins by starting a round")
+}
+
+fn App.panel_spot(self) -> Spot { @project.sketch.panel else panic("testing needs a panel") }
+
+// Shows the round that's under way, or else proposes one. If the sketch isn't ready to be walked,
+// it shows what's missing instead.
+pub fn App.open_testing(edit self) {
+  @routes = Frozen.of(Routes.new(@project.sketch))
+  if @sketch_problem() is some((problem, spot)) {
+    (@screen, @notice, @cursor) = (:sketch, problem, spot)
+    return
+  }
+
+  @screen = :test
+  if @stage is :at_panel(proposal) and proposal.is_her_own { return }
+  :walking(walk) = @stage else return @go_to_panel()
+
+  // The room that she was in may have been erased.
+  is_stranded = @routes.trail(walk.figure, @panel_spot()) is none
+  @stage = :walking(Walk { figure: if is_stranded { @panel_spot() } else { walk.figure } })
+}
+
+// Returns what stops the sketch from being walked, and where to mend it.
+fn App.sketch_problem(self) -> (Text, Spot)? {
+  sketch = @project.sketch
+  if sketch.outlets.is_empty() {
+    return ("First sketch a room with an outlet in it.", @cursor)
+  }
+
+  panel = sketch.panel else return ("First press p where the breaker panel is.", @cursor)
+  if sketch.room_at(panel) is none { return ("The panel has to be inside a room.", panel) }
+
+  distances = @routes.distances(panel, sketch.outlets.map((_, outlet) => outlet.at))
+  id = sketch.outlets.keys()[try distances.find(none)]
+  spot = sketch.outlets[id].at
+  remedy = if sketch.room_at(spot) is none {
+    "Move it into a room."
+  } else {
+    "Add a door or stairs."
+  }
+
+  ("No way from the panel to {sketch.outlet_name(id)}. {remedy}", spot)
+}
+
+// Ends any walk, and proposes the next round.
+pub fn App.go_to_panel(edit self) {
+  match planner.propose(@project.survey, @project.sketch.outlets.keys()) {
+    some(round) => @stage = :at_panel(Proposal { round })
+    none => {
+      (@stage, @screen) = (:idle, :sketch)
+      @notice = "No outlet needs another round. Remember to switch your breakers back on."
+    }
+  }
+}
+
+// Some breakers are tied together, or mustn't go off, so she has the last word on the group.
+pub fn App.flip_selected(edit self) {
+  if edit @stage is :at_panel(proposal) {
+    proposal.round.off = planner.flipped(proposal.round.off, proposal.selected + 1)
+    proposal.is_her_own = true
+  }
+}
+
+// For when the breakers are still as they were at the end of the last sitting.
+pub fn App.propose_last_round(edit self) {
+  if @project.survey.rounds.last() is some(round) {
+    @stage = :at_panel(Proposal { round, is_her_own: true })
+  }
+}
+
+// She says that the panel matches the proposal. If that's how it was already, the round goes on.
+pub fn App.confirm_panel(edit self) {
+  :at_panel(proposal) = @stage else return
+  if @project.survey.rounds.last() != proposal.round { @project.survey.start_round(proposal.round) }
+  @stage = :walking(Walk { figure: @panel_spot() })
+}
+
+pub fn App.step(edit self, right: Int, down: Int, floors_up: Int) {
+  :walking(walk) = edit @stage else return
+  if walk.figure.moved(right, down, floors_up) is some(to) and @routes.can_step(walk.figure, to) {
+    walk.figure = to
+  } else if floors_up != 0 {
+    @notice = "Stand on stairs that go that way."
+  }
+}
+
+// Returns the outlet that the figure is standing at.
+pub fn App.outlet_underfoot(self) -> OutletId? {
+  :walking(walk) = @stage else return none
+  @project.sketch.outlet_at(walk.figure)
+}
+
+// Any outlet can be answered, even one that's settled, and even against an earlier answer.
+pub fn App.answer(edit self, lamp: Lamp) {
+  outlet = @outlet_underfoot() else {
+    @notice = "Walk onto an outlet first."
+    return
+  }
+
+  // Otherwise a key that's held down would fill the record.
+  if @project.survey.latest_lamp(outlet) != lamp { @project.survey.record(outlet, lamp) }
+  @report(outlet)
+}
+
+fn App.report(edit self, outlet: OutletId) {
+  @notice = "{@project.sketch.outlet_name(outlet)}: {wording.finding(@project.survey, outlet)}"
+}
+
+// Asks first if there are stops that she hasn't answered.
+pub fn App.end_round(edit self) {
+  if @stops(@current_round()).is_empty() { return @go_to_panel() }
+  @set_confirming_end(true)
+}
+
+pub fn App.set_confirming_end(edit self, is_confirming: Bool) {
+  if edit @stage is :walking(walk) { walk.is_confirming_end = is_confirming }
+}

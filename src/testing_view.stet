@@ -1,0 +1,126 @@
+// The screens for a round of tests: the panel, and then the walk.
+part of view
+
+fn test_screen(edit state: App) {
+  match state.stage {
+    :idle => panic("the test screen is left when there's nothing to test")
+    :at_panel(proposal) => panel_screen(edit state, proposal)
+    :walking(walk) => walk_screen(edit state, walk)
+  }
+}
+
+fn panel_screen(edit state: App, proposal: Proposal) {
+  off = proposal.round.off
+  ui.row(height: :fill, () => {
+    ui.panel("At the panel", width: :fill, height: :fill, padding: (1, 0), () => {
+      ui.text(wording.instruction(off), style: attention)
+      blank_line()
+      count = state.project.survey.breaker_count
+      selected = ui.grid("breakers", count, proposal.selected, 2, width: :fixed(30), index => {
+        breaker_switch(index + 1, off.any(breaker => breaker == index + 1))
+      })
+
+      if edit state.stage is :at_panel(shown) { shown.selected = selected }
+    })
+
+    sidebar(() => panel_sidebar(edit state, proposal.round))
+  })
+}
+
+fn breaker_switch(number: Int, is_off: Bool) {
+  position = if is_off { "■── OFF" } else { "──■ on" }
+  ui.label(
+    " {"{number}".pad_start(2)} {position}",
+    style: if is_off { attention } else { Style {} },
+  )
+}
+
+fn panel_sidebar(edit state: App, round: Round) {
+  rounds = state.project.survey.rounds
+  ui.label(
+    "Round {if rounds.last() == round { rounds.size } else { rounds.size + 1 }}",
+    style: strong,
+  )
+  ui.text("Then visit {state.stops(round).size.with_noun("outlet", "outlets")}.")
+  blank_line()
+  ui.text("If a breaker has to stay on, or moves with another, flip it here to match your panel.")
+  ui.spacer()
+  hint("Arrows", "choose a breaker")
+  if offer(:char(' '), "flip it") { state.flip_selected() }
+  if not rounds.is_empty() and offer(:char('b'), "back to last setting") {
+    state.propose_last_round()
+  }
+
+  if offer(:enter, "my panel matches") { state.confirm_panel() }
+}
+
+fn walk_screen(edit state: App, walk: Walk) {
+  ui.row(height: :fill, () => {
+    floor_view(edit state, walk.figure, (edit frame, window, shown) => {
+      draw_walk(edit frame, window, shown, walk)
+    })
+
+    sidebar(() => walk_sidebar(edit state))
+  })
+
+  if pressed_move() is some((right, down, floors_up)) { state.step(right, down, floors_up) }
+  if walk.is_confirming_end { end_dialog(edit state) }
+}
+
+fn draw_walk(edit frame: Frame, window: Window, state: App, walk: Walk) {
+  sketch = state.project.sketch
+  window.draw_rooms(edit frame, sketch)
+  window.draw_contents(edit frame, sketch)
+  for id, outlet in sketch.outlets {
+    if not window.shows(outlet.at) { continue }
+    mark = walk_mark(state, id)
+    window.put(edit frame, outlet.at, mark.text, mark.style)
+  }
+
+  // The figure holds the lamp, which shows the answer at the outlet that it's standing on.
+  lamp = match state.outlet_underfoot() {
+    some(id) => if state.project.survey.latest_lamp(id) is some(seen) {
+      lamp_mark(seen).text
+    } else {
+      "?"
+    }
+    none => " "
+  }
+
+  window.put(edit frame, walk.figure, "@{lamp}", figure_style)
+}
+
+fn walk_mark(state: App, id: OutletId) -> Run {
+  survey = state.project.survey
+  if planner.is_worth_visiting(survey, id, state.current_round()) {
+    return Run { text: "?", style: Style { color: :magenta, bold: true } }
+  }
+
+  if survey.verdict(id) is :open and survey.latest_lamp(id) is some(lamp) { return lamp_mark(lamp) }
+  verdict_mark(survey.verdict(id))
+}
+
+fn walk_sidebar(edit state: App) {
+  round = state.current_round()
+  stops_left = state.stops(round).size.with_noun("stop", "stops")
+  ui.label("Round {state.project.survey.rounds.size}: {stops_left} left", style: strong)
+  ui.text("Off: {wording.numbers(round.off)}")
+  blank_line()
+  if state.outlet_underfoot() is some(id) { outlet_summary(state, id) }
+  ui.spacer()
+  hint("Arrows", "walk")
+  if not state.project.sketch.stairs.is_empty() { hint("+ -", "go up or down stairs") }
+  if offer(:char('l'), "the lamp is lit  ☼") { state.answer(:lit) }
+  if offer(:char('d'), "the lamp is dark ●") { state.answer(:dark) }
+  if offer(:enter, "end the round") { state.end_round() }
+}
+
+fn end_dialog(edit state: App) {
+  ui.dialog("end", "End this round?", () => {
+    unanswered = state.stops(state.current_round()).size.with_noun("stop has", "stops have")
+    ui.text("{unanswered} no answer yet, which may cost you an extra trip.")
+    blank_line()
+    if offer(:char('y'), "end it anyway") { state.go_to_panel() }
+    if offer(:escape, "keep walking") { state.set_confirming_end(false) }
+  })
+}
