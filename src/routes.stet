@@ -48,53 +48,50 @@ pub fn Routes.trail(self, from: Spot, to: Spot) -> List<Spot>? {
 
 // Returns the paces to each of the goals, or none for one that can't be reached.
 pub fn Routes.distances(self, from: Spot, goals: [Spot]) -> List<Int?> {
-  starts: List<Int> = if @nodes.get(from) is some(node) { [node] } else { [] }
-  paths = @network.shortest_paths(starts, @paces)
+  start = @nodes.get(from) else return List.filled(goals.size, none)
+  paths = @network.shortest_paths([start], @paces)
   goals.map(goal => paths.cost(try @nodes.get(goal)))
 }
 
-// `order` has each position in the list of stops once.
-pub data Tour { order: List<Size>, paces: Int }
-
-// Returns a short round trip from the start through all of the stops, which have to be reachable.
-pub fn Routes.tour(self, start: Spot, stops: [Spot]) -> Tour {
-  places = stops + [start]
+// Returns the stops' positions, in an order that makes a short walk from the start to the end. They
+// all have to be reachable.
+pub fn Routes.tour(self, start: Spot, stops: [Spot], end: Spot) -> List<Size> {
+  places = stops + [start, end]
   between = places.map(from => {
     @distances(from, places).map(paces => paces else panic("a tour's stops can be reached"))
   })
 
-  var circuit = nearest_first(between, stops.size)
-  uncross(between, edit circuit)
-  var paces = 0
-  for leg in 1..circuit.size { paces += between[circuit[leg - 1]][circuit[leg]] }
-  Tour { order: circuit[1..circuit.size - 1], paces }
+  var walk = nearest_first(between, stops.size)
+  uncross(between, edit walk)
+  walk[1..walk.size - 1]
 }
 
-// Returns a circuit from `home` and back that always goes on to the nearest place not yet visited.
-// The other places are those numbered below `home`.
-fn nearest_first(between: [List<Int>], home: Size) -> List<Size> {
-  var circuit: List<Size> = [home], left = List.filled_by(home, place => Size(place)), here = home
+// Returns a walk that always goes on to the nearest stop not yet visited. The start and the end are
+// the two places after the stops.
+fn nearest_first(between: [List<Int>], stop_count: Size) -> List<Size> {
+  var here = stop_count, walk: List<Size> = [here]
+  var left = List.filled_by(stop_count, place => Size(place))
   while left.find_min_by(place => between[here][place]) is some(nearest) {
     here = left.remove(nearest)
-    circuit.push(here)
+    walk.push(here)
   }
 
-  circuit.push(home)
-  circuit
+  walk.push(stop_count + 1)
+  walk
 }
 
-// Walks a stretch of the circuit backward wherever that's shorter, until it never is (2-opt).
-fn uncross(between: [List<Int>], edit circuit: List<Size>) {
+// Reverses a stretch of the walk wherever that's shorter, until it never is (2-opt).
+fn uncross(between: [List<Int>], edit walk: List<Size>) {
   var has_improved = true
   while has_improved {
     has_improved = false
-    for first in 1..circuit.size - 1 {
-      for last in first + 1..circuit.size - 1 {
-        (before, after) = (circuit[first - 1], circuit[last + 1])
-        forward = between[before][circuit[first]] + between[circuit[last]][after]
-        backward = between[before][circuit[last]] + between[circuit[first]][after]
+    for first in 1..walk.size - 1 {
+      for last in first + 1..walk.size - 1 {
+        (before, after) = (walk[first - 1], walk[last + 1])
+        forward = between[before][walk[first]] + between[walk[last]][after]
+        backward = between[before][walk[last]] + between[walk[first]][after]
         if backward < forward {
-          circuit[first..last + 1].reverse()
+          walk[first..last + 1].reverse()
           has_improved = true
         }
       }

@@ -33,24 +33,32 @@ fn hall() -> Routes {
   Routes.new(sketch)
 }
 
-test "a tour doesn't zigzag after the nearest stop" {
-  // Always taking the nearest stop would go to 11, 8, 14, 1 and back, which is 32 paces.
-  expect hall().tour(at(10, 1), [at(8, 1), at(11, 1), at(1, 1), at(14, 1)]).paces == 26
-  expect hall().tour(at(10, 1), []) == Tour { order: [], paces: 0 }
-}
+fn paces_in_hall(start: Spot, stops: [Spot], end: Spot) -> Int {
+  order = hall().tour(start, stops, end)
+  expect order.sorted() == List.filled_by(stops.size, stop => Size(stop))
 
-type InHall = Int where 1 <= it <= 20
-
-test "a tour visits each stop once, and is as long as it says" (cells: List<(InHall, InHall)>) {
-  stops = cells.map(((x, y)) => at(x, y))
-  tour = hall().tour(at(1, 1), stops)
-  expect tour.order.sorted() == List.filled_by(stops.size, stop => Size(stop))
-
-  var paces = 0, here = at(1, 1)
-  for next in tour.order.map(stop => stops[stop]) + [at(1, 1)] {
+  var paces = 0, here = start
+  for next in order.map(stop => stops[stop]) + [end] {
     paces += (next.x - here.x).abs() + (next.y - here.y).abs()
     here = next
   }
 
-  expect tour.paces == paces
+  paces
+}
+
+test "a tour doesn't zigzag after the nearest stop" {
+  // Always taking the nearest stop would go to 11, 8, 14, 1 and back, which is 32 paces.
+  stops = [at(8, 1), at(11, 1), at(1, 1), at(14, 1)]
+  expect paces_in_hall(at(10, 1), stops, at(10, 1)) == 26
+  expect paces_in_hall(at(10, 1), [], at(10, 1)) == 0
+}
+
+test "a tour leaves the stops near its end for last" {
+  expect hall().tour(at(10, 1), [at(9, 1), at(14, 1)], at(1, 1)) == [1, 0]
+}
+
+type InHall = Int where 1 <= it <= 20
+
+test "a tour visits each stop once" (cells: List<(InHall, InHall)>) {
+  _ = paces_in_hall(at(1, 1), cells.map(((x, y)) => at(x, y)), at(5, 5))
 }

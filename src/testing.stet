@@ -8,7 +8,8 @@ pub type Stage = idle | at_panel(Proposal) | walking(Walk)
 // `selected` is the position of a breaker, counted from 0.
 pub data Proposal { round: Round, selected: Size = 0, is_her_own: Bool = false }
 
-pub data Walk { figure: Spot, is_confirming_end: Bool = false }
+// `stops` has the outlets that are still to be visited, in the order that's suggested.
+pub data Walk { figure: Spot, stops: List<OutletId>, is_confirming_end: Bool = false }
 
 // Returns the outlets where an answer in this round would tell her something.
 pub fn App.stops(self, round: Round) -> List<OutletId> {
@@ -37,7 +38,36 @@ pub fn App.open_testing(edit self) {
 
   // The room that she was in may have been erased.
   is_stranded = @routes.trail(walk.figure, @panel_spot()) is none
-  @stage = :walking(Walk { figure: if is_stranded { @panel_spot() } else { walk.figure } })
+  @walk_from(if is_stranded { @panel_spot() } else { walk.figure })
+}
+
+// Plans the rest of the round's walk, which ends back at the panel.
+fn App.walk_from(edit self, figure: Spot) {
+  stops = @stops(@current_round())
+  order = @routes.tour(figure, stops.map(id => @project.sketch.outlets[id].at), @panel_spot())
+  @stage = :walking(Walk { figure, stops: order.map(position => stops[position]) })
+}
+
+// Returns the next stop, or the panel if there are none left.
+pub fn App.destination(self, walk: Walk) -> Spot {
+  if walk.stops.first() is some(id) { @project.sketch.outlets[id].at } else { @panel_spot() }
+}
+
+// Returns the spots on the way from the figure to its destination.
+pub fn App.trail(self, walk: Walk) -> List<Spot> {
+  @routes.trail(walk.figure, @destination(walk)) else panic("a walk starts only if it can be done")
+}
+
+// Moves the figure to its destination. If it's there already, that stop is left for last.
+pub fn App.go_on(edit self) {
+  :walking(current) = @stage else return
+  var walk = current
+  if not walk.stops.is_empty() and walk.figure == @destination(walk) {
+    walk.stops.push(walk.stops.remove(0))
+  }
+
+  walk.figure = @destination(walk)
+  @stage = :walking(walk)
 }
 
 // Returns what stops the sketch from being walked, and where to mend it.
@@ -92,7 +122,7 @@ pub fn App.propose_last_round(edit self) {
 pub fn App.confirm_panel(edit self) {
   :at_panel(proposal) = @stage else return
   if @project.survey.rounds.last() != proposal.round { @project.survey.start_round(proposal.round) }
-  @stage = :walking(Walk { figure: @panel_spot() })
+  @walk_from(@panel_spot())
 }
 
 pub fn App.step(edit self, right: Int, down: Int, floors_up: Int) {
@@ -119,10 +149,12 @@ pub fn App.answer(edit self, lamp: Lamp) {
 
   // Otherwise a key that's held down would fill the record.
   if @project.survey.latest_lamp(outlet) != lamp { @project.survey.record(outlet, lamp) }
-  @report(outlet)
+  @after_change_at(outlet)
 }
 
-fn App.report(edit self, outlet: OutletId) {
+// Brings the walk up to date, and says what's now known about the outlet.
+fn App.after_change_at(edit self, outlet: OutletId) {
+  if edit @stage is :walking(walk) { walk.stops.retain(stop => stop != outlet) }
   @notice = "{@project.sketch.outlet_name(outlet)}: {wording.finding(@project.survey, outlet)}"
 }
 

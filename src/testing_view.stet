@@ -60,20 +60,24 @@ fn walk_screen(edit state: App, walk: Walk) {
       draw_walk(edit frame, window, shown, walk)
     })
 
-    sidebar(() => walk_sidebar(edit state))
+    sidebar(() => walk_sidebar(edit state, walk))
   })
 
   if pressed_move() is some((right, down, floors_up)) { state.step(right, down, floors_up) }
-  if walk.is_confirming_end { end_dialog(edit state) }
+  if walk.is_confirming_end { end_dialog(edit state, walk) }
 }
 
 fn draw_walk(edit frame: Frame, window: Window, state: App, walk: Walk) {
   sketch = state.project.sketch
   window.draw_rooms(edit frame, sketch)
+  for spot in state.trail(walk) {
+    window.put(edit frame, spot, "·", Style { color: :cyan, bold: true })
+  }
+
   window.draw_contents(edit frame, sketch)
   for id, outlet in sketch.outlets {
     if not window.shows(outlet.at) { continue }
-    mark = walk_mark(state, id)
+    mark = walk_mark(state, walk, id)
     window.put(edit frame, outlet.at, mark.text, mark.style)
   }
 
@@ -90,34 +94,57 @@ fn draw_walk(edit frame: Frame, window: Window, state: App, walk: Walk) {
   window.put(edit frame, walk.figure, "@{lamp}", figure_style)
 }
 
-fn walk_mark(state: App, id: OutletId) -> Run {
+fn walk_mark(state: App, walk: Walk, id: OutletId) -> Run {
   survey = state.project.survey
-  if planner.is_worth_visiting(survey, id, state.current_round()) {
-    return Run { text: "?", style: Style { color: :magenta, bold: true } }
+  if walk.stops.has(id) {
+    return Run {
+      text: "?",
+      style: Style { color: :magenta, bold: true, reverse: walk.stops[0] == id },
+    }
   }
 
   if survey.verdict(id) is :open and survey.latest_lamp(id) is some(lamp) { return lamp_mark(lamp) }
   verdict_mark(survey.verdict(id))
 }
 
-fn walk_sidebar(edit state: App) {
+fn walk_sidebar(edit state: App, walk: Walk) {
   round = state.current_round()
-  stops_left = state.stops(round).size.with_noun("stop", "stops")
+  stops_left = walk.stops.size.with_noun("stop", "stops")
   ui.label("Round {state.project.survey.rounds.size}: {stops_left} left", style: strong)
   ui.text("Off: {wording.numbers(round.off)}")
   blank_line()
-  if state.outlet_underfoot() is some(id) { outlet_summary(state, id) }
+  if state.outlet_underfoot() is some(id) {
+    outlet_summary(state, id)
+    blank_line()
+  }
+
+  ui.text(directions(state, walk), style: Style { color: :cyan })
   ui.spacer()
   hint("Arrows", "walk")
   if not state.project.sketch.stairs.is_empty() { hint("+ -", "go up or down stairs") }
+  if offer(:char(' '), "go to the next stop") { state.go_on() }
   if offer(:char('l'), "the lamp is lit  ☼") { state.answer(:lit) }
   if offer(:char('d'), "the lamp is dark ●") { state.answer(:dark) }
   if offer(:enter, "end the round") { state.end_round() }
 }
 
-fn end_dialog(edit state: App) {
+fn directions(state: App, walk: Walk) -> Text {
+  id = walk.stops.first() else return "That's the round. Go back to the panel, and press Enter."
+  destination = state.destination(walk)
+  if destination == walk.figure { return "Plug in the lamp. Is it lit or dark?" }
+
+  way = match (destination.floor - walk.figure.floor).sign() {
+    1 => ", up the stairs"
+    -1 => ", down the stairs"
+    else => ""
+  }
+
+  "Next: {state.project.sketch.outlet_name(id)}{way}"
+}
+
+fn end_dialog(edit state: App, walk: Walk) {
   ui.dialog("end", "End this round?", () => {
-    unanswered = state.stops(state.current_round()).size.with_noun("stop has", "stops have")
+    unanswered = walk.stops.size.with_noun("stop has", "stops have")
     ui.text("{unanswered} no answer yet, which may cost you an extra trip.")
     blank_line()
     if offer(:char('y'), "end it anyway") { state.go_to_panel() }

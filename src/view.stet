@@ -7,7 +7,6 @@ import extra/tui { Frame, Run, Style }
 import ./app { App, Proposal, Question, Screen, Walk }
 import ./drawing { Window }
 import ./house { Outline, Spot }
-import ./planner
 import ./survey { Breaker, Lamp, OutletId, Round, Verdict }
 import ./wording
 

@@ -119,3 +119,34 @@ test "an outlet that's sketched during a round joins the walk" {
   var sitting = in_flat()
   expect sitting.press("2\r{up}d1{right}o2").contains("Round 1: 3 stops left")
 }
+
+test "Space follows the tour, and ends at the panel" {
+  var sitting = in_flat()
+  expect sitting.press("2\r").contains("Next: Kitchen A")
+  expect sitting.press(" ").contains("Plug in the lamp.")
+  expect sitting.press("d l").contains("Next: Den C")
+  expect sitting.press(" l ").contains("That's the round.")
+  expect sitting.state.stage is :walking(walk) and walk.figure == at(1, 2)
+}
+
+test "a stop that's passed over comes up again at the end" {
+  var sitting = in_flat()
+  expect sitting.press("2\r  d d").contains("Next: Kitchen A")
+}
+
+test "a dotted trail leads through the door" {
+  screen = in_flat().press("2\r d l")
+  expect screen.contains("│ ●     │ · · ? │") and screen.contains("· ·Den  │")
+  expect screen.contains("│     @☼│       │")
+}
+
+test "the stairs lead to a stop on another floor" {
+  var sketch = flat()
+  sketch.add_room("Cellar", Outline.between(at(0, 0, -1), at(4, 4, -1)))
+  sketch.add_stairs(at(2, 2, -1))
+  sketch.place_panel(at(1, 2, -1))
+  var sitting = Sitting.new(Project { sketch, survey: Survey.new(4) })
+  expect sitting.press("2\r").contains("up the")
+  expect sitting.press("+").contains("Stand on stairs")
+  expect sitting.press("{right}+").contains("Ground floor")
+}
