@@ -101,7 +101,7 @@ pub fn Window.draw_rooms(self, edit frame: Frame, sketch: House) {
 
 // Draws the rooms' names, the stairs and the panel.
 pub fn Window.draw_contents(self, edit frame: Frame, sketch: House) {
-  obstacles = sketch.occupied_spots().filter(spot => @shows(spot))
+  obstacles = Set.of(sketch.occupied_spots())
   for room in sketch.rooms {
     if room.outline.floor == @floor { @draw_name(edit frame, room, obstacles) }
   }
@@ -114,23 +114,34 @@ pub fn Window.draw_contents(self, edit frame: Frame, sketch: House) {
   if sketch.panel is some(spot) { @put(edit frame, spot, "[]", Style { reverse: true }) }
 }
 
-// Centers the name on the part of the room that's in view, on the row where the least is in its
-// way.
-fn Window.draw_name(self, edit frame: Frame, room: Room, obstacles: [Spot]) {
-  outline = room.outline
-  (left, right) = (max(outline.left + 1, @left), min(outline.right - 1, @right))
-  (top, bottom) = (max(outline.top + 1, @top), min(outline.bottom - 1, @bottom))
-  if left > right or top > bottom { return }
+// A stretch of free floor along one row, including both ends.
+type Gap { y: Int, left: Int, right: Int }
 
-  columns = (right - left + 1) * 2
-  name = tui.truncate(room.name, columns)
-  width = tui.display_width(name)
-  start = left * 2 + (columns - width) / 2
-  in_the_way = obstacles.filter(spot => start - 2 < spot.x * 2 < start + width)
-  rows = List.filled_by(bottom - top + 1, row => top + row)
-  y = rows.min_by(y => (in_the_way.count(spot => spot.y == y), (2 * y - top - bottom).abs()))
-    else panic("the room has a row in view")
-  frame.put(start - @left * 2, y - @top, name, Style { italic: true })
+fn Gap.columns(self) -> Size { (@right - @left + 1) * 2 }
+
+// Puts the name on the free floor in view where most of it fits, and then nearest to the middle.
+fn Window.draw_name(self, edit frame: Frame, room: Room, obstacles: Set<Spot>) {
+  outline = room.outline
+  (top, bottom) = (max(outline.top + 1, @top), min(outline.bottom - 1, @bottom))
+  var gaps = List<Gap>()
+  for y in top..=bottom {
+    for x in max(outline.left + 1, @left)..=min(outline.right - 1, @right) {
+      if obstacles.has(Spot { x, y, floor: @floor }) { continue }
+      if edit gaps.last() is some(gap) and gap.y == y and gap.right == x - 1 {
+        gap.right = x
+      } else {
+        gaps.push(Gap { y, left: x, right: x })
+      }
+    }
+  }
+
+  // A name reads better with a space on each side.
+  wanted = tui.display_width(room.name) + 2
+  best =
+    gaps.min_by(gap => (-min(gap.columns(), wanted), (2 * gap.y - top - bottom).abs())) else return
+  name = tui.truncate(room.name, best.columns())
+  column = (best.left - @left) * 2 + (best.columns() - tui.display_width(name)) / 2
+  frame.put(column, best.y - @top, name, Style { italic: true })
 }
 
 // Draws each outlet as its letters.

@@ -48,3 +48,7 @@ test "the window always shows the focus" (before: Spot, focus: Spot, columns: u8
   previous = follow(none, flat(), before, width, height)
   expect follow(previous, flat(), focus, width, height).shows(focus)
 }
+
+test "a room's name makes way for what's in the room" {
+  expect drawn(flat(), follow(none, flat(), at(4, 2), 18, 5)).contains("│ []Kit…   Den  │")
+}
