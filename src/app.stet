@@ -27,6 +27,8 @@ pub data App {
   question: Question? = none,
   typed: Text = "",
   stage: Stage = :idle,
+  // The outlet whose retest she's being asked to confirm.
+  retesting: OutletId? = none,
   // These are worked out again each time the test screen opens, since the sketch may have changed.
   routes: Frozen<Routes>,
 }

@@ -40,3 +40,18 @@ fn outlet_summary(state: App, id: OutletId) {
     style: if survey.verdict(id) is :conflict { alarm } else { Style {} },
   )
 }
+
+fn retest_dialog(edit state: App, id: OutletId) {
+  survey = copy state.project.survey
+  ui.dialog("retest", "Retest {state.project.sketch.outlet_name(id)}?", width: :fixed(64), () => {
+    ui.text(wording.finding(survey, id), style: strong)
+    for answer in survey.answers_at(id) {
+      ui.text(wording.answer(survey, answer), style: Style { dim: answer.is_set_aside })
+    }
+
+    blank_line()
+    ui.text("A retest starts this outlet again. These answers stop counting, but stay on record.")
+    if offer(:char('y'), "set them aside, and retest") { state.confirm_retest() }
+    if offer(:escape, "leave them as they are") { state.retesting = none }
+  })
+}

@@ -1,7 +1,7 @@
 // Everything that's known about one house.
 import json { Json }
 import ./house { House }
-import ./survey { Survey }
+import ./survey { OutletId, Survey, Verdict }
 
 pub data Project { sketch: House, survey: Survey }
 
@@ -9,3 +9,8 @@ pub Project is Json { is_saved = true }
 
 // The owner is asked for the real number of breakers when she places the panel.
 pub fn Project.new() -> Project { Project { sketch: House.new(), survey: Survey.new(1) } }
+
+// Returns the outlets with this verdict.
+pub fn Project.outlets_that_are(self, verdict: Verdict) -> List<OutletId> {
+  @sketch.outlets.keys().filter(outlet => @survey.verdict(outlet) == verdict)
+}

@@ -113,5 +113,11 @@ pub fn App.erase(edit self) {
     return
   }
 
+  // Erasing it would hide its answers.
+  if thing is :outlet(id) and @project.survey.counted(id) > 0 {
+    @notice = "This outlet has answers. To erase it, first set them aside with a retest."
+    return
+  }
+
   @project.sketch.remove(thing)
 }

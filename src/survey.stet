@@ -39,6 +39,12 @@ pub type Survey {
   claim every method {
     every outlet: OutletId { keeps((old self).answers_at(outlet), @answers_at(outlet)) }
   }
+  // **Nothing is quietly dropped.** Only the owner's two commands make an answer stop counting.
+  claim every method except [take_back, retest] {
+    every outlet: OutletId {
+      @answers_at(outlet).starts_with((old self).answers_at(outlet))
+    }
+  }
 
 pub Survey is Json
 
@@ -76,6 +82,34 @@ pub fn Survey.record(edit self, outlet: OutletId, lamp: Lamp) {
 
   answer = Answer { round: @rounds.size - 1, lamp }
   @answers.get_or_insert(outlet, []).push(answer)
+}
+
+// Sets aside the outlet's last answer that counts, but only if it was given in the latest round.
+pub fn Survey.take_back(edit self, outlet: OutletId) {
+  claim @counted(outlet) >= (old self).counted(outlet) - 1
+  claim every other: OutletId {
+    other == outlet or @answers_at(other) == (old self).answers_at(other)
+  }
+
+  edit given = @answers.get(outlet) else return
+  index = given.find_last_where(answer => not answer.is_set_aside) else return
+  if given[index].round == @rounds.size - 1 { given[index].is_set_aside = true }
+}
+
+// Sets aside all of the outlet's answers, since there's no telling which of them was wrong.
+pub fn Survey.retest(edit self, outlet: OutletId) {
+  claim every answer in @answers_at(outlet) { answer.is_set_aside }
+  claim every other: OutletId {
+    other == outlet or @answers_at(other) == (old self).answers_at(other)
+  }
+
+  edit given = @answers.get(outlet) else return
+  for edit answer in given { answer.is_set_aside = true }
+}
+
+// Returns how many of the outlet's answers count.
+pub fn Survey.counted(self, outlet: OutletId) -> Size {
+  @answers_at(outlet).count(answer => not answer.is_set_aside)
 }
 
 // Returns the last answer that counts at this outlet, if it was given in the latest round.

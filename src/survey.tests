@@ -39,3 +39,20 @@ test "a breaker that's counted later was on in the earlier rounds" {
   survey.set_breaker_count(3)
   expect survey.suspects(0) == [:breaker(3), :elsewhere]
 }
+
+test "an answer can be taken back only in its own round, and stays in the record" {
+  var survey = surveyed(4, [([1, 2], :dark), ([1, 3], :lit)])
+  survey.record(0, :dark)
+  survey.take_back(0)
+  expect survey.verdict(0) == :assigned(2) and survey.latest_lamp(0) == :lit
+  survey.take_back(0)
+  survey.take_back(0)
+  expect survey.candidates(0) == [1, 2] and survey.latest_lamp(0) is none
+  expect survey.answers_at(0).map(answer => answer.is_set_aside) == [false, true, true]
+}
+
+test "a retest starts an outlet again, and keeps its old answers" {
+  var survey = surveyed(2, [([1], :dark), ([1], :lit)])
+  survey.retest(0)
+  expect survey.candidates(0) == [1, 2] and survey.answers_at(0).size == 2
+}

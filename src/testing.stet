@@ -18,7 +18,7 @@ pub fn App.stops(self, round: Round) -> List<OutletId> {
 }
 
 pub fn App.current_round(self) -> Round {
-  @project.survey.rounds.last() else panic("a walk begins by starting a round")
+  @project.survey.rounds.last() else panic("walks and answers come after a round has started")
 }
 
 fn App.panel_spot(self) -> Spot { @project.sketch.panel else panic("testing needs a panel") }
@@ -152,9 +152,37 @@ pub fn App.answer(edit self, lamp: Lamp) {
   @after_change_at(outlet)
 }
 
+pub fn App.take_back(edit self) {
+  if @outlet_underfoot() is some(outlet) and @project.survey.latest_lamp(outlet) is not none {
+    @project.survey.take_back(outlet)
+    @after_change_at(outlet)
+  } else {
+    @notice = "Stand on an outlet that you've answered in this round."
+  }
+}
+
+pub fn App.ask_to_retest(edit self, spot: Spot) {
+  if @project.sketch.outlet_at(spot) is some(outlet) and @project.survey.counted(outlet) > 0 {
+    @retesting = outlet
+  } else {
+    @notice = "There are no answers here to retest."
+  }
+}
+
+pub fn App.confirm_retest(edit self) {
+  outlet = @retesting.take() else return
+  @project.survey.retest(outlet)
+  @after_change_at(outlet)
+}
+
 // Brings the walk up to date, and says what's now known about the outlet.
 fn App.after_change_at(edit self, outlet: OutletId) {
-  if edit @stage is :walking(walk) { walk.stops.retain(stop => stop != outlet) }
+  is_stop = planner.is_worth_visiting(@project.survey, outlet, @current_round())
+  if edit @stage is :walking(walk) {
+    walk.stops.retain(stop => stop != outlet)
+    if is_stop { walk.stops.insert(0, outlet) }
+  }
+
   @notice = "{@project.sketch.outlet_name(outlet)}: {wording.finding(@project.survey, outlet)}"
 }
 

@@ -125,6 +125,8 @@ fn walk_sidebar(edit state: App, walk: Walk) {
   if offer(:char(' '), "go to the next stop") { state.go_on() }
   if offer(:char('l'), "the lamp is lit  ☼") { state.answer(:lit) }
   if offer(:char('d'), "the lamp is dark ●") { state.answer(:dark) }
+  if offer(:char('u'), "take that answer back") { state.take_back() }
+  if offer(:char('r'), "review, and retest") { state.ask_to_retest(walk.figure) }
   if offer(:enter, "end the round") { state.end_round() }
 }
 

@@ -7,6 +7,7 @@ import extra/tui { Frame, Run, Style }
 import ./app { App, Proposal, Question, Screen, Walk }
 import ./drawing { Window }
 import ./house { Outline, Spot }
+import ./project { Project }
 import ./survey { Breaker, Lamp, OutletId, Round, Verdict }
 import ./wording
 
@@ -30,6 +31,7 @@ pub fn show(edit state: App) {
     :test => test_screen(edit state)
   }
 
+  if state.retesting is some(id) { retest_dialog(edit state, id) }
   ui.label(if state.question is none { state.notice } else { "" }, style: attention)
   if not state.save_problem.is_empty() { ui.label("NOT SAVED: {state.save_problem}", style: alarm) }
   ui.label(wording.caution, style: faint)
@@ -44,7 +46,18 @@ fn screen_tabs(edit state: App) {
 
     ui.label(" q Quit")
     if ui.is_pressed(:char('q')) { ui.quit() }
+    ui.spacer()
+    progress(state.project)
   })
+}
+
+// This is on every screen, so a contradiction can't go unnoticed.
+fn progress(current: Project) {
+  total = current.sketch.outlets.size
+  conflicts = current.outlets_that_are(:conflict).size
+  assigned = total - conflicts - current.outlets_that_are(:open).size
+  if conflicts > 0 { ui.label("{conflicts} to retest  ", style: alarm) }
+  if total > 0 { ui.label("{assigned}/{total} mapped") }
 }
 
 // Shows the floor that the focus is on, with `draw` adding to its walls.

@@ -1,4 +1,3 @@
-import ./project { Project }
 import ./samples { at, flat }
 import ./survey { Survey }
 import ./typing { Sitting, down, escape, left, right, up }
@@ -149,4 +148,30 @@ test "the stairs lead to a stop on another floor" {
   expect sitting.press("2\r").contains("up the")
   expect sitting.press("+").contains("Stand on stairs")
   expect sitting.press("{right}+").contains("Ground floor")
+}
+
+test "a slip of the finger can be taken back, which makes the outlet a stop again" {
+  var sitting = in_flat()
+  expect sitting.press("2\r u").contains("Stand on an outlet that you've answered")
+  expect sitting.press("dl").contains("1 to retest")
+  expect not sitting.press("u").contains("to retest")
+  expect sitting.press("u").contains("Round 1: 3 stops left")
+}
+
+test "contradictory answers are shown, and count until she confirms a retest" {
+  var sitting = in_flat()
+  review = sitting.press("2\r dlr")
+  expect review.contains("Round 1: dark with 1, 2 off")
+    and review.contains("Round 1: lit with 1, 2 off")
+  expect sitting.press(escape).contains("1 to retest")
+  expect sitting.press("ry").contains("Kitchen A: Could be 1-4.")
+  expect sitting.press("lr").contains("Round 1 (set aside): dark with 1, 2 off")
+}
+
+test "an outlet can't be erased while it has answers that count" {
+  var sitting = in_flat()
+  expect sitting.press("2\r dl1{up}x").contains("This outlet has answers.")
+  _ = sitting.press("2ry1x")
+  expect not sitting.state.project.sketch.outlets.has(0)
+  expect sitting.state.project.survey.answers_at(0).size == 2
 }

@@ -1,5 +1,5 @@
 // Words that the screen and the printed directory share.
-import ./survey { Breaker, OutletId, Survey }
+import ./survey { Answer, Breaker, OutletId, Survey }
 
 // This is on every screen and every printout. A dark lamp only shows that the lamp was dark.
 pub const caution = "These are lamp test results only. Treat all wiring as live."
@@ -46,4 +46,9 @@ pub fn finding(survey: Survey, outlet: OutletId) -> Text {
     :conflict if suspects.has(:elsewhere) => "Never went dark. It may be on another panel."
     :conflict => "No breaker fits all of its answers."
   }
+}
+
+pub fn answer(survey: Survey, given: Answer) -> Text {
+  mark = if given.is_set_aside { " (set aside)" } else { "" }
+  "Round {given.round + 1}{mark}: {given.lamp.name} with {numbers(survey.rounds[given.round].off)} off"
 }
