@@ -12,6 +12,7 @@ import ./wording
 pub table Screen | key: Char | title: Str {
   sketch         | '1'       | "Sketch"
   test           | '2'       | "Test"
+  plan           | '3'       | "Plan"
 }
 
 pub data App {
@@ -53,5 +54,18 @@ pub fn App.move_cursor(edit self, right: Int, down: Int, floors_up: Int) {
   match @cursor.moved(right, down, floors_up) {
     some(spot) => @cursor = spot
     none => @notice = "The sheet ends here."
+  }
+}
+
+// Goes through the outlets in turn, beginning with any that need a retest.
+pub fn App.select_next_outlet(edit self) {
+  conflicts = @project.outlets_that_are(:conflict)
+  order = conflicts + @project.sketch.outlets.keys().filter(outlet => not conflicts.has(outlet))
+  spots = order.map(outlet => @project.sketch.outlets[outlet].at)
+  if spots.is_empty() { return }
+  @cursor = if spots.find(@cursor) is some(index) {
+    spots[(index + 1) % spots.size]
+  } else {
+    spots[0]
   }
 }

@@ -125,11 +125,16 @@ pub fn tag(id: OutletId) -> Text {
   if id < 26 { "{letter}" } else { "{tag(id / 26 - 1)}{letter}" }
 }
 
+// An outlet has no room while that's being drawn again.
+pub fn House.room_name_of(self, id: OutletId) -> Str {
+  if @room_at(@outlets[id].at) is some(room) { room.name[..] } else { "Outlet" }
+}
+
 // Returns a name such as "Kitchen C (by the sink)".
 pub fn House.outlet_name(self, id: OutletId) -> Text {
-  outlet = @outlets[id]
-  place = if @room_at(outlet.at) is some(room) { room.name[..] } else { "Outlet" }
-  if outlet.note.is_empty() { "{place} {tag(id)}" } else { "{place} {tag(id)} ({outlet.note})" }
+  note = @outlets[id].note
+  name = "{@room_name_of(id)} {tag(id)}"
+  if note.is_empty() { name } else { "{name} ({note})" }
 }
 
 pub fn House.check_outline(self, outline: Outline) {

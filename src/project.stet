@@ -1,7 +1,7 @@
 // Everything that's known about one house.
 import json { Json }
 import ./house { House }
-import ./survey { OutletId, Survey, Verdict }
+import ./survey { Breaker, OutletId, Survey, Verdict }
 
 pub data Project { sketch: House, survey: Survey }
 
@@ -13,4 +13,17 @@ pub fn Project.new() -> Project { Project { sketch: House.new(), survey: Survey.
 // Returns the outlets with this verdict.
 pub fn Project.outlets_that_are(self, verdict: Verdict) -> List<OutletId> {
   @sketch.outlets.keys().filter(outlet => @survey.verdict(outlet) == verdict)
+}
+
+pub data Circuit { breaker: Breaker, outlets: List<OutletId> }
+
+// Returns each of the panel's breakers in order, with the outlets that are assigned to it.
+pub fn Project.circuits(self) -> List<Circuit> {
+  var circuits =
+    List.filled_by(@survey.breaker_count, index => Circuit { breaker: index + 1, outlets: [] })
+  for outlet, _ in @sketch.outlets {
+    if @survey.verdict(outlet) is :assigned(breaker) { circuits[breaker - 1].outlets.push(outlet) }
+  }
+
+  circuits
 }

@@ -96,10 +96,18 @@ fn App.sketch_problem(self) -> (Text, Spot)? {
 pub fn App.go_to_panel(edit self) {
   match planner.propose(@project.survey, @project.sketch.outlets.keys()) {
     some(round) => @stage = :at_panel(Proposal { round })
-    none => {
-      (@stage, @screen) = (:idle, :sketch)
-      @notice = "No outlet needs another round. Remember to switch your breakers back on."
-    }
+    none => @show_results()
+  }
+}
+
+fn App.show_results(edit self) {
+  (@stage, @screen) = (:idle, :plan)
+  if @project.outlets_that_are(:conflict).first() is some(outlet) {
+    @cursor = @project.sketch.outlets[outlet].at
+    @notice = "Switch your breakers back on. No breaker fits this outlet: press r to retest it."
+  } else {
+    @cursor = @panel_spot()
+    @notice = "Every outlet is mapped. Switch your breakers back on."
   }
 }
 

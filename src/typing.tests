@@ -3,6 +3,7 @@ import extra/term_ui as ui
 import extra/tui { Frame }
 import ./app { App }
 import ./project { Project }
+import ./survey { Feed }
 import ./view
 
 pub const up = "\x1b[A"
@@ -26,4 +27,23 @@ pub fn Sitting.frame(edit self) -> Frame {
 pub fn Sitting.press(edit self, keys: Str) -> Text {
   @session.send_keys(keys, uses_alt: false)
   @frame().text()
+}
+
+// Does as the screen says until there are no more rounds, in a house whose outlets really have
+// these feeds. Returns the last screen.
+pub fn Sitting.follow_rounds(edit self, wiring: [Feed]) -> Text {
+  while @state.stage is :at_panel(proposal) {
+    off = copy proposal.round.off
+    _ = @press("\r")
+    while @state.stage is :walking(walk) and not walk.stops.is_empty() {
+      _ = @press(" ")
+      feed = wiring[@state.outlet_underfoot() else panic("Space leads to an outlet")]
+      is_dark = feed is :nothing or off.any(breaker => feed == :breaker(breaker))
+      _ = @press(if is_dark { "d" } else { "l" })
+    }
+
+    _ = @press("\r")
+  }
+
+  @press("")
 }

@@ -1,6 +1,6 @@
 // What the screen shows, and what each key does. The view runs several times for each key, so the
 // project is changed only inside a handler, such as `if ui.is_pressed(…)`.
-part outlet_view, sketch_view, testing_view
+part outlet_view, plan_view, sketch_view, testing_view
 
 import extra/term_ui as ui
 import extra/tui { Frame, Run, Style }
@@ -29,6 +29,7 @@ pub fn show(edit state: App) {
   match state.screen {
     :sketch => sketch_screen(edit state)
     :test => test_screen(edit state)
+    :plan => plan_screen(edit state)
   }
 
   if state.retesting is some(id) { retest_dialog(edit state, id) }

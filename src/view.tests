@@ -175,3 +175,39 @@ test "an outlet can't be erased while it has answers that count" {
   expect not sitting.state.project.sketch.outlets.has(0)
   expect sitting.state.project.survey.answers_at(0).size == 2
 }
+
+fn after_mapping(wiring: [survey.Feed]) -> Sitting {
+  var sitting = in_flat()
+  _ = sitting.press("2")
+  _ = sitting.follow_rounds(wiring)
+  sitting
+}
+
+test "the last round ends in a plan, with each outlet in its breaker's color" {
+  var sitting = after_mapping([:breaker(2), :breaker(4), :breaker(2)])
+  screen = sitting.press("")
+  expect screen.contains("Every outlet is mapped.") and screen.contains("3/3 mapped")
+  expect screen.contains(" 2 Kitchen, Den") and screen.contains(" 4 Kitchen")
+
+  chips =
+    sitting.frame().runs().flat_map(row => row.filter(run => run.style.background is not :usual))
+  expect chips.count(chip => chip == breaker_mark(2)) == 3  // two outlets and the legend
+  expect chips.count(chip => chip == breaker_mark(4)) == 2
+  expect breaker_color(2) != breaker_color(4)
+}
+
+test "an outlet that's never lit or never dark gets no breaker, and can be retested alone" {
+  (feed, reason) =
+    each((survey.Feed.nothing, "Never lit."), (survey.Feed.elsewhere, "Never went dark."))
+  var sitting = after_mapping([:breaker(2), feed, :breaker(2)])
+  screen = sitting.press("")
+  expect screen.contains("1 to retest  2/3 mapped") and screen.contains(reason)
+  expect sitting.press("ry2").contains("Then visit 1 outlet.")
+  expect sitting.follow_rounds([:breaker(2), :breaker(3), :breaker(2)]).contains("3/3 mapped")
+}
+
+test "Space on the plan goes to the conflicts first, and then to each other outlet" {
+  var sitting = after_mapping([:breaker(1), :breaker(1), :nothing])
+  expect sitting.press("{left} ").contains("Den C")
+  expect sitting.press(" ").contains("Kitchen A") and sitting.press(" ").contains("Kitchen B")
+}

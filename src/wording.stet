@@ -1,4 +1,5 @@
 // Words that the screen and the printed directory share.
+import ./house { House }
 import ./survey { Answer, Breaker, OutletId, Survey }
 
 // This is on every screen and every printout. A dark lamp only shows that the lamp was dark.
@@ -51,4 +52,11 @@ pub fn finding(survey: Survey, outlet: OutletId) -> Text {
 pub fn answer(survey: Survey, given: Answer) -> Text {
   mark = if given.is_set_aside { " (set aside)" } else { "" }
   "Round {given.round + 1}{mark}: {given.lamp.name} with {numbers(survey.rounds[given.round].off)} off"
+}
+
+// Names each room that has any of these outlets, once.
+pub fn rooms(sketch: House, outlets: [OutletId]) -> Text {
+  var names = List<Text>()
+  for outlet in outlets { names.push_unique(sketch.room_name_of(outlet)) }
+  names.join(", ")
 }
