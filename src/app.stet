@@ -1,6 +1,7 @@
 // The state of the interface, and what the owner can do to it. It uses no ports.
 part sketching, testing
 
+import ./directory
 import ./drawing { Window }
 import ./house { Outline, Refusal, Spot }
 import ./planner
@@ -13,6 +14,7 @@ pub table Screen | key: Char | title: Str {
   sketch         | '1'       | "Sketch"
   test           | '2'       | "Test"
   plan           | '3'       | "Plan"
+  directory      | '4'       | "Directory"
 }
 
 pub data App {
@@ -30,6 +32,9 @@ pub data App {
   stage: Stage = :idle,
   // The outlet whose retest she's being asked to confirm.
   retesting: OutletId? = none,
+  // This is written when its screen opens, since nothing can change while that's shown.
+  directory: Text = "",
+  is_printout_wanted: Bool = false,
   // These are worked out again each time the test screen opens, since the sketch may have changed.
   routes: Frozen<Routes>,
 }
@@ -45,6 +50,7 @@ pub fn App.new(take project: Project) -> App {
 pub fn App.open(edit self, screen: Screen) {
   if screen == @screen { return }
   @cancel()
+  if screen is :directory { @directory = directory.text(@project) }
   if screen is :test { @open_testing() } else { @screen = screen }
 }
 

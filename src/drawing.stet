@@ -5,9 +5,8 @@ import ./house { Floor, House, Outline, Room, Spot }
 // The cells that a frame shows, including all four edges.
 pub data Window { floor: Floor, left: Int, top: Int, right: Int, bottom: Int }
 
-// Returns the smallest window that shows every room on every floor, so that floors line up.
-pub fn Window.around(sketch: House, floor: Floor) -> Window? {
-  outlines = sketch.rooms.map(room => room.outline)
+// Returns the smallest window that shows all of these outlines.
+pub fn Window.around(outlines: [Outline], floor: Floor) -> Window? {
   Window {
     floor,
     left: try outlines.map(outline => outline.left).min(),
@@ -21,7 +20,9 @@ pub fn Window.around(sketch: House, floor: Floor) -> Window? {
 // show the focus and, if there's room, the whole house.
 pub fn follow(previous: Window?, sketch: House, focus: Spot, columns: Size, rows: Size) -> Window {
   (width, height) = (columns / 2, rows)
-  all = Window.around(sketch, focus.floor)
+
+  // This takes in the rooms on every floor, so that the window stays put on the stairs.
+  all = Window.around(sketch.rooms.map(room => room.outline), focus.floor)
     else Window { floor: focus.floor, left: -1, top: -1, right: width - 2, bottom: height - 2 }
   left = scrolled(previous?.left, width, all.left, all.right, focus.x)
   top = scrolled(previous?.top, height, all.top, all.bottom, focus.y)

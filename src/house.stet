@@ -130,12 +130,13 @@ pub fn House.room_name_of(self, id: OutletId) -> Str {
   if @room_at(@outlets[id].at) is some(room) { room.name[..] } else { "Outlet" }
 }
 
-// Returns a name such as "Kitchen C (by the sink)".
-pub fn House.outlet_name(self, id: OutletId) -> Text {
+pub fn House.tag_and_note(self, id: OutletId) -> Text {
   note = @outlets[id].note
-  name = "{@room_name_of(id)} {tag(id)}"
-  if note.is_empty() { name } else { "{name} ({note})" }
+  if note.is_empty() { tag(id) } else { "{tag(id)} ({note})" }
 }
+
+// Returns a name such as "Kitchen C (by the sink)".
+pub fn House.outlet_name(self, id: OutletId) -> Text { "{@room_name_of(id)} {@tag_and_note(id)}" }
 
 pub fn House.check_outline(self, outline: Outline) {
   if outline.right - outline.left < 2 or outline.bottom - outline.top < 2 { fail Refusal.too_small }

@@ -1,4 +1,4 @@
-// breakers FILE
+// breakers [--print] FILE
 //
 // Maps a home's outlets to its circuit breakers. The work is saved in FILE as it changes, and if
 // FILE is already there, it carries on from that.
@@ -9,11 +9,15 @@ import system
 import terminal
 import extra/term_ui as ui
 import ./app { App }
+import ./directory
 import ./storage { Failure, ProjectFile }
 import ./view
 
 // Maps a home's outlets to its circuit breakers, and keeps the work in FILE.
-data Options { file: cli.File }
+data Options {
+  file: cli.File,
+  print: Bool,  // print the panel directory, and exit
+}
 
 Options is cli.Cli { file as "FILE" }
 
@@ -33,6 +37,21 @@ fn autosave(path: Path, edit state: State) {
   }
 }
 
+fn save_printout(house_path: Path, edit state: App) {
+  printout: Path = "panel-directory.txt"
+  {
+    if io.is_same_file(printout, house_path) {
+      state.notice = "That would overwrite your house. Use --print instead."
+      return
+    }
+
+    io.save(printout, state.directory)
+    state.notice = "Saved {directory.file_name} in the folder that you started from."
+  } catch e {
+    state.notice = "Can't save {e}"
+  }
+}
+
 fn run_on_screen(path: Path, edit state: State) -> ui.Ending {
   // Nothing uses Alt or the mouse, and without them a quick key after Esc isn't lost.
   options = ui.Options { uses_alt: false, uses_mouse: false }
@@ -40,6 +59,7 @@ fn run_on_screen(path: Path, edit state: State) -> ui.Ending {
     ui.run(edit state, options, (edit draft, edit provider) => with ui.View = edit provider {
       autosave(path, edit draft)  // This comes first, so that the screen shows how it went.
       view.show(edit draft.app)
+      if replace(edit draft.app.is_printout_wanted, false) { save_printout(path, edit draft.app) }
     })
   }) catch e {
     fail Failure { message: "can't use the terminal: {e}" }
@@ -73,7 +93,21 @@ fn run(path: Path) -> u8 {
   }
 }
 
+fn print_directory(path: Path) -> u8 {
+  {
+    if not io.exists(path) { fail io.error(path, :missing) }
+    io.write_stdout(directory.text(ProjectFile.open(path).saved))
+  } catch io.Error(e) {
+    fail Failure { message: "can't print the directory: {e}" }
+  }
+
+  0
+}
+
 fn main() -> u8 {
   options = cli.read<Options>("breakers") catch e { return cli.report(e) }
-  run(options.file.path()) catch e { io.report(1, "breakers: {system.unquoted_line(e.message)}") }
+  path = options.file.path()
+  (if options.print { print_directory(path) } else { run(path) }) catch e {
+    io.report(1, "breakers: {system.unquoted_line(e.message)}")
+  }
 }

@@ -129,3 +129,25 @@ test "it says so if there's no terminal" with scenarios {
     expect result.exit_code == 1 and result.stderr.contains("can't use the terminal")
   })
 }
+
+test "p and --print both give the directory" with scenarios {
+  scenarios.run(main, autostart: false, () => {
+    save_flat()
+    press(open_house(), "4p", "Saved panel-directory.txt")
+    printed = run_command("house.json --print")
+    expect printed.exit_code == 0 and printed.stdout.starts_with("PANEL DIRECTORY")
+    expect read_file(directory.file_name) == printed.stdout
+    expect run_command("missing.json --print").exit_code == 1
+  })
+}
+
+test "the directory isn't saved over the house" with scenarios {
+  scenarios.run(main, autostart: false, () => {
+    contents = storage.encode(Project.new())
+    write_file(directory.file_name, contents)
+    program = start_command(directory.file_name, has_terminal: true)
+    press(program, "", "Ground floor")
+    press(program, "4p", "That would overwrite your house.")
+    expect read_file(directory.file_name) == contents
+  })
+}

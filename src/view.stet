@@ -5,6 +5,7 @@ part outlet_view, plan_view, sketch_view, testing_view
 import extra/term_ui as ui
 import extra/tui { Frame, Run, Style }
 import ./app { App, Proposal, Question, Screen, Walk }
+import ./directory
 import ./drawing { Window }
 import ./house { Outline, Spot }
 import ./project { Project }
@@ -30,6 +31,7 @@ pub fn show(edit state: App) {
     :sketch => sketch_screen(edit state)
     :test => test_screen(edit state)
     :plan => plan_screen(edit state)
+    :directory => directory_screen(edit state)
   }
 
   if state.retesting is some(id) { retest_dialog(edit state, id) }
@@ -59,6 +61,18 @@ fn progress(current: Project) {
   assigned = total - conflicts - current.outlets_that_are(:open).size
   if conflicts > 0 { ui.label("{conflicts} to retest  ", style: alarm) }
   if total > 0 { ui.label("{assigned}/{total} mapped") }
+}
+
+fn directory_screen(edit state: App) {
+  lines = state.directory.lines().map(line => Text(line))
+  ui.scroll_list("directory", lines.size, row => ui.label(lines[row]))
+  ui.separator()
+  ui.row(gap: 3, () => {
+    hint("Arrows", "scroll")
+    if offer(:char('p'), "save as {directory.file_name}, to print") {
+      state.is_printout_wanted = true
+    }
+  })
 }
 
 // Shows the floor that the focus is on, with `draw` adding to its walls.
