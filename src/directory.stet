@@ -13,7 +13,7 @@ const page_columns = 79
 const entry_columns = 31
 
 pub fn text(current: Project) -> Text {
-  heading: List<Text> = ["PANEL DIRECTORY", wording.caution]
+  heading: List<Text> = ["PANEL DIRECTORY", wording.caution, tally(current)]
   sections = [
     heading,
     card(current),
@@ -24,6 +24,11 @@ pub fn text(current: Project) -> Text {
   ]
 
   sections.filter(lines => not lines.is_empty()).map(lines => lines.join("\n")).join("\n\n") + "\n"
+}
+
+fn tally(current: Project) -> Text {
+  total = current.sketch.outlets.size.with_noun("outlet", "outlets")
+  "Mapped: {current.assigned_count()} of {total}. Double-checked: {current.double_checked_count()}."
 }
 
 // Lays the breakers out as a panel does, with odd numbers on the left and even ones on the right.

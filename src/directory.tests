@@ -18,6 +18,7 @@ test "the directory lists each breaker's outlets, and shows where they are" {
   expect text(current) == """
     PANEL DIRECTORY
     These are lamp test results only. Treat all wiring as live.
+    Mapped: 3 of 3 outlets. Double-checked: 0.
 
     ┌─────────────────────────────────┬────┬────┬─────────────────────────────────┐
     │ Kitchen: A (behind the          │  1 │  2 │ Den: C                          │

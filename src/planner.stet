@@ -20,11 +20,45 @@ pub fn propose(survey: Survey, outlets: [OutletId]) -> Round? {
   Round { off }
 }
 
+// Returns a round that tells assigned breakers from their rivals, or none if they have none.
+//
+// Halving leaves no answer to spare, so a wrong one leads to a wrong breaker and not to a
+// contradiction. Rivals differ in one round, so most are told apart by switching off the breakers
+// that have been off an odd number of times, as a parity bit would.
+pub fn propose_check(survey: Survey, outlets: [OutletId]) -> Round? {
+  var doubts = Set<(Feed, Feed)>()
+  for outlet in outlets {
+    :assigned(breaker) = survey.verdict(outlet) else continue
+    for rival in survey.rivals(outlet) { doubts.add((:breaker(breaker), rival)) }
+  }
+
+  if doubts.is_empty() { return none }
+  var parity = List<Breaker>()
+  for breaker in 1..=survey.breaker_count {
+    if survey.rounds.count(round => round.off.has(breaker)) % 2 == 1 { parity.push(breaker) }
+  }
+
+  // The second part of the cost leaves a breaker on if switching it off would add nothing.
+  off = improve(parity, survey.breaker_count, group => {
+    (doubts.count(((assigned, rival)) => assigned.lamp(group) == rival.lamp(group)), group.size)
+  })
+
+  Round { off, is_check: true }
+}
+
 // Returns whether an answer at this outlet in this round would rule something out.
 pub fn is_worth_visiting(survey: Survey, outlet: OutletId, round: Round) -> Bool {
-  if survey.verdict(outlet) is not :open { return false }
-  suspects = survey.suspects(outlet)
-  0 < dark_count(suspects, round.off) < suspects.size
+  match survey.verdict(outlet) {
+    :open => {
+      suspects = survey.suspects(outlet)
+      0 < dark_count(suspects, round.off) < suspects.size
+    }
+    :assigned(breaker) => {
+      expected = Feed.breaker(breaker).lamp(round.off)
+      round.is_check and survey.rivals(outlet).any(rival => rival.lamp(round.off) != expected)
+    }
+    :conflict => false
+  }
 }
 
 fn dark_count(suspects: [Feed], off: [Breaker]) -> Size {

@@ -95,3 +95,48 @@ test "it finishes the job after any rounds of the owner's own, with any outlets 
 
   _ = finish(edit survey, wiring)
 }
+
+// Follows the check rounds to the end, and returns how many there were.
+fn check(edit survey: Survey, wiring: [Feed]) -> Int {
+  var count = 0
+  while propose_check(survey, outlets(wiring)) is some(round) {
+    survey.start_round(round)
+    stops = outlets(wiring).filter(outlet => is_worth_visiting(survey, outlet, round))
+    expect not stops.is_empty()
+    for outlet in stops { survey.record(outlet, lamp_at(wiring[outlet], round.off)) }
+    count += 1
+  }
+
+  count
+}
+
+test "any panel is double-checked in three more rounds at most" {
+  for breaker_count in 1..=99 {
+    wiring = every_feed(breaker_count)[2..]
+    var survey = Survey.new(breaker_count)
+    _ = finish(edit survey, wiring)
+    expect check(edit survey, wiring) <= 3
+    expect outlets(wiring).all(outlet => survey.is_double_checked(outlet))
+  }
+}
+
+test "a wrong answer in any round becomes a conflict at its outlet, and nowhere else" {
+  wiring = every_feed(20)
+  (slipped_outlet, slipped_round) = (each(2..22), each(0..4))
+  var survey = Survey.new(20)
+  while propose(survey, outlets(wiring)) is some(round) {
+    survey.start_round(round)
+    for outlet, feed in wiring {
+      if not is_worth_visiting(survey, outlet, round) { continue }
+      is_slip = outlet == slipped_outlet and survey.rounds.size - 1 == slipped_round
+      is_dark = (lamp_at(feed, round.off) is :dark) != is_slip
+      survey.record(outlet, if is_dark { :dark } else { :lit })
+    }
+  }
+
+  _ = check(edit survey, wiring)
+  for outlet, feed in wiring {
+    expect survey.verdict(outlet)
+      == if outlet == slipped_outlet { :conflict } else { right_verdict(feed) }
+  }
+}

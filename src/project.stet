@@ -15,6 +15,14 @@ pub fn Project.outlets_that_are(self, verdict: Verdict) -> List<OutletId> {
   @sketch.outlets.keys().filter(outlet => @survey.verdict(outlet) == verdict)
 }
 
+pub fn Project.assigned_count(self) -> Size {
+  @sketch.outlets.count((outlet, _) => @survey.verdict(outlet) is :assigned(_))
+}
+
+pub fn Project.double_checked_count(self) -> Size {
+  @sketch.outlets.count((outlet, _) => @survey.is_double_checked(outlet))
+}
+
 pub data Circuit { breaker: Breaker, outlets: List<OutletId> }
 
 // Returns each of the panel's breakers in order, with the outlets that are assigned to it.

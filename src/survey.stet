@@ -14,8 +14,9 @@ pub type Feed =
   | nothing    // It's dark whatever the panel does.
   | elsewhere  // It's lit whatever the panel does.
 
-// The breakers in `off` are switched off together, and all the others are on.
-pub data Round { off: List<Breaker> }
+// The breakers in `off` are switched off together, and all the others are on. A check round
+// revisits outlets that are already assigned, to catch a wrong answer.
+pub data Round { off: List<Breaker>, is_check: Bool = false }
 
 // `round` is a position in the survey's rounds.
 pub data Answer { round: Size, lamp: Lamp, is_set_aside: Bool = false }
@@ -178,6 +179,34 @@ pub fn Survey.verdict(self, outlet: OutletId) -> Verdict {
   }
 }
 
+// Returns the feeds that would fit if just one of the outlet's answers were wrong.
+pub fn Survey.rivals(self, outlet: OutletId) -> List<Feed> {
+  claim every breaker: Breaker {
+    if breaker <= @breaker_count and @misses(outlet, :breaker(breaker)) == 1 {
+      result.has(:breaker(breaker))
+    }
+  }
+
+  var feeds: List<Feed> = [:nothing, :elsewhere]
+  for number in 1..@breaker_count + 1 {
+    invariant every breaker: Breaker { breaker >= number or feeds.has(:breaker(breaker)) }
+
+    feeds.push(:breaker(number))
+  }
+
+  feeds.filter(feed => @misses(outlet, feed) == 1)
+}
+
+fn Survey.misses(self, outlet: OutletId, feed: Feed) -> Size {
+  @answers_at(outlet).count(answer => {
+    not answer.is_set_aside and answer.lamp != feed.lamp(@rounds[answer.round].off)
+  })
+}
+
+pub fn Survey.is_double_checked(self, outlet: OutletId) -> Bool {
+  @verdict(outlet) is :assigned(_) and @rivals(outlet).is_empty()
+}
+
 // The panel has this breaker, and the lamp was dark just when it was off.
 spec fn Survey.explains(self, outlet: OutletId, breaker: Breaker) -> Bool {
   breaker <= @breaker_count and every answer in @answers_at(outlet) {
@@ -198,4 +227,16 @@ spec fn Survey.has_seen(self, outlet: OutletId, lamp: Lamp) -> Bool {
 pub proof fn true_answers_never_mislead(survey: Survey, outlet: OutletId, actual: Breaker) {
   require survey.explains(outlet, actual)
   claim survey.verdict(outlet) == :open or survey.verdict(outlet) == :assigned(actual)
+}
+
+// **One slip can't hide.** A double-checked outlet has the right breaker, even if she got one of
+// her answers there wrong.
+pub proof fn one_slip_never_misleads(survey: Survey, outlet: OutletId, actual: Breaker) {
+  require actual <= survey.breaker_count and survey.is_double_checked(outlet)
+  require survey.answers_at(outlet).count(answer => {
+    not answer.is_set_aside
+      and (answer.lamp is :dark) != survey.rounds[answer.round].off.has(actual)
+  }) <= 1
+
+  claim survey.verdict(outlet) == :assigned(actual)
 }

@@ -5,16 +5,32 @@ part of app
 // panel. A stage isn't saved, since the breakers may have been switched back on between sittings.
 pub type Stage = idle | at_panel(Proposal) | walking(Walk)
 
-// `selected` is the position of a breaker, counted from 0.
+// `selected` is the position of a breaker, counted from 0. A proposal that she changed or asked
+// for is kept while she looks at other screens, and any other is worked out again.
 pub data Proposal { round: Round, selected: Size = 0, is_her_own: Bool = false }
 
 // `stops` has the outlets that are still to be visited, in the order that's suggested.
 pub data Walk { figure: Spot, stops: List<OutletId>, is_confirming_end: Bool = false }
 
 // Returns the outlets where an answer in this round would tell her something.
-pub fn App.stops(self, round: Round) -> List<OutletId> {
+pub fn App.useful_outlets(self, round: Round) -> List<OutletId> {
   outlets = @project.sketch.outlets.keys()
   outlets.filter(outlet => planner.is_worth_visiting(@project.survey, outlet, round))
+}
+
+// Returns whether the outlet still needs a visit in the current round.
+fn App.is_stop(self, outlet: OutletId) -> Bool {
+  @project.survey.latest_lamp(outlet) is none
+    and planner.is_worth_visiting(@project.survey, outlet, @current_round())
+}
+
+fn App.stops(self) -> List<OutletId> {
+  @project.sketch.outlets.keys().filter(outlet => @is_stop(outlet))
+}
+
+// Returns whether this is just the current round, with stops left to visit.
+pub fn App.would_resume(self, round: Round) -> Bool {
+  @project.survey.rounds.last() == round and not @stops().is_empty()
 }
 
 pub fn App.current_round(self) -> Round {
@@ -43,7 +59,7 @@ pub fn App.open_testing(edit self) {
 
 // Plans the rest of the round's walk, which ends back at the panel.
 fn App.walk_from(edit self, figure: Spot) {
-  stops = @stops(@current_round())
+  stops = @stops()
   order = @routes.tour(figure, stops.map(id => @project.sketch.outlets[id].at), @panel_spot())
   @stage = :walking(Walk { figure, stops: order.map(position => stops[position]) })
 }
@@ -107,8 +123,22 @@ fn App.show_results(edit self) {
     @notice = "Switch your breakers back on. No breaker fits this outlet: press r to retest it."
   } else {
     @cursor = @panel_spot()
-    @notice = "Every outlet is mapped. Switch your breakers back on."
+    @notice = if @project.double_checked_count() == @project.sketch.outlets.size {
+      "Every outlet is mapped and double-checked. Switch your breakers back on."
+    } else {
+      "Every outlet is mapped. Press c to double-check, or switch your breakers on."
+    }
   }
+}
+
+pub fn App.propose_check(edit self) {
+  round = planner.propose_check(@project.survey, @project.sketch.outlets.keys()) else {
+    @notice = "No mapped outlet is waiting for a double-check."
+    return
+  }
+
+  @stage = :at_panel(Proposal { round, is_her_own: true })
+  @open_testing()
 }
 
 // Some breakers are tied together, or mustn't go off, so she has the last word on the group.
@@ -129,7 +159,7 @@ pub fn App.propose_last_round(edit self) {
 // She says that the panel matches the proposal. If that's how it was already, the round goes on.
 pub fn App.confirm_panel(edit self) {
   :at_panel(proposal) = @stage else return
-  if @project.survey.rounds.last() != proposal.round { @project.survey.start_round(proposal.round) }
+  if not @would_resume(proposal.round) { @project.survey.start_round(proposal.round) }
   @walk_from(@panel_spot())
 }
 
@@ -185,7 +215,7 @@ pub fn App.confirm_retest(edit self) {
 
 // Brings the walk up to date, and says what's now known about the outlet.
 fn App.after_change_at(edit self, outlet: OutletId) {
-  is_stop = planner.is_worth_visiting(@project.survey, outlet, @current_round())
+  is_stop = @is_stop(outlet)
   if edit @stage is :walking(walk) {
     walk.stops.retain(stop => stop != outlet)
     if is_stop { walk.stops.insert(0, outlet) }
@@ -196,7 +226,7 @@ fn App.after_change_at(edit self, outlet: OutletId) {
 
 // Asks first if there are stops that she hasn't answered.
 pub fn App.end_round(edit self) {
-  if @stops(@current_round()).is_empty() { return @go_to_panel() }
+  if @stops().is_empty() { return @go_to_panel() }
   @set_confirming_end(true)
 }
 

@@ -23,7 +23,7 @@ fn panel_screen(edit state: App, proposal: Proposal) {
       if edit state.stage is :at_panel(shown) { shown.selected = selected }
     })
 
-    sidebar(() => panel_sidebar(edit state, proposal.round))
+    sidebar(() => panel_sidebar(edit state, proposal))
   })
 }
 
@@ -35,13 +35,11 @@ fn breaker_switch(number: Int, is_off: Bool) {
   )
 }
 
-fn panel_sidebar(edit state: App, round: Round) {
-  rounds = state.project.survey.rounds
-  ui.label(
-    "Round {if rounds.last() == round { rounds.size } else { rounds.size + 1 }}",
-    style: strong,
-  )
-  ui.text("Then visit {state.stops(round).size.with_noun("outlet", "outlets")}.")
+fn panel_sidebar(edit state: App, proposal: Proposal) {
+  (round, rounds) = (proposal.round, state.project.survey.rounds)
+  number = if state.would_resume(round) { rounds.size } else { rounds.size + 1 }
+  ui.label("Round {number}{if round.is_check { ", a double-check" } else { "" }}", style: strong)
+  ui.text("Then visit {state.useful_outlets(round).size.with_noun("outlet", "outlets")}.")
   blank_line()
   ui.text("If a breaker has to stay on, or moves with another, flip it here to match your panel.")
   ui.spacer()
@@ -51,6 +49,7 @@ fn panel_sidebar(edit state: App, round: Round) {
     state.propose_last_round()
   }
 
+  if proposal.is_her_own and offer(:escape, "drop this setting") { state.go_to_panel() }
   if offer(:enter, "my panel matches") { state.confirm_panel() }
 }
 

@@ -58,9 +58,8 @@ fn screen_tabs(edit state: App) {
 fn progress(current: Project) {
   total = current.sketch.outlets.size
   conflicts = current.outlets_that_are(:conflict).size
-  assigned = total - conflicts - current.outlets_that_are(:open).size
   if conflicts > 0 { ui.label("{conflicts} to retest  ", style: alarm) }
-  if total > 0 { ui.label("{assigned}/{total} mapped") }
+  if total > 0 { ui.label("{current.assigned_count()}/{total} mapped") }
 }
 
 fn directory_screen(edit state: App) {

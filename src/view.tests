@@ -211,3 +211,35 @@ test "Space on the plan goes to the conflicts first, and then to each other outl
   expect sitting.press("{left} ").contains("Den C")
   expect sitting.press(" ").contains("Kitchen A") and sitting.press(" ").contains("Kitchen B")
 }
+
+// Presses c and follows the round, until there's nothing left to check.
+fn double_check(edit sitting: Sitting, wiring: [survey.Feed]) {
+  while sitting.press("c").contains("a double-check") and sitting.state.stage is :at_panel(_) {
+    _ = sitting.follow_rounds(wiring)
+  }
+}
+
+test "a double-check catches a wrong answer, and a retest puts it right" {
+  wiring: List<survey.Feed> = [:breaker(1), :breaker(4), :breaker(2)]
+  var sitting = in_flat()
+
+  // Kitchen A is really dark in the first round.
+  _ = sitting.press("2\r l l d\r")
+  expect sitting.follow_rounds(wiring).contains("Press c to double-check")
+  expect sitting.state.project.survey.verdict(0) == :assigned(3)
+
+  double_check(edit sitting, wiring)
+  expect sitting.state.project.outlets_that_are(:conflict) == [0]
+  _ = sitting.press("ry2")
+  _ = sitting.follow_rounds(wiring)
+  double_check(edit sitting, wiring)
+  expect sitting.press("2").contains("mapped and double-checked")
+  expect sitting.press(" ").contains("Breaker 1, double-checked.")
+}
+
+test "a double-check can be dropped at the panel" {
+  var sitting = after_mapping([:breaker(2), :breaker(4), :breaker(1)])
+  before = copy sitting.state.project
+  expect sitting.press("c{escape}").contains("Every outlet is mapped.")
+  expect sitting.state.project == before
+}

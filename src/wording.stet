@@ -38,6 +38,7 @@ pub fn finding(survey: Survey, outlet: OutletId) -> Text {
   suspects = survey.suspects(outlet)
   candidates = survey.candidates(outlet)
   match survey.verdict(outlet) {
+    :assigned(breaker) if survey.is_double_checked(outlet) => "Breaker {breaker}, double-checked."
     :assigned(breaker) => "Breaker {breaker}."
     :open if candidates.size > 1 => "Could be {numbers(candidates)}."
     :open if suspects.has(:nothing) => "Could be {numbers(candidates)}, but not yet seen lit."
