@@ -29,6 +29,8 @@ pub data App {
   tool: Tool = :free,
   question: Question? = none,
   typed: Text = "",
+  // The room that she's being asked whether to erase.
+  erasing: house.Room? = none,
   stage: Stage = :idle,
   // The outlet whose retest she's being asked to confirm.
   retesting: OutletId? = none,

@@ -66,8 +66,8 @@ const wall_glyphs: [Str; 16] = [
   "· ", "──", "─ ", "──", "│ ", "┌─", "┐ ", "┬─", "│ ", "└─", "┘ ", "┴─", "│ ", "├─", "┤ ", "┼─",
 ]
 
-// Draws the walls of these outlines, whatever floor they're on.
-pub fn Window.draw_walls(self, edit frame: Frame, outlines: [Outline], style: Style) {
+// Returns the cells that these outlines' walls would have on the window's floor, with their joins.
+fn Window.wall_cells(self, outlines: [Outline]) -> Map<Spot, u8> {
   var joins = Map<Spot, u8>()
   for outline in outlines {
     for x in outline.left..=outline.right {
@@ -87,7 +87,16 @@ pub fn Window.draw_walls(self, edit frame: Frame, outlines: [Outline], style: St
     }
   }
 
-  for spot, sides in joins { @put(edit frame, spot, wall_glyphs[sides], style) }
+  joins
+}
+
+pub fn Window.draw_walls(self, edit frame: Frame, outlines: [Outline], style: Style) {
+  for spot, sides in @wall_cells(outlines) { @put(edit frame, spot, wall_glyphs[sides], style) }
+}
+
+// Draws walls that can't be mistaken for real ones, even without color.
+pub fn Window.draw_dotted(self, edit frame: Frame, outlines: [Outline], style: Style) {
+  for spot, _ in @wall_cells(outlines) { @put(edit frame, spot, "·", style) }
 }
 
 pub fn outlines_on(sketch: House, floor: Int) -> List<Outline> {

@@ -75,7 +75,7 @@ fn outlet_record(state: App, id: OutletId) {
   outlet_summary(state, id)
   blank_line()
   for answer in survey.answers_at(id) {
-    ui.label(wording.answer(survey, answer), style: Style { dim: answer.is_set_aside })
+    ui.text(wording.answer(survey, answer), style: Style { dim: answer.is_set_aside })
   }
 }
 

@@ -14,6 +14,7 @@ fn sketch_screen(edit state: App) {
 
   if pressed_move() is some((right, down, floors_up)) { state.move_cursor(right, down, floors_up) }
   if state.question is some(question) { question_dialog(edit state, question) }
+  if state.erasing is some(room) { erase_dialog(edit state, room) }
 }
 
 fn draw_sketch(edit frame: Frame, window: Window, state: App) {
@@ -21,10 +22,7 @@ fn draw_sketch(edit frame: Frame, window: Window, state: App) {
 
   // The floors above and below show through, to line up the stairs.
   for floor in [window.floor - 1, window.floor + 1] {
-    window.draw_walls(edit frame, drawing.outlines_on(sketch, floor), Style {
-      color: :blue,
-      dim: true,
-    })
+    window.draw_dotted(edit frame, drawing.outlines_on(sketch, floor), faint)
   }
 
   window.draw_rooms(edit frame, sketch)
@@ -104,5 +102,14 @@ fn question_dialog(edit state: App, question: Question) {
     } else {
       ui.text(state.notice, style: attention)
     }
+  })
+}
+
+fn erase_dialog(edit state: App, room: house.Room) {
+  ui.dialog("erase", "Erase {room.name}?", () => {
+    ui.text("Its outlets stay where they are, so you can draw it again around them.")
+    blank_line()
+    if offer(:char('y'), "erase it") { state.confirm_erase() }
+    if offer(:escape, "keep it") { state.cancel() }
   })
 }

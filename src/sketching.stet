@@ -105,7 +105,7 @@ fn App.place_panel(edit self, typed_count: Str) -> Bool {
   false
 }
 
-pub fn App.cancel(edit self) { (@tool, @question) = (:free, none) }
+pub fn App.cancel(edit self) { (@tool, @question, @erasing) = (:free, none, none) }
 
 pub fn App.erase(edit self) {
   thing = @project.sketch.thing_at(@cursor) else {
@@ -119,5 +119,10 @@ pub fn App.erase(edit self) {
     return
   }
 
-  @project.sketch.remove(thing)
+  // A room is the one thing that takes more than a key to put back.
+  if thing is :room(room) { @erasing = room } else { @project.sketch.remove(thing) }
+}
+
+pub fn App.confirm_erase(edit self) {
+  if @erasing.take() is some(room) { @project.sketch.remove(:room(room)) }
 }

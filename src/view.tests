@@ -48,6 +48,17 @@ test "an outlet can be carried to another room, and erased" {
   expect sitting.state.project.sketch.outlets.keys() == [1, 2]
 }
 
+test "one x too many doesn't erase the room" {
+  var sitting = in_flat()
+  expect sitting.press("{up}xxx").contains("Erase Kitchen?")
+  _ = sitting.press(escape)
+  expect sitting.state.project.sketch.rooms.size == 2
+}
+
+test "the floor below shows through as dots" {
+  expect in_flat().press("+").contains("· · · · · · · · ·")
+}
+
 test "the cursor changes floors, but not while a room is being drawn" {
   var sitting = in_flat()
   expect sitting.press("+").contains("Upstairs")
@@ -59,8 +70,8 @@ test "the cursor changes floors, but not while a room is being drawn" {
 test "testing waits for a sketch that can be walked" {
   expect Sitting.new(Project.new()).press("2").contains("First sketch a room")
   expect in_flat().press("x2").contains("First press p")
-  expect in_flat().press("{right}x2").contains("The panel has to be inside a room.")
-  expect in_flat().press("{right.repeat(5)}x2").contains("to Outlet C. Move it into a room.")
+  expect in_flat().press("{right}xy2").contains("The panel has to be inside a room.")
+  expect in_flat().press("{right.repeat(5)}xy2").contains("to Outlet C. Move it into a room.")
 
   var sitting = in_flat()
   expect sitting.press("{right.repeat(3)}x2").contains("to Den C. Add a door or stairs.")
