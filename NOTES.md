@@ -11,13 +11,38 @@
   as 16 or 32, this costs one more round.
 - **What becomes of contradictory answers after a retest?** If they still counted, no breaker could
   ever fit. So the owner, and only she, can set them aside. They stay in the record and on show.
+- **Should the double-check be compulsory?** The fewest rounds leave no answer to spare, so a wrong
+  answer usually gives a wrong breaker and not a contradiction. Catching it costs one to three more
+  trips, so it's offered and not required. The directory says how many outlets have had it.
 
 ## Rules that must always hold
 1. An outlet is given a breaker only when that breaker, and no other, fits all my answers there.
 2. If my answers contradict each other, I'm shown them and asked to retest. No answer is ever
    erased, and none stops counting unless I say so.
 3. An answer is recorded against the breakers that I confirmed were off when I gave it.
-4. No trip is wasted: every stop on a walk tells me something, and a house takes as few rounds as
-   its panel allows.
-5. My work survives quitting or a crash, and a file that the program can't read is left alone.
+4. No trip is wasted: every stop on a walk tells me something, and if I follow the proposals, the
+   house takes as few rounds as its panel allows.
+5. My work survives quitting, and a crash loses only the last moment's keys. A file that the
+   program can't read, or that something else has changed, is left alone.
 6. Nothing on the screen or on paper tells me that wiring is safe to touch.
+
+## Other rules
+- A panel has breakers numbered from 1 to at most 99, and each outlet is taken to be on just one.
+- The sheet is 199 cells square, with two floors below the ground floor and five above.
+- Rooms are rectangles that may share walls. For an L, draw two and join them with doors.
+- Outlets, stairs and the panel stand on a room's floor, so an outdoor outlet needs a "room" too.
+- Testing opens only when the figure can walk from the panel to every outlet.
+- Outlets get letters in the order they're sketched, and a letter is never used again.
+- An outlet can't be erased while it has answers that count. Once they're set aside it can, and they
+  then stay in the file, though nothing shows them.
+- Erasing a room leaves what stood in it, and removes doors that no longer have a wall.
+- The number of breakers can be changed at any time. Added ones count as on in the earlier rounds,
+  and an outlet that only a removed one fitted needs a retest.
+- Any outlet can be answered during a walk, even a settled one. The same answer twice running in a
+  round is kept once, and the opposite answer is a contradiction until it's taken back.
+- Only an answer from the current round can be taken back. A retest sets aside all of an outlet's.
+- Each sitting's testing begins at the panel, since the breakers may have been switched meanwhile.
+- The walk is short but not always the shortest. A flight of stairs counts as 12 paces.
+- A change is saved within about a fifth of a second. If saving fails, the screen says so and it's
+  tried again. If it still fails on quitting, the work is printed as JSON and the exit code is 1.
+- `p` replaces any earlier panel-directory.txt.

@@ -49,6 +49,8 @@ pub fn Routes.trail(self, from: Spot, to: Spot) -> List<Spot>? {
 // Returns the paces to each of the goals, or none for one that can't be reached.
 pub fn Routes.distances(self, from: Spot, goals: [Spot]) -> List<Int?> {
   start = @nodes.get(from) else return List.filled(goals.size, none)
+
+  // allow(slow-guard): The loop is over a list of one start.
   paths = @network.shortest_paths([start], @paces)
   goals.map(goal => paths.cost(try @nodes.get(goal)))
 }

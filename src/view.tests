@@ -1,3 +1,4 @@
+import json
 import ./samples { at, flat }
 import ./survey { Survey }
 import ./typing { Sitting, down, escape, left, right, up }
@@ -253,4 +254,16 @@ test "a double-check can be dropped at the panel" {
   before = copy sitting.state.project
   expect sitting.press("c{escape}").contains("Every outlet is mapped.")
   expect sitting.state.project == before
+}
+
+const cottage: [u8] = embed "../examples/cottage.json"
+
+test "the example cottage is mapped in four rounds" {
+  breakers: List<Breaker> = [3, 3, 7, 3, 1, 2, 4, 1, 7, 9, 9, 7, 6, 10, 10, 12]
+  var sitting = Sitting.new(json.decode_saved<Project>(cottage))
+  _ = sitting.press("2")
+  _ = sitting.follow_rounds(breakers.map(breaker => survey.Feed.breaker(breaker)))
+  record = sitting.state.project.survey
+  expect record.rounds.size == 4
+  for outlet, breaker in breakers { expect record.verdict(outlet) == :assigned(breaker) }
 }
