@@ -41,14 +41,20 @@ fn outlet_summary(state: App, id: OutletId) {
   )
 }
 
+// Lists the answers that count first, since there may not be room for all.
+fn answer_list(record: Survey, id: OutletId) {
+  for answer in record.answers_at(id).sorted_by(answer => answer.is_set_aside) {
+    ui.text(wording.answer(record, answer), style: Style { dim: answer.is_set_aside })
+  }
+}
+
 fn retest_dialog(edit state: App, id: OutletId) {
   survey = copy state.project.survey
   ui.dialog("retest", "Retest {state.project.sketch.outlet_name(id)}?", width: :fixed(64), () => {
     ui.text(wording.finding(survey, id), style: strong)
-    for answer in survey.answers_at(id) {
-      ui.text(wording.answer(survey, answer), style: Style { dim: answer.is_set_aside })
-    }
 
+    // A long record scrolls, so that the dialog doesn't lose its keys or cover the caution.
+    ui.scroll("answers", height: :at_most(10), () => answer_list(survey, id))
     blank_line()
     ui.text("A retest starts this outlet again. These answers stop counting, but stay on record.")
     if offer(:char('y'), "set them aside, and retest") { state.confirm_retest() }

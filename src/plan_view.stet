@@ -71,12 +71,9 @@ fn plan_sidebar(edit state: App) {
 }
 
 fn outlet_record(state: App, id: OutletId) {
-  survey = state.project.survey
   outlet_summary(state, id)
   blank_line()
-  for answer in survey.answers_at(id) {
-    ui.text(wording.answer(survey, answer), style: Style { dim: answer.is_set_aside })
-  }
+  answer_list(state.project.survey, id)
 }
 
 // Lists the breakers that have outlets on this floor.

@@ -9,7 +9,7 @@ import ./directory
 import ./drawing { Window }
 import ./house { Outline, Spot }
 import ./project { Project }
-import ./survey { Breaker, Lamp, OutletId, Round, Verdict }
+import ./survey { Breaker, Lamp, OutletId, Round, Survey, Verdict }
 import ./wording
 
 const sidebar_columns = 31

@@ -1,6 +1,5 @@
 import json
 import ./samples { at, flat }
-import ./survey { Survey }
 import ./typing { Sitting, down, escape, left, right, up }
 
 fn in_flat() -> Sitting {
@@ -178,6 +177,15 @@ test "contradictory answers are shown, and count until she confirms a retest" {
   expect sitting.press(escape).contains("1 to retest")
   expect sitting.press("ry").contains("Kitchen A: Could be 1-4.")
   expect sitting.press("lr").contains("Round 1 (set aside): dark with 1, 2 off")
+}
+
+test "a long record doesn't hide the retest's keys, the caution or the answers that count" {
+  var sitting = in_flat()
+  review = sitting.press("2\r {"dl".repeat(15)}rydr")
+  expect review.contains("Round 1: dark with 1, 2 off")
+    and review.contains("leave them as they are")
+  expect review.contains(wording.caution)
+  expect sitting.press("y").contains("Kitchen A: Could be 1-4.")
 }
 
 test "an outlet can't be erased while it has answers that count" {
