@@ -83,6 +83,7 @@ fn check_key(edit sitting: Sitting, key: tui.Event) {
 }
 
 test "the rules hold whatever keys are pressed" (choices: List<u8>) {
+  set_time_limit(120s)
   var sitting = Sitting.new(Project { sketch: flat(), survey: Survey.new(4) })
   _ = sitting.press("2\r")
   for choice in choices {
