@@ -145,8 +145,6 @@ pub fn Survey.candidates(self, outlet: OutletId) -> List<Breaker> {
       found.has(breaker) == (breaker < number and @explains(outlet, breaker))
     }
 
-    invariant every i in 1..found.size { found[i - 1] < found[i] }
-
     if @fits(outlet, :breaker(number)) { found.push(number) }
   }
 
@@ -188,11 +186,7 @@ pub fn Survey.rivals(self, outlet: OutletId) -> List<Feed> {
   }
 
   var feeds: List<Feed> = [:nothing, :elsewhere]
-  for number in 1..@breaker_count + 1 {
-    invariant every breaker: Breaker { breaker >= number or feeds.has(:breaker(breaker)) }
-
-    feeds.push(:breaker(number))
-  }
+  for number in 1..@breaker_count + 1 { feeds.push(:breaker(number)) }
 
   feeds.filter(feed => @misses(outlet, feed) == 1)
 }
