@@ -34,7 +34,8 @@ pub type Survey {
   claim every _, given in @answers {
     every answer in given { answer.round < @rounds.size }
   }
-  // **Nothing is erased.** No method changes a round, or removes or rewrites an answer.
+  // **Nothing is erased.** No method changes a round, or removes or rewrites an answer, and one
+  // that was set aside never counts again.
   claim every method { @rounds.size >= (old @rounds).size }
   claim every method { @rounds[..(old @rounds).size] == old @rounds }
   claim every method {
@@ -46,12 +47,20 @@ pub type Survey {
       @answers_at(outlet).starts_with((old self).answers_at(outlet))
     }
   }
+  // **Finished rounds stand.** Only a retest changes an answer from before the latest round.
+  claim every method except [retest] {
+    every outlet: OutletId {
+      every i, answer in (old self).answers_at(outlet) {
+        answer.round == (old @rounds).size - 1 or @answers_at(outlet).get(i) == answer
+      }
+    }
+  }
 
 pub Survey is Json
 
 spec fn keeps(before: [Answer], after: [Answer]) -> Bool {
   before.size <= after.size and every i in 0..before.size {
-    after[i].round == before[i].round and after[i].lamp == before[i].lamp
+    after[i] == before[i] or after[i] == Answer { ..before[i], is_set_aside: true }
   }
 }
 
@@ -87,6 +96,15 @@ pub fn Survey.record(edit self, outlet: OutletId, lamp: Lamp) {
 
 // Sets aside the outlet's last answer that counts, but only if it was given in the latest round.
 pub fn Survey.take_back(edit self, outlet: OutletId) {
+  spec before = (old self).answers_at(outlet)
+
+  // **Only this round's last answer.** That one is set aside, and no other changes.
+  claim @answers_at(outlet).size == before.size
+  claim every i, answer in before {
+    @answers_at(outlet)[i].is_set_aside
+      == (answer.is_set_aside or (is_last_counted(before, i) and answer.round == @rounds.size - 1))
+  }
+
   claim @counted(outlet) >= (old self).counted(outlet) - 1
   claim every other: OutletId {
     other == outlet or @answers_at(other) == (old self).answers_at(other)
@@ -97,9 +115,16 @@ pub fn Survey.take_back(edit self, outlet: OutletId) {
   if given[index].round == @rounds.size - 1 { given[index].is_set_aside = true }
 }
 
+spec fn is_last_counted(answers: [Answer], index: Int) -> Bool {
+  0 <= index < answers.size
+    and not answers[index].is_set_aside
+    and every later in index + 1..answers.size { answers[later].is_set_aside }
+}
+
 // Sets aside all of the outlet's answers, since there's no telling which of them was wrong.
 pub fn Survey.retest(edit self, outlet: OutletId) {
   claim every answer in @answers_at(outlet) { answer.is_set_aside }
+  claim @answers_at(outlet).size == (old self).answers_at(outlet).size
   claim every other: OutletId {
     other == outlet or @answers_at(other) == (old self).answers_at(other)
   }
@@ -115,6 +140,12 @@ pub fn Survey.counted(self, outlet: OutletId) -> Size {
 
 // Returns the last answer that counts at this outlet, if it was given in the latest round.
 pub fn Survey.latest_lamp(self, outlet: OutletId) -> Lamp? {
+  claim every lamp: Lamp {
+    (result == lamp) == any i, answer in @answers_at(outlet) {
+      is_last_counted(@answers_at(outlet), i) and answer == Answer { round: @rounds.size - 1, lamp }
+    }
+  }
+
   answer = try @answers_at(outlet).last_where(answer => not answer.is_set_aside)
   if answer.round == @rounds.size - 1 { answer.lamp } else { none }
 }

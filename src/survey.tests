@@ -56,3 +56,12 @@ test "a retest starts an outlet again, and keeps its old answers" {
   survey.retest(0)
   expect survey.candidates(0) == [1, 2] and survey.answers_at(0).size == 2
 }
+
+test "an answer from an earlier round can't be taken back, and one that's set aside stays so" {
+  var survey = surveyed(4, [([1, 2], :dark), ([1, 3], :lit)])
+  survey.take_back(0)
+  survey.start_round(Round { off: [1] })
+  before = copy survey
+  survey.take_back(each(0, 1))  // Outlet 1 has no answers.
+  expect survey == before
+}
