@@ -1,5 +1,5 @@
 import ./house { Outline }
-import ./samples { at, flat }
+import ./samples { Fates, at, flat, room_names, tested_house }
 import ./survey { Lamp, Round, Survey }
 
 // Breaker 1 is off in the first round and breaker 2 in the second. Each outlet has two answers.
@@ -70,4 +70,65 @@ test "long names and a wide house still fit the page" {
   page = text(current)
   expect page.lines().all(line => tui.display_width(line) <= page_columns)
   expect page.contains("Ground floor, further right") and page.contains("D │")
+}
+
+// Reads the card as the owner would, and returns the words beside each breaker's number.
+fn read_card(page: Str) -> Map<Int, List<Text>> {
+  var words = Map<Int, List<Text>>(), numbers: [Int?; 2] = [none, none]
+  for line in page.cut_text("└").0.lines() {
+    if line.starts_with("├") { numbers = [none, none] }
+    [_, left, odd, even, right, _] = line.split_text("│").list() else continue
+    for side, (number, names) in [(odd, left), (even, right)] {
+      numbers[side] = number.trim().to_int() else numbers[side]
+      for word in names.words() {
+        breaker = numbers[side] else panic("{word} is beside no number")
+        words.get_or_insert(breaker, []).push(word.trim_suffix(","))
+      }
+    }
+  }
+
+  words
+}
+
+// Returns the names of the outlets that are listed under this title.
+fn read_section(page: Str, title: Str) -> List<Text> {
+  section = page.cut_text("\n{title}\n").1 else return []
+  lines = section.cut_text("\n\n").0.lines().filter(line => not line.starts_with(" "))
+  lines.map(line => Text(line.cut(':').0))
+}
+
+test "the printed page has each outlet beside its breaker, or else among those to test" (
+  fates: Fates,
+) {
+  var mapped = Map<Int, List<OutletId>>()
+  var to_retest = List<Text>(), unsettled = List<Text>(), remapped = List<Text>()
+  for outlet, fate in fates {
+    if fate.breaker() is some(breaker) { mapped.get_or_insert(breaker, []).push(outlet) }
+    name = "{room_names[outlet % 3]} {house.tag(outlet)}"
+    match fate {
+      :mapped(_) => {}
+      :untested | :never_lit(_) => unsettled.push(name)
+      :contradicted(_) => to_retest.push(name)
+      :remapped(_, _) => remapped.push(name)
+    }
+  }
+
+  page = text(tested_house(fates))
+  printed = read_card(page)
+  expect printed.keys().sorted() == [1, 2, 3, 4, 5, 6, 7]
+  for breaker, words in printed {
+    var expected = List<Text>()
+    for room, outlets in (mapped.get(breaker) else []).group_by(outlet => outlet % 3) {
+      expected.push("{room_names[room]}:")
+      expected.append(outlets.map(outlet => house.tag(outlet)))
+    }
+
+    expect words.join(" ")
+      == if expected.is_empty() { "no outlet found" } else { expected.join(" ") }
+  }
+
+  expect read_section(page, "TO RETEST") == to_retest
+  expect read_section(page, "NOT SETTLED YET") == unsettled
+  expect read_section(page, "MAPPED, WITH SOME ANSWERS SET ASIDE") == remapped
+  expect page.contains("Mapped: {fates.count(fate => fate.breaker() is not none)} of {fates.size} ")
 }

@@ -79,10 +79,8 @@ fn outlet_record(state: App, id: OutletId) {
 // Lists the breakers that have outlets on this floor.
 fn legend(current: Project, floor: house.Floor) {
   ui.label("○ not settled   !! retest", style: faint)
-  for circuit in current.circuits() {
-    here = circuit.outlets.filter(id => current.sketch.outlets[id].at.floor == floor)
-    if here.is_empty() { continue }
-    rooms = Run { text: " " + wording.rooms(current.sketch, here) }
+  for circuit in current.circuits_on(floor) {
+    rooms = Run { text: " " + wording.rooms(current.sketch, circuit.outlets) }
     ui.styled_text([breaker_mark(circuit.breaker), rooms], wraps: false)
   }
 }

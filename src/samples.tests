@@ -1,5 +1,7 @@
 // Houses that several modules' tests use.
 import ./house { Coordinate, Floor, House, Outline, Spot }
+import ./project { Project }
+import ./survey { Breaker, Lamp, OutletId, Round, Survey }
 
 pub fn at(x: Coordinate, y: Coordinate, floor: Floor = 0) -> Spot { Spot { x, y, floor } }
 
@@ -18,4 +20,65 @@ pub fn flat() -> House {
   house.place_panel(at(1, 2))
   for spot in [at(1, 1), at(3, 3), at(7, 1)] { house.add_outlet(spot) }
   house
+}
+
+// There are few, so that outlets often share one.
+pub type SmallBreaker = Int where 1 <= it <= 7
+
+// What became of an outlet's tests.
+pub type Fate =
+  | untested
+  | mapped(SmallBreaker)
+  | never_lit(SmallBreaker)
+  | contradicted(SmallBreaker)
+  | remapped(was: SmallBreaker, now: SmallBreaker)
+
+pub type Fates = List<Fate> where it.size <= 40
+
+pub fn Fate.breaker(self) -> Breaker? {
+  match self {
+    :mapped(breaker) | :remapped(_, breaker) => breaker
+    :untested | :never_lit(_) | :contradicted(_) => none
+  }
+}
+
+// The outlets of a `tested_house` are in these rooms, in turn. Only the loft is upstairs.
+pub const room_names: List<Text> = ["Hall", "Den", "Loft"]
+
+// Returns a house on a panel of seven breakers, with an outlet for each fate.
+pub fn tested_house(fates: Fates) -> Project {
+  var sketch = House.new(), record = Survey.new(7)
+  corners = [at(0, 0), at(0, 2), at(0, 0, 1)]
+  for index, corner in corners {
+    sketch.add_room(room_names[index], Outline.between(corner, at(20, corner.y + 2)))
+  }
+
+  for outlet, fate in fates {
+    corner = corners[outlet % 3]
+    sketch.add_outlet(at(1 + outlet / 3, corner.y + 1, corner.floor))
+    match fate {
+      :untested => {}
+      :mapped(breaker) => try_alone(edit record, outlet, breaker, :lit)
+      :never_lit(breaker) => answer_round(edit record, outlet, [breaker], :dark)
+      :contradicted(breaker) => try_alone(edit record, outlet, breaker, :dark)
+      :remapped(was, now) => {
+        try_alone(edit record, outlet, was, :lit)
+        record.retest(outlet)
+        try_alone(edit record, outlet, now, :lit)
+      }
+    }
+  }
+
+  Project { sketch, survey: record }
+}
+
+// The lamp is dark with just this breaker off, and then gives `restored` with them all on.
+fn try_alone(edit record: Survey, outlet: OutletId, breaker: Breaker, restored: Lamp) {
+  answer_round(edit record, outlet, [breaker], :dark)
+  answer_round(edit record, outlet, [], restored)
+}
+
+fn answer_round(edit record: Survey, outlet: OutletId, take off: List<Breaker>, lamp: Lamp) {
+  record.start_round(Round { off })
+  record.record(outlet, lamp)
 }

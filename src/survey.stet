@@ -233,7 +233,7 @@ pub fn Survey.is_double_checked(self, outlet: OutletId) -> Bool {
 }
 
 // The panel has this breaker, and the lamp was dark just when it was off.
-spec fn Survey.explains(self, outlet: OutletId, breaker: Breaker) -> Bool {
+pub spec fn Survey.explains(self, outlet: OutletId, breaker: Breaker) -> Bool {
   breaker <= @breaker_count and every answer in @answers_at(outlet) {
     answer.is_set_aside or (answer.lamp is :dark) == @rounds[answer.round].off.has(breaker)
   }

@@ -1,5 +1,5 @@
 import json
-import ./samples { at, flat }
+import ./samples { Fates, at, flat, room_names, tested_house }
 import ./typing { Sitting, down, escape, left, right, up }
 
 fn in_flat() -> Sitting {
@@ -214,6 +214,37 @@ test "the last round ends in a plan, with each outlet in its breaker's color" {
   expect chips.count(chip => chip == breaker_mark(2)) == 3  // two outlets and the legend
   expect chips.count(chip => chip == breaker_mark(4)) == 2
   expect breaker_color(2) != breaker_color(4)
+}
+
+// The map begins inside a border, below the tabs.
+fn cell_at(screen: Str, window: Window, spot: Spot) -> Text {
+  row = screen.lines()[2 + spot.y - window.top].char_list()
+  column = 1 + (spot.x - window.left) * 2
+  "{row[column]}{row[column + 1]}"
+}
+
+test "the plan marks each outlet with its breaker, and its legend has that floor's" (fates: Fates) {
+  for floor in [0, 1] {
+    var sitting = Sitting.new(tested_house(fates))
+    screen = sitting.press(if floor == 0 { "3" } else { "3+" })
+    window = sitting.state.window else panic("the plan has been drawn")
+    var rooms = Map<Int, List<Text>>()
+    for id, fate in fates {
+      spot = sitting.state.project.sketch.outlets[id].at
+      if spot.floor != floor { continue }
+      mark = cell_at(screen, window, spot)
+      if fate.breaker() is some(breaker) {
+        expect mark.trim() == "{breaker}"
+        rooms.get_or_insert(breaker, []).push_unique(room_names[id % 3])
+      } else {
+        expect mark.trim() == if fate is :contradicted(_) { "!!" } else { "○" }
+      }
+    }
+
+    beside_map = screen.lines().map(line => line.split_text("│").last()?.trim() else "")
+    expect beside_map[2..].filter(line => line.get(0) is some('1'..='9')).join("\n")
+      == rooms.keys().sorted().map(breaker => "{breaker} {rooms[breaker].join(", ")}").join("\n")
+  }
 }
 
 test "an outlet that's never lit or never dark gets no breaker, and can be retested alone" {
