@@ -47,6 +47,8 @@ pub fn Outline.has_wall_at(self, spot: Spot) -> Bool {
   is_covered and not @surrounds(spot)
 }
 
+fn Outline.has_floor(self) -> Bool { @right - @left >= 2 and @bottom - @top >= 2 }
+
 fn Outline.overlaps(self, other: Outline) -> Bool {
   @floor == other.floor
     and max(@left, other.left) < min(@right, other.right)
@@ -85,8 +87,50 @@ pub type House {
   // An id is never used twice, so a new outlet can't inherit a removed one's answers.
   claim every id, _ in @outlets { id < @next_outlet }
   claim every method { @next_outlet >= old @next_outlet }
+  // **It could have been sketched.** A file is tested against these as it's read.
+  claim every room in @rooms { room.outline.has_floor() }
+  claim every room in @rooms { not room.name.is_empty() }
+  claim every foot in @stairs { foot.floor < 5 }
+  // allow(slow-guard): This runs once for a file, and its rooms were drawn by hand.
+  claim are_rooms_apart(@rooms) and are_on_walls(@doors, @rooms)
+  // **One thing to a cell.** Otherwise an answer could go to an outlet that the figure isn't at.
+  // allow(slow-guard): This runs once for a file, and its outlets were placed by hand.
+  claim are_outlets_apart(@outlets) and are_panel_and_stairs_clear(@panel, @stairs, @outlets)
 
 pub House is Json
+
+spec fn are_rooms_apart(rooms: [Room]) -> Bool {
+  every i, room in rooms {
+    every j in 0..i { not rooms[j].outline.overlaps(room.outline) }
+  }
+}
+
+spec fn are_on_walls(doors: [Spot], rooms: [Room]) -> Bool {
+  every door in doors {
+    any room in rooms { room.outline.has_wall_at(door) }
+  }
+}
+
+spec fn are_outlets_apart(outlets: Map<OutletId, Outlet>) -> Bool {
+  every id, outlet in outlets {
+    every other_id, other in outlets { other_id == id or other.at != outlet.at }
+  }
+}
+
+spec fn are_panel_and_stairs_clear(
+  panel: Spot?,
+  stairs: [Spot],
+  outlets: Map<OutletId, Outlet>,
+) -> Bool {
+  (every _, outlet in outlets { panel != outlet.at }) and every i, foot in stairs {
+    (every _, outlet in outlets { not is_on_stairs(outlet.at, foot) })
+      and (if panel is some(spot) { not is_on_stairs(spot, foot) })
+      and every j, other in stairs { j == i or not is_on_stairs(other, foot) }
+  }
+}
+
+// Returns whether the spot is at either end of the staircase that has this foot.
+fn is_on_stairs(spot: Spot, foot: Spot) -> Bool { foot == spot or foot.moved(0, 0, 1) == spot }
 
 pub fn House.new() -> House { House {} }
 
@@ -99,6 +143,10 @@ pub fn House.has_wall_at(self, spot: Spot) -> Bool {
 }
 
 pub fn House.outlet_at(self, spot: Spot) -> OutletId? {
+  claim every id: OutletId {
+    (result == id) == (@outlets.has(id) and @outlets[id].at == spot)
+  }
+
   for id, outlet in @outlets {
     if outlet.at == spot { return id }
   }
@@ -108,7 +156,7 @@ pub fn House.outlet_at(self, spot: Spot) -> OutletId? {
 
 // Returns the foot of the staircase that starts or ends here.
 fn House.stairs_at(self, spot: Spot) -> Spot? {
-  @stairs.first_where(foot => foot == spot or foot.moved(0, 0, 1) == spot)
+  @stairs.first_where(foot => is_on_stairs(spot, foot))
 }
 
 // Returns where the outlets, the panel and both ends of each staircase are.
@@ -139,11 +187,17 @@ pub fn House.tag_and_note(self, id: OutletId) -> Text {
 pub fn House.outlet_name(self, id: OutletId) -> Text { "{@room_name_of(id)} {@tag_and_note(id)}" }
 
 pub fn House.check_outline(self, outline: Outline) {
-  if outline.right - outline.left < 2 or outline.bottom - outline.top < 2 { fail Refusal.too_small }
+  if not outline.has_floor() { fail Refusal.too_small }
   if @rooms.any(room => room.outline.overlaps(outline)) { fail Refusal.overlaps }
 }
 
 pub fn House.check_free_floor(self, spot: Spot) {
+  claim succeeds
+    == (@room_at(spot) is not none
+      and @panel != spot
+      and (every _, outlet in @outlets { outlet.at != spot })
+      and every foot in @stairs { not is_on_stairs(spot, foot) })
+
   if @room_at(spot) is none { fail Refusal.not_in_a_room }
   if @occupied_spots().has(spot) { fail Refusal.taken }
 }
@@ -223,8 +277,9 @@ pub fn House.remove(edit self, thing: Thing) {
     :stairs(foot) => @stairs.retain(other => other != foot)
     :door(spot) => @doors.retain(other => other != spot)
     :room(room) => {
-      @rooms.retain(other => other != room)
-      @doors = @doors.filter(door => @has_wall_at(door))
+      rooms = @rooms.filter(other => other != room)
+      @doors.retain(door => rooms.any(other => other.outline.has_wall_at(door)))
+      @rooms = rooms
     }
   }
 }

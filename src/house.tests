@@ -1,3 +1,4 @@
+import json
 import ./samples { at, flat }
 
 test "rooms can share a wall or be on different floors, but can't overlap" {
@@ -55,4 +56,60 @@ test "a removed outlet's letter isn't used again" {
   house.remove(:outlet(2))
   house.add_outlet(at(7, 1))
   expect house.outlets.keys() == [0, 1, 3]
+}
+
+// The flat, with an attic and stairs from (6, 3), as it would be saved.
+fn saved_house() -> Text {
+  var house = flat()
+  house.add_room("Attic", Outline.between(at(0, 0, 1), at(8, 4, 1)))
+  house.add_stairs(at(6, 3))
+  json.encode(house)
+}
+
+fn saved_spot(x: Int, y: Int, floor: Int = 0) -> Text { "\{\"x\":{x},\"y\":{y},\"floor\":{floor}}" }
+
+fn problem_reading(contents: Str) -> Text {
+  _ = json.decode<House>(contents) catch e { return "{e}" }
+  ""
+}
+
+test "a house that couldn't have been sketched isn't read" {
+  (outlet_c, panel, stairs) = (saved_spot(7, 1), saved_spot(1, 2), saved_spot(6, 3))
+  (good, bad) = each(
+    (`"left":4`, `"left":9`),  // The den's left is beyond its right.
+    (`"left":4`, `"left":7`),  // It has no floor.
+    (`"floor":1,"left":0,"top":0`, `"floor":1,"left":0,"top":5`),  // The attic is upside down.
+    (`"left":4`, `"left":3`),  // The den overlaps the kitchen.
+    (`"Den"`, `""`),
+    (saved_spot(4, 2), saved_spot(5, 2)),  // The door is in the middle of the den.
+    (outlet_c, saved_spot(1, 1)),          // Outlet A is there.
+    (outlet_c, panel),
+    (outlet_c, stairs),
+    (outlet_c, saved_spot(6, 3, 1)),
+    (panel, saved_spot(6, 3, 1)),
+    (stairs, saved_spot(6, 3, 5)),
+    (stairs, "{stairs},{stairs}"),
+    (stairs, "{stairs},{saved_spot(6, 3, 1)}"),
+  )
+
+  expect json.decode<House>(saved_house()) succeeds
+  expect problem_reading(saved_house().replace(good, bad)).contains("breaks a rule")
+}
+
+test "a house is read back while its rooms are being redrawn" {
+  var house = json.decode<House>(saved_house())
+  for spot in [at(2, 2), at(6, 2), at(2, 2, 1)] {
+    house.remove(house.thing_at(spot) else panic("a room is there"))
+  }
+
+  // Outlet A is now in a doorway, the panel is in a wall, and the stairs are outdoors.
+  house.add_room("Kitchen", Outline.between(at(1, 0), at(4, 4)))
+  house.add_door(at(1, 1))
+  expect json.decode<House>(json.encode(house)) == house
+}
+
+test "erased stairs free both of their cells" {
+  var house = json.decode<House>(saved_house())
+  house.remove(house.thing_at(at(6, 3, each(0, 1))) else panic("the stairs are there"))
+  for floor in [0, 1] { expect house.add_outlet(at(6, 3, floor)) succeeds }
 }
