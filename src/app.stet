@@ -5,7 +5,7 @@ import ./directory
 import ./drawing { Window }
 import ./house { Outline, Refusal, Spot }
 import ./planner
-import ./project { Project }
+import ./project { Project, SketchChange }
 import ./routes { Routes }
 import ./survey { Breaker, Lamp, OutletId, Round }
 import ./wording

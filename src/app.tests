@@ -84,7 +84,7 @@ fn check_key(edit sitting: Sitting, key: tui.Event) {
 
 test "the rules hold whatever keys are pressed" (choices: List<u8>) {
   set_time_limit(120s)
-  var sitting = Sitting.new(Project { sketch: flat(), survey: Survey.new(4) })
+  var sitting = Sitting.new(Project.untested(flat(), 4))
   _ = sitting.press("2\r")
   for choice in choices {
     var parser = tui.InputParser.new(64)
@@ -97,7 +97,7 @@ test "the rules hold whatever keys are pressed" (choices: List<u8>) {
 }
 
 test "every screen can be drawn at any size" (columns: u8, rows: u8) {
-  var sitting = Sitting.new(Project { sketch: flat(), survey: Survey.new(99) })
+  var sitting = Sitting.new(Project.untested(flat(), 99))
   sitting.session.resize((Int(columns), Int(rows)))
   for keys in ["", "p", escape, "2", "\r", " dl", "r", escape, "3", " ", "4"] {
     _ = sitting.press(keys)

@@ -72,6 +72,7 @@ pub table Refusal | message: Str {
   not_on_a_wall   | "A door has to go on a wall."
   taken           | "Something is there already."
   no_room_above   | "Stairs go up, so first draw a room over this spot on the floor above."
+  has_answers     | "This outlet has answers. To erase it, first set them aside with a retest."
   nothing_here    | "There's nothing here."
 }
 
@@ -82,7 +83,7 @@ pub type House {
   pub readonly stairs: List<Spot> = [],
   pub readonly panel: Spot? = none,
   pub readonly outlets: Map<OutletId, Outlet> = Map(),
-  next_outlet: OutletId = 0,
+  pub readonly next_outlet: OutletId = 0,
 }
   // An id is never used twice, so a new outlet can't inherit a removed one's answers.
   claim every id, _ in @outlets { id < @next_outlet }

@@ -6,7 +6,6 @@ import server/scenarios {
 }
 import ./project { Project }
 import ./samples { flat }
-import ./survey { Survey }
 import ./typing { right }
 
 fn screen(program: HostProcess) -> Text {
@@ -28,7 +27,7 @@ fn open_house() -> HostProcess {
 }
 
 fn save_flat() {
-  write_file("house.json", storage.encode(Project { sketch: flat(), survey: Survey.new(4) }))
+  write_file("house.json", storage.encode(Project.untested(flat(), 4)))
 }
 
 fn saved() -> Project { json.decode<Project>(read_file("house.json") else "") }
@@ -108,7 +107,7 @@ test "a full disk is shown, and the work is saved once there's room" with scenar
 
 test "a file that isn't a house is left alone" with scenarios {
   scenarios.run(main, autostart: false, () => {
-    house = json.encode(Project { sketch: flat(), survey: Survey.new(4) })
+    house = json.encode(Project.untested(flat(), 4))
     contents = each(
       "shopping list",
       house.replace(`"breaker_count":4`, `"breaker_count":0`),
@@ -118,6 +117,39 @@ test "a file that isn't a house is left alone" with scenarios {
     )
     write_file("house.json", contents)
     result = run_command("house.json")
+    expect result.exit_code == 1 and result.stderr.contains("doesn't hold a house")
+    expect read_file("house.json") == contents
+  })
+}
+
+const cottage: [u8] = embed "../examples/cottage.json"
+
+// Returns the cottage's file with these answers, in a round with 1 off and then one with 2 off.
+fn cottage_with(answers: Str) -> Text {
+  rounds = `"breaker_count": 12, "rounds": [{"off": [1]}, {"off": [2]}], "answers": `
+  cottage.utf8_lossy().replace(`"breaker_count": 12`, rounds + "[{answers}]")
+}
+
+test "a file whose parts don't fit together is left alone" with scenarios {
+  scenarios.run(main, autostart: false, () => {
+    (dark, lit) = (`{"round": 0, "lamp": "dark"}`, `{"round": 1, "lamp": "lit"}`)
+    good = cottage_with("[15, [{dark}, {lit}]]")
+    write_file("house.json", good)
+    expect run_command("house.json --print").stdout.contains("Mapped: 1 of 16 outlets.")
+
+    contents = each(
+      // The next outlet to be sketched would get these.
+      cottage_with("[16, [{dark}, {lit}]]"),
+      cottage_with(`[16, [{"round": 0, "lamp": "dark", "is_set_aside": true}]]`),
+      // Nothing would show these.
+      cottage_with("[16, [{dark}, {lit}]]").replace(`"next_outlet": 16`, `"next_outlet": 17`),
+      cottage_with("[15, [{dark}]], [15, [{lit}]]"),
+      cottage_with("[15, [{lit}, {dark}]]"),
+      good.replace(`"x": 6, "y": 1,`, `"x": 1, "y": 1,`),  // Outlets A and B are in one cell.
+      good.replace(`"left": 14`, `"left": 30`),
+    )
+    write_file("house.json", contents)
+    result = run_command(each("house.json", "house.json --print"))
     expect result.exit_code == 1 and result.stderr.contains("doesn't hold a house")
     expect read_file("house.json") == contents
   })

@@ -1,14 +1,74 @@
 // Everything that's known about one house.
 import json { Json }
-import ./house { Floor, House }
-import ./survey { Breaker, OutletId, Survey, Verdict }
+import ./house { Floor, House, Outline, Refusal, Spot, Thing }
+import ./survey { Breaker, Lamp, OutletId, Round, Survey, Verdict }
 
-pub data Project { sketch: House, survey: Survey }
+// A file is tested against these claims as it's read.
+pub type Project { pub readonly sketch: House, pub readonly survey: Survey }
+  // **No answer waits for an outlet.** One that's sketched later would be mapped without a test.
+  claim every outlet, _ in @survey.answers { outlet < @sketch.next_outlet }
+  // **No answer is hidden.** If it counts, its outlet is on the plan.
+  claim every outlet, given in @survey.answers {
+    @sketch.outlets.has(outlet) or every answer in given { answer.is_set_aside }
+  }
 
 pub Project is Json { is_saved = true }
 
 // The owner is asked for the real number of breakers when she places the panel.
-pub fn Project.new() -> Project { Project { sketch: House.new(), survey: Survey.new(1) } }
+pub fn Project.new() -> Project { Project.untested(House.new(), 1) }
+
+pub fn Project.untested(take sketch: House, breaker_count: Breaker) -> Project {
+  Project { sketch, survey: Survey.new(breaker_count) }
+}
+
+pub type SketchChange =
+  | add_room(name: Text, outline: Outline)
+  | add_door(Spot)
+  | add_stairs(foot: Spot)
+  | place_panel(Spot)
+  | add_outlet(Spot)
+  | move_outlet(id: OutletId, to: Spot)
+  | rename(spot: Spot, typed: Text)
+  | remove(Thing)
+
+pub fn Project.change_sketch(edit self, change: SketchChange) {
+  // **A new outlet is untested.**
+  claim every outlet, _ in @sketch.outlets {
+    (old @sketch).outlets.has(outlet)
+      or (@survey.answers_at(outlet).is_empty() and @survey.verdict(outlet) == :open)
+  }
+
+  // An outlet can be erased just when none of its answers count.
+  claim if change is :remove(:outlet(id)) {
+    succeeds == ((old @survey).counted(id) == 0) and if succeeds { not @sketch.outlets.has(id) }
+  }
+
+  match change {
+    :add_room(name, outline) => @sketch.add_room(name, outline)
+    :add_door(spot) => @sketch.add_door(spot)
+    :add_stairs(foot) => @sketch.add_stairs(foot)
+    :place_panel(spot) => @sketch.place_panel(spot)
+    :add_outlet(spot) => @sketch.add_outlet(spot)
+    :move_outlet(id, to) => @sketch.move_outlet(id, to)
+    :rename(spot, typed) => @sketch.rename(spot, typed)
+    :remove(:outlet(id)) if @survey.counted(id) > 0 => fail Refusal.has_answers
+    :remove(thing) => @sketch.remove(thing)
+  }
+}
+
+pub fn Project.set_breaker_count(edit self, count: Breaker) { @survey.set_breaker_count(count) }
+
+pub fn Project.start_round(edit self, take round: Round) { @survey.start_round(round) }
+
+pub fn Project.record(edit self, outlet: OutletId, lamp: Lamp) {
+  require @sketch.outlets.has(outlet)
+
+  @survey.record(outlet, lamp)
+}
+
+pub fn Project.take_back(edit self, outlet: OutletId) { @survey.take_back(outlet) }
+
+pub fn Project.retest(edit self, outlet: OutletId) { @survey.retest(outlet) }
 
 // Returns the outlets with this verdict.
 pub fn Project.outlets_that_are(self, verdict: Verdict) -> List<OutletId> {

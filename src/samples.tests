@@ -1,7 +1,7 @@
 // Houses that several modules' tests use.
 import ./house { Coordinate, Floor, House, Outline, Spot }
 import ./project { Project }
-import ./survey { Breaker, Lamp, OutletId, Round, Survey }
+import ./survey { Breaker, Lamp, OutletId, Round }
 
 pub fn at(x: Coordinate, y: Coordinate, floor: Floor = 0) -> Spot { Spot { x, y, floor } }
 
@@ -47,38 +47,40 @@ pub const room_names: List<Text> = ["Hall", "Den", "Loft"]
 
 // Returns a house on a panel of seven breakers, with an outlet for each fate.
 pub fn tested_house(fates: Fates) -> Project {
-  var sketch = House.new(), record = Survey.new(7)
+  var current = Project.untested(House.new(), 7)
   corners = [at(0, 0), at(0, 2), at(0, 0, 1)]
   for index, corner in corners {
-    sketch.add_room(room_names[index], Outline.between(corner, at(20, corner.y + 2)))
+    current.change_sketch(
+      :add_room(room_names[index], Outline.between(corner, at(20, corner.y + 2)))
+    )
   }
 
   for outlet, fate in fates {
     corner = corners[outlet % 3]
-    sketch.add_outlet(at(1 + outlet / 3, corner.y + 1, corner.floor))
+    current.change_sketch(:add_outlet(at(1 + outlet / 3, corner.y + 1, corner.floor)))
     match fate {
       :untested => {}
-      :mapped(breaker) => try_alone(edit record, outlet, breaker, :lit)
-      :never_lit(breaker) => answer_round(edit record, outlet, [breaker], :dark)
-      :contradicted(breaker) => try_alone(edit record, outlet, breaker, :dark)
+      :mapped(breaker) => try_alone(edit current, outlet, breaker, :lit)
+      :never_lit(breaker) => answer_round(edit current, outlet, [breaker], :dark)
+      :contradicted(breaker) => try_alone(edit current, outlet, breaker, :dark)
       :remapped(was, now) => {
-        try_alone(edit record, outlet, was, :lit)
-        record.retest(outlet)
-        try_alone(edit record, outlet, now, :lit)
+        try_alone(edit current, outlet, was, :lit)
+        current.retest(outlet)
+        try_alone(edit current, outlet, now, :lit)
       }
     }
   }
 
-  Project { sketch, survey: record }
+  current
 }
 
 // The lamp is dark with just this breaker off, and then gives `restored` with them all on.
-fn try_alone(edit record: Survey, outlet: OutletId, breaker: Breaker, restored: Lamp) {
-  answer_round(edit record, outlet, [breaker], :dark)
-  answer_round(edit record, outlet, [], restored)
+fn try_alone(edit current: Project, outlet: OutletId, breaker: Breaker, restored: Lamp) {
+  answer_round(edit current, outlet, [breaker], :dark)
+  answer_round(edit current, outlet, [], restored)
 }
 
-fn answer_round(edit record: Survey, outlet: OutletId, take off: List<Breaker>, lamp: Lamp) {
-  record.start_round(Round { off })
-  record.record(outlet, lamp)
+fn answer_round(edit current: Project, outlet: OutletId, take off: List<Breaker>, lamp: Lamp) {
+  current.start_round(Round { off })
+  current.record(outlet, lamp)
 }

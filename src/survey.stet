@@ -29,10 +29,13 @@ pub type Verdict =
 pub type Survey {
   pub readonly breaker_count: Breaker,
   pub readonly rounds: List<Round> = [],
-  answers: Map<OutletId, List<Answer>> = Map(),
+  pub readonly answers: Map<OutletId, List<Answer>> = Map(),
 }
   claim every _, given in @answers {
     every answer in given { answer.round < @rounds.size }
+  }
+  claim every _, given in @answers {
+    every i in 1..given.size { given[i - 1].round <= given[i].round }
   }
   // **Nothing is erased.** No method changes a round, or removes or rewrites an answer, and one
   // that was set aside never counts again.

@@ -159,7 +159,7 @@ pub fn App.propose_last_round(edit self) {
 // She says that the panel matches the proposal. If that's how it was already, the round goes on.
 pub fn App.confirm_panel(edit self) {
   :at_panel(proposal) = @stage else return
-  if not @would_resume(proposal.round) { @project.survey.start_round(proposal.round) }
+  if not @would_resume(proposal.round) { @project.start_round(proposal.round) }
   @walk_from(@panel_spot())
 }
 
@@ -186,13 +186,13 @@ pub fn App.answer(edit self, lamp: Lamp) {
   }
 
   // Otherwise a key that's held down would fill the record.
-  if @project.survey.latest_lamp(outlet) != lamp { @project.survey.record(outlet, lamp) }
+  if @project.survey.latest_lamp(outlet) != lamp { @project.record(outlet, lamp) }
   @after_change_at(outlet)
 }
 
 pub fn App.take_back(edit self) {
   if @outlet_underfoot() is some(outlet) and @project.survey.latest_lamp(outlet) is not none {
-    @project.survey.take_back(outlet)
+    @project.take_back(outlet)
     @after_change_at(outlet)
   } else {
     @notice = "Stand on an outlet that you've answered in this round."
@@ -209,7 +209,7 @@ pub fn App.ask_to_retest(edit self, spot: Spot) {
 
 pub fn App.confirm_retest(edit self) {
   outlet = @retesting.take() else return
-  @project.survey.retest(outlet)
+  @project.retest(outlet)
   @after_change_at(outlet)
 }
 

@@ -2,9 +2,7 @@ import json
 import ./samples { Fates, at, flat, room_names, tested_house }
 import ./typing { Sitting, down, escape, left, right, up }
 
-fn in_flat() -> Sitting {
-  Sitting.new(Project { sketch: flat(), survey: Survey.new(4) })
-}
+fn in_flat() -> Sitting { Sitting.new(Project.untested(flat(), 4)) }
 
 test "a house can be sketched from nothing" {
   var sitting = Sitting.new(Project.new())
@@ -155,7 +153,7 @@ test "the stairs lead to a stop on another floor" {
   sketch.add_room("Cellar", Outline.between(at(0, 0, -1), at(4, 4, -1)))
   sketch.add_stairs(at(2, 2, -1))
   sketch.place_panel(at(1, 2, -1))
-  var sitting = Sitting.new(Project { sketch, survey: Survey.new(4) })
+  var sitting = Sitting.new(Project.untested(sketch, 4))
   expect sitting.press("2\r").contains("up the")
   expect sitting.press("+").contains("Stand on stairs")
   expect sitting.press("{right}+").contains("Ground floor")
@@ -194,6 +192,12 @@ test "an outlet can't be erased while it has answers that count" {
   _ = sitting.press("2ry1x")
   expect not sitting.state.project.sketch.outlets.has(0)
   expect sitting.state.project.survey.answers_at(0).size == 2
+
+  // The file keeps its answers, and an outlet that's sketched in its place doesn't get them.
+  sitting = Sitting.new(json.decode_saved<Project>(json.encode(sitting.state.project)))
+  expect sitting.press("{up}o3").contains("Could be 1-4.")
+  expect sitting.state.project.survey.answers_at(0).size == 2
+  expect sitting.state.project.survey.answers_at(3).is_empty()
 }
 
 fn after_mapping(wiring: [survey.Feed]) -> Sitting {
