@@ -7,7 +7,7 @@ import ./house { Outline, Refusal, Spot }
 import ./planner
 import ./project { Project, SketchChange }
 import ./routes { Routes }
-import ./survey { Breaker, Lamp, OutletId, Round }
+import ./survey { Answer, Breaker, Lamp, OutletId, Round }
 import ./wording
 
 pub table Screen | key: Char | title: Str {
@@ -17,31 +17,44 @@ pub table Screen | key: Char | title: Str {
   directory      | '4'       | "Directory"
 }
 
-pub data App {
-  project: Project,
-  screen: Screen = :sketch,
-  cursor: Spot = Spot {},
-  window: Window? = none,
+pub type App {
+  pub readonly project: Project,
+  pub readonly screen: Screen = :sketch,
+  pub cursor: Spot = Spot {},
+  pub window: Window? = none,
   // What the last key did, or why it was refused.
-  notice: Text = "",
+  pub notice: Text = "",
   // Why the project couldn't be saved. It stays until a save works.
-  save_problem: Text = "",
-  tool: Tool = :free,
-  question: Question? = none,
-  typed: Text = "",
+  pub save_problem: Text = "",
+  pub readonly tool: Tool = :free,
+  pub readonly question: Question? = none,
+  pub typed: Text = "",
   // The room that she's being asked whether to erase.
-  erasing: house.Room? = none,
-  stage: Stage = :idle,
+  pub readonly erasing: house.Room? = none,
+  pub readonly stage: Stage = :idle,
   // The outlet whose retest she's being asked to confirm.
-  retesting: OutletId? = none,
+  pub readonly retesting: OutletId? = none,
   // This is written when its screen opens, since nothing can change while that's shown.
-  directory: Text = "",
-  is_printout_wanted: Bool = false,
+  pub readonly directory: Text = "",
+  pub is_printout_wanted: Bool = false,
   // These are worked out again each time the test screen opens, since the sketch may have changed.
   routes: Frozen<Routes>,
 }
+  claim if @stage is :walking(_) { not @project.survey.rounds.is_empty() }
+  // **Only her confirmation starts a round or a walk.** So for as long as she's walking, the latest
+  // round is the one that she confirmed.
+  claim every pub method except [confirm_panel] {
+    @project.survey.rounds == (old @project).survey.rounds
+      and if @stage is :walking(_) { old @stage is :walking(_) }
+  }
+  // **Only three commands touch her answers.** Each has claims that say how.
+  claim every pub method except [answer, take_back, confirm_retest] {
+    identical(@project.survey.answers, (old @project).survey.answers)
+  }
 
 pub fn App.new(take project: Project) -> App {
+  claim result.stage is :idle and identical(result.project, old project)
+
   App {
     cursor: project.sketch.panel else Spot {},
     routes: Frozen.of(Routes.new(project.sketch)),

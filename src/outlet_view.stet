@@ -58,6 +58,6 @@ fn retest_dialog(edit state: App, id: OutletId) {
     blank_line()
     ui.text("A retest starts this outlet again. These answers stop counting, but stay on record.")
     if offer(:char('y'), "set them aside, and retest") { state.confirm_retest() }
-    if offer(:escape, "leave them as they are") { state.retesting = none }
+    if offer(:escape, "leave them as they are") { state.cancel_retest() }
   })
 }

@@ -125,6 +125,8 @@ fn improve(
 
 // Returns the group, in order, with this breaker switched the other way.
 pub fn flipped(off: [Breaker], breaker: Breaker) -> List<Breaker> {
+  claim every other: Breaker { result.has(other) == (off.has(other) != (other == breaker)) }
+
   if off.has(breaker) { return off.filter(other => other != breaker) }
   var more = copy off
   more.push(breaker)

@@ -99,15 +99,7 @@ pub fn Survey.record(edit self, outlet: OutletId, lamp: Lamp) {
 
 // Sets aside the outlet's last answer that counts, but only if it was given in the latest round.
 pub fn Survey.take_back(edit self, outlet: OutletId) {
-  spec before = (old self).answers_at(outlet)
-
-  // **Only this round's last answer.** That one is set aside, and no other changes.
-  claim @answers_at(outlet).size == before.size
-  claim every i, answer in before {
-    @answers_at(outlet)[i].is_set_aside
-      == (answer.is_set_aside or (is_last_counted(before, i) and answer.round == @rounds.size - 1))
-  }
-
+  claim @has_taken_back(old self, outlet)
   claim @counted(outlet) >= (old self).counted(outlet) - 1
   claim every other: OutletId {
     other == outlet or @answers_at(other) == (old self).answers_at(other)
@@ -116,6 +108,18 @@ pub fn Survey.take_back(edit self, outlet: OutletId) {
   edit given = @answers.get(outlet) else return
   index = given.find_last_where(answer => not answer.is_set_aside) else return
   if given[index].round == @rounds.size - 1 { given[index].is_set_aside = true }
+}
+
+// **Only this round's last answer.** That one has been set aside, and no other has changed.
+pub spec fn Survey.has_taken_back(self, was: Survey, outlet: OutletId) -> Bool {
+  before = was.answers_at(outlet)
+  @answers_at(outlet).size == before.size and every i, answer in before {
+    if is_last_counted(before, i) and answer.round == was.rounds.size - 1 {
+      @answers_at(outlet)[i] == Answer { ..answer, is_set_aside: true }
+    } else {
+      @answers_at(outlet)[i] == answer
+    }
+  }
 }
 
 spec fn is_last_counted(answers: [Answer], index: Int) -> Bool {

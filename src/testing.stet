@@ -59,6 +59,8 @@ pub fn App.open_testing(edit self) {
 
 // Plans the rest of the round's walk, which ends back at the panel.
 fn App.walk_from(edit self, figure: Spot) {
+  proved require not @project.survey.rounds.is_empty()
+
   stops = @stops()
   order = @routes.tour(figure, stops.map(id => @project.sketch.outlets[id].at), @panel_spot())
   @stage = :walking(Walk { figure, stops: order.map(position => stops[position]) })
@@ -141,6 +143,10 @@ pub fn App.propose_check(edit self) {
   @open_testing()
 }
 
+pub fn App.select_breaker(edit self, position: Size) {
+  if edit @stage is :at_panel(proposal) { proposal.selected = position }
+}
+
 // Some breakers are tied together, or mustn't go off, so she has the last word on the group.
 pub fn App.flip_selected(edit self) {
   if edit @stage is :at_panel(proposal) {
@@ -158,6 +164,17 @@ pub fn App.propose_last_round(edit self) {
 
 // She says that the panel matches the proposal. If that's how it was already, the round goes on.
 pub fn App.confirm_panel(edit self) {
+  spec rounds = (old @project).survey.rounds
+
+  // **The walk is of the round that was on show.**
+  claim if old @stage is :at_panel(proposal) {
+    @stage is :walking(_)
+      and @project.survey.rounds.last() == proposal.round
+      and (@project.survey.rounds == rounds or @project.survey.rounds == rounds + [proposal.round])
+  } else {
+    identical(self, old self)
+  }
+
   :at_panel(proposal) = @stage else return
   if not @would_resume(proposal.round) { @project.start_round(proposal.round) }
   @walk_from(@panel_spot())
@@ -174,12 +191,39 @@ pub fn App.step(edit self, right: Int, down: Int, floors_up: Int) {
 
 // Returns the outlet that the figure is standing at.
 pub fn App.outlet_underfoot(self) -> OutletId? {
+  claim every id: OutletId { (result == id) == @is_standing_at(id) }
+
   :walking(walk) = @stage else return none
   @project.sketch.outlet_at(walk.figure)
 }
 
+spec fn App.is_standing_at(self, id: OutletId) -> Bool {
+  @stage is :walking(walk) and @project.sketch.outlets.get(id)?.at == walk.figure
+}
+
 // Any outlet can be answered, even one that's settled, and even against an earlier answer.
 pub fn App.answer(edit self, lamp: Lamp) {
+  spec was = (old @project).survey
+
+  // **It's recorded against the confirmed round,** at the outlet underfoot and nowhere else.
+  claim every id: OutletId {
+    if (old self).is_standing_at(id) and was.latest_lamp(id) != lamp {
+      @project.survey.answers_at(id)
+        == was.answers_at(id) + [Answer { round: was.rounds.size - 1, lamp }]
+    } else {
+      @project.survey.answers_at(id) == was.answers_at(id)
+    }
+  }
+
+  // **It's never ignored.** Dark rules out each breaker that's on, and lit each one that's off.
+  claim every id: OutletId {
+    every breaker: Breaker {
+      if (old self).is_standing_at(id) and @project.survey.explains(id, breaker) {
+        (lamp is :dark) == was.rounds[was.rounds.size - 1].off.has(breaker)
+      }
+    }
+  }
+
   outlet = @outlet_underfoot() else {
     @notice = "Walk onto an outlet first."
     return
@@ -191,6 +235,15 @@ pub fn App.answer(edit self, lamp: Lamp) {
 }
 
 pub fn App.take_back(edit self) {
+  spec was = (old @project).survey
+  claim every id: OutletId {
+    if (old self).is_standing_at(id) {
+      @project.survey.has_taken_back(was, id)
+    } else {
+      @project.survey.answers_at(id) == was.answers_at(id)
+    }
+  }
+
   if @outlet_underfoot() is some(outlet) and @project.survey.latest_lamp(outlet) is not none {
     @project.take_back(outlet)
     @after_change_at(outlet)
@@ -207,7 +260,19 @@ pub fn App.ask_to_retest(edit self, spot: Spot) {
   }
 }
 
+pub fn App.cancel_retest(edit self) { @retesting = none }
+
 pub fn App.confirm_retest(edit self) {
+  spec was = (old @project).survey
+  claim every id: OutletId {
+    if old @retesting == id {
+      @project.survey.answers_at(id)
+        == was.answers_at(id).map(answer => Answer { ..answer, is_set_aside: true })
+    } else {
+      @project.survey.answers_at(id) == was.answers_at(id)
+    }
+  }
+
   outlet = @retesting.take() else return
   @project.retest(outlet)
   @after_change_at(outlet)

@@ -20,7 +20,7 @@ fn panel_screen(edit state: App, proposal: Proposal) {
         breaker_switch(index + 1, off.any(breaker => breaker == index + 1))
       })
 
-      if edit state.stage is :at_panel(shown) { shown.selected = selected }
+      state.select_breaker(selected)
     })
 
     sidebar(() => panel_sidebar(edit state, proposal))
