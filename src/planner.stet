@@ -3,7 +3,7 @@
 // An answer can at best halve an outlet's suspects, so the fewest trips come from a group that
 // halves them at every outlet at once. A poor choice would only cost time, since the survey's
 // verdicts don't depend on how its rounds were chosen.
-import ./survey { Breaker, Feed, OutletId, Round, Survey }
+import ./survey { Breaker, Feed, Lamp, OutletId, Round, Survey }
 
 // How many open outlets have each list of suspects.
 type Unknowns = Map<List<Feed>, Int>
@@ -48,6 +48,8 @@ pub fn propose_check(survey: Survey, outlets: [OutletId]) -> Round? {
 
 // Returns whether an answer at this outlet in this round would rule something out.
 pub fn is_worth_visiting(survey: Survey, outlet: OutletId, round: Round) -> Bool {
+  claim result == would_tell(survey, outlet, round)
+
   match survey.verdict(outlet) {
     :open => {
       suspects = survey.suspects(outlet)
@@ -58,6 +60,26 @@ pub fn is_worth_visiting(survey: Survey, outlet: OutletId, round: Round) -> Bool
       round.is_check and survey.rivals(outlet).any(rival => rival.lamp(round.off) != expected)
     }
     :conflict => false
+  }
+}
+
+// An open outlet could turn out either lit or dark. In a double-check, an assigned one would show
+// something else if it were on a feed that's just one wrong answer away.
+pub spec fn would_tell(survey: Survey, outlet: OutletId, round: Round) -> Bool {
+  match survey.verdict(outlet) {
+    :open => could_show(survey, outlet, round, :lit) and could_show(survey, outlet, round, :dark)
+    :assigned(breaker) => round.is_check and any rival: Feed {
+      survey.is_possible(rival)
+        and survey.misses(outlet, rival) == 1
+        and (rival.lamp(round.off) is :dark) != round.off.has(breaker)
+    }
+    :conflict => false
+  }
+}
+
+spec fn could_show(survey: Survey, outlet: OutletId, round: Round, lamp: Lamp) -> Bool {
+  any feed: Feed {
+    survey.is_possible(feed) and survey.fits(outlet, feed) and feed.lamp(round.off) == lamp
   }
 }
 

@@ -1,4 +1,4 @@
-import ./survey { Lamp, Verdict }
+import ./survey { Verdict }
 
 // The real house, which doesn't use the survey's own idea of what a lamp shows.
 fn lamp_at(feed: Feed, off: [Breaker]) -> Lamp {
@@ -47,6 +47,16 @@ test "every size of panel is mapped in the fewest rounds, and no walk has more s
     expect 2.pow(walks.size - 1) < wiring.size
     expect walks.reversed().is_sorted()
   }
+}
+
+test "a house that uses only some of its panel takes no more rounds than that" (
+  breaker_count: Breaker,
+  picks: List<u8>,
+) {
+  feeds = every_feed(breaker_count)
+  var survey = Survey.new(breaker_count)
+  walks = finish(edit survey, picks.map(pick => feeds[pick % feeds.size]))
+  expect 2.pow(walks.size) < 2 * feeds.size and walks.reversed().is_sorted()
 }
 
 test "twenty breakers take five rounds, the first of which is half of the panel" {

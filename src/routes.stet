@@ -58,6 +58,9 @@ pub fn Routes.distances(self, from: Spot, goals: [Spot]) -> List<Int?> {
 // Returns the stops' positions, in an order that makes a short walk from the start to the end. They
 // all have to be reachable.
 pub fn Routes.tour(self, start: Spot, stops: [Spot], end: Spot) -> List<Size> {
+  // **No stop is left out.**
+  claim result.size == stops.size and every stop in 0..stops.size { result.has(stop) }
+
   places = stops + [start, end]
   between = places.map(from => {
     @distances(from, places).map(paces => paces else panic("a tour's stops can be reached"))
@@ -71,9 +74,14 @@ pub fn Routes.tour(self, start: Spot, stops: [Spot], end: Spot) -> List<Size> {
 // Returns a walk that always goes on to the nearest stop not yet visited. The start and the end are
 // the two places after the stops.
 fn nearest_first(between: [List<Int>], stop_count: Size) -> List<Size> {
+  claim is_round_of(result, stop_count)
+
   var here = stop_count, walk: List<Size> = [here]
   var left = List.filled_by(stop_count, place => Size(place))
   while left.find_min_by(place => between[here][place]) is some(nearest) {
+    invariant walk.size >= 1 and walk.size + left.size == stop_count + 1
+    invariant every stop in 0..stop_count { walk[1..].has(stop) or left.has(stop) }
+
     here = left.remove(nearest)
     walk.push(here)
   }
@@ -82,8 +90,17 @@ fn nearest_first(between: [List<Int>], stop_count: Size) -> List<Size> {
   walk
 }
 
+spec fn is_round_of(walk: [Size], stop_count: Size) -> Bool {
+  walk.size == stop_count + 2 and every stop in 0..stop_count { walk[1..walk.size - 1].has(stop) }
+}
+
 // Reverses a stretch of the walk wherever that's shorter, until it never is (2-opt).
 fn uncross(between: [List<Int>], edit walk: List<Size>) {
+  claim walk.size == (old walk).size
+  claim if walk.size >= 2 {
+    is_permutation(walk[1..walk.size - 1], (old walk)[1..walk.size - 1])
+  }
+
   var has_improved = true
   while has_improved {
     has_improved = false

@@ -166,7 +166,7 @@ pub fn Feed.lamp(self, off: [Breaker]) -> Lamp {
   }
 }
 
-fn Survey.fits(self, outlet: OutletId, feed: Feed) -> Bool {
+pub fn Survey.fits(self, outlet: OutletId, feed: Feed) -> Bool {
   @answers_at(outlet).all(answer => {
     answer.is_set_aside or answer.lamp == feed.lamp(@rounds[answer.round].off)
   })
@@ -191,6 +191,10 @@ pub fn Survey.candidates(self, outlet: OutletId) -> List<Breaker> {
 
 // Returns the candidates, and the other feeds that haven't been ruled out.
 pub fn Survey.suspects(self, outlet: OutletId) -> List<Feed> {
+  claim every feed: Feed {
+    result.has(feed) == (@is_possible(feed) and @fits(outlet, feed))
+  }
+
   others = [Feed.nothing, Feed.elsewhere].filter(feed => @fits(outlet, feed))
   @candidates(outlet).map(breaker => Feed.breaker(breaker)) + others
 }
@@ -223,13 +227,17 @@ pub fn Survey.rivals(self, outlet: OutletId) -> List<Feed> {
     }
   }
 
+  claim every feed: Feed {
+    result.has(feed) == (@is_possible(feed) and @misses(outlet, feed) == 1)
+  }
+
   var feeds: List<Feed> = [:nothing, :elsewhere]
   for number in 1..@breaker_count + 1 { feeds.push(:breaker(number)) }
 
   feeds.filter(feed => @misses(outlet, feed) == 1)
 }
 
-fn Survey.misses(self, outlet: OutletId, feed: Feed) -> Size {
+pub fn Survey.misses(self, outlet: OutletId, feed: Feed) -> Size {
   @answers_at(outlet).count(answer => {
     not answer.is_set_aside and answer.lamp != feed.lamp(@rounds[answer.round].off)
   })
@@ -237,6 +245,10 @@ fn Survey.misses(self, outlet: OutletId, feed: Feed) -> Size {
 
 pub fn Survey.is_double_checked(self, outlet: OutletId) -> Bool {
   @verdict(outlet) is :assigned(_) and @rivals(outlet).is_empty()
+}
+
+pub spec fn Survey.is_possible(self, feed: Feed) -> Bool {
+  if feed is :breaker(breaker) { breaker <= @breaker_count }
 }
 
 // The panel has this breaker, and the lamp was dark just when it was off.
