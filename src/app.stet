@@ -41,6 +41,10 @@ pub type App {
   routes: Frozen<Routes>,
 }
   claim if @stage is :walking(_) { not @project.survey.rounds.is_empty() }
+  claim if @screen is :test { @stage is not :idle }
+  // **No wasted stop, and no missed one.** On other screens the stops may be out of date, since the
+  // sketch can change there.
+  claim if @screen is :test and @stage is :walking(walk) { are_stops_of(@project, walk.stops) }
   // **Only her confirmation starts a round or a walk.** So for as long as she's walking, the latest
   // round is the one that she confirmed.
   claim every pub method except [confirm_panel] {

@@ -3,7 +3,7 @@
 // An answer can at best halve an outlet's suspects, so the fewest trips come from a group that
 // halves them at every outlet at once. A poor choice would only cost time, since the survey's
 // verdicts don't depend on how its rounds were chosen.
-import ./survey { Breaker, Feed, Lamp, OutletId, Round, Survey }
+import ./survey { Answer, Breaker, Feed, Lamp, OutletId, Round, Survey }
 
 // How many open outlets have each list of suspects.
 type Unknowns = Map<List<Feed>, Int>
@@ -80,6 +80,33 @@ pub spec fn would_tell(survey: Survey, outlet: OutletId, round: Round) -> Bool {
 spec fn could_show(survey: Survey, outlet: OutletId, round: Round, lamp: Lamp) -> Bool {
   any feed: Feed {
     survey.is_possible(feed) and survey.fits(outlet, feed) and feed.lamp(round.off) == lamp
+  }
+}
+
+// **No wasted visit.** Whichever answer she gives there, an open outlet loses a suspect, and an
+// assigned one either loses a rival or is marked for a retest.
+pub proof fn either_answer_tells(was: Survey, now: Survey, outlet: OutletId, lamp: Lamp) {
+  require was.rounds.last() is some(round) and would_tell(was, outlet, round)
+  require now.breaker_count == was.breaker_count and now.rounds == was.rounds
+  require now.answers_at(outlet)
+    == was.answers_at(outlet) + [Answer { round: was.rounds.size - 1, lamp }]
+
+  claim if was.verdict(outlet) is :open {
+    any feed in was.suspects(outlet) { not now.suspects(outlet).has(feed) }
+  } else {
+    now.verdict(outlet) is :conflict
+      or any feed in was.rivals(outlet) { not now.rivals(outlet).has(feed) }
+  }
+
+  spec off = was.rounds[was.rounds.size - 1].off
+  prove every feed: Feed {
+    now.misses(outlet, feed)
+      == was.misses(outlet, feed) + if feed.lamp(off) == lamp { 0 } else { 1 }
+  }
+
+  prove every breaker: Breaker {
+    now.explains(outlet, breaker)
+      == (was.explains(outlet, breaker) and (lamp is :dark) == off.has(breaker))
   }
 }
 

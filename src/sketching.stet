@@ -8,6 +8,8 @@ pub type Tool = free | drawing(corner: Spot) | carrying(OutletId)
 pub type Question = new_room(Outline) | new_name | breaker_count
 
 fn App.change_sketch(edit self, change: SketchChange) -> Bool {
+  require @screen is :sketch  // A walk's stops are worked out again when its screen opens.
+
   @project.change_sketch(change) catch refusal {
     @refuse(refusal)
     return false
@@ -81,6 +83,8 @@ pub fn App.submit(edit self) {
 }
 
 fn App.place_panel(edit self, typed_count: Str) -> Bool {
+  require @screen is :sketch
+
   if typed_count.trim().to_int() is some(number) and Breaker.of(number) is some(count) {
     is_placed = @project.sketch.panel == @cursor or @change_sketch(:place_panel(@cursor))
     if is_placed { @project.set_breaker_count(count) }

@@ -284,3 +284,18 @@ pub proof fn one_slip_never_misleads(survey: Survey, outlet: OutletId, actual: B
 
   claim survey.verdict(outlet) == :assigned(actual)
 }
+
+// **Each outlet stands alone.** What's known about it doesn't depend on the answers at any other.
+pub proof fn outlets_are_independent(one: Survey, other: Survey, outlet: OutletId) {
+  require one.breaker_count == other.breaker_count and one.rounds == other.rounds
+  require one.answers_at(outlet) == other.answers_at(outlet)
+
+  claim one.verdict(outlet) == other.verdict(outlet)
+  claim one.latest_lamp(outlet) == other.latest_lamp(outlet)
+  claim every feed: Feed { one.fits(outlet, feed) == other.fits(outlet, feed) }
+  claim every feed: Feed { one.misses(outlet, feed) == other.misses(outlet, feed) }
+
+  prove every breaker: Breaker {
+    one.explains(outlet, breaker) == other.explains(outlet, breaker)
+  }
+}

@@ -18,14 +18,50 @@ pub fn App.useful_outlets(self, round: Round) -> List<OutletId> {
   outlets.filter(outlet => planner.is_worth_visiting(@project.survey, outlet, round))
 }
 
+// The stops are just the outlets that have no answer in this round, and where one would tell her
+// something.
+spec fn are_stops_of(current: Project, stops: [OutletId]) -> Bool {
+  every outlet: OutletId { stops.has(outlet) == needs_visit(current, outlet) }
+}
+
+spec fn needs_visit(current: Project, outlet: OutletId) -> Bool {
+  opaque
+  current.sketch.outlets.has(outlet)
+    and current.survey.rounds.last() is some(round)
+    and current.survey.latest_lamp(outlet) is none
+    and planner.would_tell(current.survey, outlet, round)
+}
+
+// Changing one outlet's answers doesn't add or remove a stop at any other.
+proof fn other_stops_stay(was: Project, now: Project, changed: OutletId) {
+  require identical(now.sketch, was.sketch)
+  require now.survey.breaker_count == was.survey.breaker_count
+  require now.survey.rounds == was.survey.rounds
+  require every outlet: OutletId {
+    outlet == changed or now.survey.answers_at(outlet) == was.survey.answers_at(outlet)
+  }
+
+  claim every outlet: OutletId {
+    if outlet != changed { needs_visit(now, outlet) == needs_visit(was, outlet) }
+  } by {
+    survey.outlets_are_independent(was.survey, now.survey, outlet)
+  }
+}
+
 // Returns whether the outlet still needs a visit in the current round.
-fn App.is_stop(self, outlet: OutletId) -> Bool {
-  @project.survey.latest_lamp(outlet) is none
-    and planner.is_worth_visiting(@project.survey, outlet, @current_round())
+fn is_stop(current: Project, outlet: OutletId) -> Bool {
+  claim result == needs_visit(current, outlet)
+
+  current.sketch.outlets.has(outlet)
+    and current.survey.latest_lamp(outlet) is none
+    and current.survey.rounds.last() is some(round)
+    and planner.is_worth_visiting(current.survey, outlet, round)
 }
 
 fn App.stops(self) -> List<OutletId> {
-  @project.sketch.outlets.keys().filter(outlet => @is_stop(outlet))
+  claim are_stops_of(@project, result)
+
+  @project.sketch.outlets.keys().filter(outlet => is_stop(@project, outlet))
 }
 
 // Returns whether this is just the current round, with stops left to visit.
@@ -48,18 +84,23 @@ pub fn App.open_testing(edit self) {
     return
   }
 
-  @screen = :test
-  if @stage is :at_panel(proposal) and proposal.is_her_own { return }
-  :walking(walk) = @stage else return @go_to_panel()
+  match @stage {
+    :at_panel(proposal) if proposal.is_her_own => {}
+    :idle | :at_panel(_) => @go_to_panel()
+    :walking(walk) => {
+      // The room that she was in may have been erased.
+      is_stranded = @routes.trail(walk.figure, @panel_spot()) is none
+      @walk_from(if is_stranded { @panel_spot() } else { walk.figure })
+    }
+  }
 
-  // The room that she was in may have been erased.
-  is_stranded = @routes.trail(walk.figure, @panel_spot()) is none
-  @walk_from(if is_stranded { @panel_spot() } else { walk.figure })
+  if @stage is not :idle { @screen = :test }
 }
 
 // Plans the rest of the round's walk, which ends back at the panel.
 fn App.walk_from(edit self, figure: Spot) {
   proved require not @project.survey.rounds.is_empty()
+  claim @stage is :walking(walk) and are_stops_of(@project, walk.stops)
 
   stops = @stops()
   order = @routes.tour(figure, stops.map(id => @project.sketch.outlets[id].at), @panel_spot())
@@ -231,7 +272,9 @@ pub fn App.answer(edit self, lamp: Lamp) {
 
   // Otherwise a key that's held down would fill the record.
   if @project.survey.latest_lamp(outlet) != lamp { @project.record(outlet, lamp) }
-  @after_change_at(outlet)
+  proof other_stops_stay(old @project, @project, outlet)
+  @stage.update_stop(@project, outlet)
+  @announce(outlet)
 }
 
 pub fn App.take_back(edit self) {
@@ -246,7 +289,9 @@ pub fn App.take_back(edit self) {
 
   if @outlet_underfoot() is some(outlet) and @project.survey.latest_lamp(outlet) is not none {
     @project.take_back(outlet)
-    @after_change_at(outlet)
+    proof other_stops_stay(old @project, @project, outlet)
+    @stage.update_stop(@project, outlet)
+    @announce(outlet)
   } else {
     @notice = "Stand on an outlet that you've answered in this round."
   }
@@ -275,17 +320,20 @@ pub fn App.confirm_retest(edit self) {
 
   outlet = @retesting.take() else return
   @project.retest(outlet)
-  @after_change_at(outlet)
+  proof other_stops_stay(old @project, @project, outlet)
+  @stage.update_stop(@project, outlet)
+  @announce(outlet)
 }
 
-// Brings the walk up to date, and says what's now known about the outlet.
-fn App.after_change_at(edit self, outlet: OutletId) {
-  is_stop = @is_stop(outlet)
-  if edit @stage is :walking(walk) {
-    walk.stops.retain(stop => stop != outlet)
-    if is_stop { walk.stops.insert(0, outlet) }
-  }
+// Brings any walk up to date, after this outlet's answers have changed.
+fn Stage.update_stop(edit self, current: Project, outlet: OutletId) {
+  :walking(walk) = edit self else return
+  walk.stops.retain(stop => stop != outlet)
+  if is_stop(current, outlet) { walk.stops.insert(0, outlet) }
+}
 
+// Says what's now known about the outlet.
+fn App.announce(edit self, outlet: OutletId) {
   @notice = "{@project.sketch.outlet_name(outlet)}: {wording.finding(@project.survey, outlet)}"
 }
 
