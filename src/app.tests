@@ -1,7 +1,8 @@
 // Presses keys at random, and checks the rules in NOTES.md after each one.
 import json
 import extra/tui
-import ./samples { flat }
+import ./reading { check_in_sight, has_dialog }
+import ./samples { at, flat }
 import ./survey { Answer, Survey }
 import ./typing { Sitting, down, escape, left, right, up }
 
@@ -95,6 +96,7 @@ fn check_key(edit sitting: Sitting, key: tui.Event) {
     expect page.contains(wording.caution) and not page.lower_ascii().contains("safe")
   }
 
+  check_in_sight(sitting.state, screen, sitting.columns)
   check_stops(sitting.state, screen)
 
   // A walk is always of the round that she confirmed.
@@ -165,10 +167,128 @@ test "the rules hold whatever keys are pressed" (choices: List<u8>) {
   expect json.decode<Project>(json.encode(sitting.state.project)) == sitting.state.project
 }
 
-test "every screen can be drawn at any size" (columns: u8, rows: u8) {
-  var sitting = Sitting.new(Project.untested(flat(), 99))
-  sitting.session.resize((Int(columns), Int(rows)))
-  for keys in ["", "p", escape, "2", "\r", " dl", "r", escape, "3", " ", "4"] {
-    _ = sitting.press(keys)
+// Returns the flat on the largest panel, with stairs, a long note and a contradiction at outlet B.
+// In its one round, the pattern's low six bits say which of every six breakers are off.
+fn crowded_flat(pattern: u8) -> Project {
+  var current = Project.untested(flat(), 99), off = List<Breaker>()
+  current.change_sketch(:add_room("Cellar", Outline.between(at(0, 0, -1), at(4, 4, -1))))
+  current.change_sketch(:add_stairs(at(2, 2, -1)))
+  current.change_sketch(:rename(at(7, 1), "behind the bookcase, ".repeat(9)))
+  for breaker in 1..=99 {
+    if ((pattern >> (breaker % 6)) & 1) == 1 { off.push(breaker) }
+  }
+
+  current.start_round(Round { off })
+  for lamp in [Lamp.dark, :lit] { current.record(1, lamp) }
+  current
+}
+
+// Two of every three, which makes the longest list.
+const longest_pattern: u8 = 0b110110
+
+// These keys visit every screen and dialog of a `crowded_flat`, and each leads to the words beside
+// it.
+const grand_tour: List<(Text, Text)> = [
+  ("", "erase what's here"),
+  ("p", "What's the highest number on the panel?"),
+  (escape, "Panel of 99 breakers"),
+  ("{right}{up}x", "Erase Kitchen?"),
+  (escape, "Kitchen"),
+  ("2", "Round 2"),
+  ("b", "drop this setting"),
+  ("\r", "Round 1: 2 stops left"),
+  (" dl", "No breaker fits"),
+  ("uududud", "Could be 1, 2, 4, 5"),
+  ("r", "leave them as they are"),
+  (escape, "Round 1: 1 stop left"),
+  ("\r", "1 stop has no answer yet"),
+  ("y", "my panel matches"),
+  ("\r ", "or dark?"),
+  ("3 ", "Round 1: dark with 1, 2, 4"),
+  ("r", "Round 1: lit with 1, 2, 4"),
+  (escape, "Kitchen B"),
+  ("4", "PANEL DIRECTORY"),
+]
+
+test "the longest list of breakers, the warnings and the count to retest all stay in sight" {
+  var sitting = Sitting.new(crowded_flat(longest_pattern))
+  sitting.state.save_problem = each("", "the disk is full")
+  for (keys, words) in grand_tour {
+    check_keys(edit sitting, keys)
+    expect sitting.press("").contains(words)
+  }
+}
+
+test "each group that's proposed for the largest panel is all in sight" {
+  var current = Project.untested(house.House.new(), 99)
+  current.change_sketch(:add_room("Hall", Outline.between(at(0, 0), at(11, 11))))
+  current.change_sketch(:place_panel(at(10, 10)))
+  for id in 0..99 {
+    current.change_sketch(:add_outlet(at(1 + id % 10, 1 + id / 10)))
+  }
+
+  outlets = current.sketch.outlets.keys()
+  while (planner.propose(current.survey, outlets)
+        else planner.propose_check(current.survey, outlets))
+      is some(round) {
+    var sitting = Sitting.new(current)
+    for keys in [if round.is_check { "3c" } else { "2" }, "\r d"] {
+      screen = sitting.press(keys)
+      check_in_sight(sitting.state, screen, sitting.columns)
+    }
+
+    expect sitting.state.current_round() == round
+    current.start_round(round)
+    for id in outlets {
+      current.record(id, if round.off.has(id + 1) { :dark } else { :lit })
+    }
+  }
+
+  expect current.double_checked_count() == 99
+}
+
+type FewChoices = List<u8> where it.size <= 12
+
+test "the rules hold whatever keys are pressed on a large panel" (
+  pattern: u8,
+  is_saved: Bool,
+  choices: FewChoices,
+) {
+  set_time_limit(120s)
+  var sitting = Sitting.new(crowded_flat(pattern))
+  if not is_saved { sitting.state.save_problem = "the disk is full" }
+  check_keys(edit sitting, "2b\r")
+  for choice in choices { check_keys(edit sitting, moves[choice % moves.size]) }
+}
+
+test "every screen can be drawn at any size, and the keys do the same there" (
+  columns: u8,
+  rows: u8,
+) {
+  set_time_limit(120s)
+  var usual = Sitting.new(crowded_flat(longest_pattern)), resized = Sitting.new(usual.state.project)
+  resized.session.resize((Int(columns), Int(rows)))
+  for (keys, words) in grand_tour {
+    _ = usual.press(keys)
+    screen = resized.press(keys)
+    expect resized.state.project == usual.state.project
+      and resized.state.screen == usual.state.screen
+    if columns >= 80 and rows >= 24 {
+      expect screen.contains(words)
+      check_in_sight(resized.state, screen, columns)
+    } else if columns >= 60 and rows >= 6 and not has_dialog(resized.state) {
+      // This is smaller than README.md asks for, but the caution still has a row.
+      expect screen.contains(wording.caution)
+    }
+  }
+}
+
+test "every screen is whole at the sizes just above the smallest" {
+  var sitting = Sitting.new(crowded_flat(longest_pattern), each(80, 81, 132), each(24, 25, 26))
+  sitting.state.save_problem = "the disk is full"
+  for (keys, words) in grand_tour {
+    screen = sitting.press(keys)
+    expect screen.contains(words)
+    check_in_sight(sitting.state, screen, sitting.columns)
   }
 }

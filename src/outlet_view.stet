@@ -51,10 +51,12 @@ fn answer_list(record: Survey, id: OutletId) {
 fn retest_dialog(edit state: App, id: OutletId) {
   survey = copy state.project.survey
   ui.dialog("retest", "Retest {state.project.sketch.outlet_name(id)}?", width: :fixed(64), () => {
-    ui.text(wording.finding(survey, id), style: strong)
+    // A long record scrolls, so that the dialog doesn't lose its keys or cover the warnings.
+    ui.scroll("answers", height: :at_most(13), () => {
+      ui.text(wording.finding(survey, id), style: strong)
+      answer_list(survey, id)
+    })
 
-    // A long record scrolls, so that the dialog doesn't lose its keys or cover the caution.
-    ui.scroll("answers", height: :at_most(10), () => answer_list(survey, id))
     blank_line()
     ui.text("A retest starts this outlet again. These answers stop counting, but stay on record.")
     if offer(:char('y'), "set them aside, and retest") { state.confirm_retest() }

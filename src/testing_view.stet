@@ -55,8 +55,12 @@ fn panel_sidebar(edit state: App, proposal: Proposal) {
 
 fn walk_screen(edit state: App, walk: Walk) {
   ui.row(height: :fill, () => {
-    floor_view(edit state, walk.figure, (edit frame, window, shown) => {
-      draw_walk(edit frame, window, shown, walk)
+    // On a large panel this list is too long for the sidebar. Here the map makes room for it.
+    ui.column(width: :fill, () => {
+      ui.text("Off: {wording.numbers(state.current_round().off)}")
+      floor_view(edit state, walk.figure, (edit frame, window, shown) => {
+        draw_walk(edit frame, window, shown, walk)
+      })
     })
 
     sidebar(() => walk_sidebar(edit state, walk))
@@ -107,13 +111,11 @@ fn walk_mark(state: App, walk: Walk, id: OutletId) -> Run {
 }
 
 fn walk_sidebar(edit state: App, walk: Walk) {
-  round = state.current_round()
   stops_left = walk.stops.size.with_noun("stop", "stops")
   ui.label("Round {state.project.survey.rounds.size}: {stops_left} left", style: strong)
-  ui.text("Off: {wording.numbers(round.off)}")
   blank_line()
   if state.outlet_underfoot() is some(id) {
-    outlet_summary(state, id)
+    ui.column(height: :at_most(7), () => outlet_summary(state, id))
     blank_line()
   }
 

@@ -12,10 +12,10 @@ pub const right = "\x1b[C"
 pub const left = "\x1b[D"
 pub const escape = "\x1b"
 
-pub data Sitting { state: App, session: ui.Session }
+pub data Sitting { state: App, session: ui.Session, columns: Size }
 
-pub fn Sitting.new(take project: Project) -> Sitting {
-  Sitting { state: App.new(project), session: ui.Session.new((80, 24)) }
+pub fn Sitting.new(take project: Project, columns: Size = 80, rows: Size = 24) -> Sitting {
+  Sitting { state: App.new(project), session: ui.Session.new((columns, rows)), columns }
 }
 
 pub fn Sitting.frame(edit self) -> Frame {

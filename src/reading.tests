@@ -1,0 +1,87 @@
+// Reads a screen as the owner would, to check that what she relies on is all in sight.
+import ./app { App }
+
+// The sidebar has the rest of the screen's width.
+const sidebar_columns = 31
+
+// Returns the words to the left of the sidebar, without the borders.
+fn main_words(screen: Str, columns: Size) -> Text {
+  var words = ""
+  for line in screen.lines() {
+    for char in line.char_list().first_items(columns - sidebar_columns) {
+      words.push_char(if char == '│' { ' ' } else { char })
+    }
+
+    words.push(' ')
+  }
+
+  words.words().list().join(" ")
+}
+
+// Returns the breakers in a list such as "1-3, 5" or "none".
+pub fn read_numbers(list: Str) -> List<Int> {
+  var numbers = List<Int>()
+  if list == "none" { return numbers }
+  for part in list.split_text(", ") {
+    (first, last) = part.cut('-')
+    (some(low), some(high)) = (first.to_int(), (last else first).to_int()) else {
+      panic("can't read {part} in {list}")
+    }
+
+    for number in low..=high { numbers.push(number) }
+  }
+
+  numbers
+}
+
+fn between(words: Str, start: Str, end: Str) -> List<Int> {
+  (list, some(_)) = (words.cut_text(start).1 else "").cut_text(end) else {
+    panic("there's no whole list after {start} in {words}")
+  }
+
+  read_numbers(list)
+}
+
+pub fn has_dialog(state: App) -> Bool {
+  state.question is not none
+    or state.erasing is not none
+    or state.retesting is not none
+    or (state.stage is :walking(walk) and walk.is_confirming_end)
+}
+
+// The screen has to be 80 by 24 or more.
+pub fn check_in_sight(state: App, screen: Str, columns: Size) {
+  lines = screen.lines()
+  expect lines.last() == "These are lamp test results only. Treat all wiring as live."
+  if not state.save_problem.is_empty() { expect lines.has("NOT SAVED: {state.save_problem}") }
+
+  record = state.project.survey
+  conflicts = state.project.sketch.outlets.count((id, _) => record.verdict(id) is :conflict)
+  expect lines[0].contains(" {conflicts} to retest ") == (conflicts > 0)
+
+  if state.screen is not :test or has_dialog(state) { return }
+  words = main_words(screen, columns)
+  match state.stage {
+    :idle => expect false
+    :at_panel(proposal) => {
+      off = proposal.round.off.map(breaker => Int(breaker))
+      if off.is_empty() {
+        expect words.contains("Switch every breaker on.")
+      } else {
+        expect between(words, "Switch OFF ", ". Switch all the others on.") == off
+      }
+
+      // The switches scroll, but none that's drawn is the wrong way.
+      for number in 1..=record.breaker_count {
+        expect not words.contains(" {number} {if off.has(number) { "──■ on" } else { "■── OFF" }}")
+      }
+
+      expect words.contains("■") and screen.contains("my panel matches")
+    }
+    :walking(_) => {
+      off = record.rounds[record.rounds.size - 1].off.map(breaker => Int(breaker))
+      expect between(words, "Off: ", " ╭") == off and words.contains("@")
+      expect screen.contains("the lamp is lit") and screen.contains("the lamp is dark")
+    }
+  }
+}
