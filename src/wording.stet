@@ -5,10 +5,17 @@ import ./survey { Answer, Breaker, OutletId, Survey }
 // This is on every screen and every printout. A dark lamp only shows that the lamp was dark.
 pub const caution = "These are lamp test results only. Treat all wiring as live."
 
-// Returns a list such as "1-5, 8, 9".
-pub fn numbers(breakers: [Breaker]) -> Text {
+// Returns the first and last of each run of neighbors.
+fn runs_of(breakers: [Breaker]) -> List<(Breaker, Breaker)> {
+  // **The list names just these breakers.** A range never takes in one that should stay on.
+  claim every breaker: Breaker { is_in_runs(breaker, result) == breakers.has(breaker) }
+
   var runs = List<(Breaker, Breaker)>()
-  for breaker in breakers.sorted() {
+  sorted = breakers.sorted()
+  for index, breaker in sorted {
+    invariant every other: Breaker { is_in_runs(other, runs) == sorted[..index].has(other) }
+    invariant if runs.last() is some(run) { index > 0 and run.0 <= run.1 == sorted[index - 1] }
+
     if edit runs.last() is some(run) and breaker <= run.1 + 1 {
       run.1 = breaker
     } else {
@@ -16,8 +23,17 @@ pub fn numbers(breakers: [Breaker]) -> Text {
     }
   }
 
-  if runs.is_empty() { return "none" }
-  parts = runs.map(((first, last)) => match last - first {
+  runs
+}
+
+spec fn is_in_runs(breaker: Breaker, runs: [(Breaker, Breaker)]) -> Bool {
+  any run in runs { run.0 <= breaker <= run.1 }
+}
+
+// Returns a list such as "1-5, 8, 9".
+pub fn numbers(breakers: [Breaker]) -> Text {
+  if breakers.is_empty() { return "none" }
+  parts = runs_of(breakers).map(((first, last)) => match last - first {
     0 => "{first}"
     1 => "{first}, {last}"
     else => "{first}-{last}"
