@@ -25,6 +25,9 @@ Options is cli.Cli { file as "FILE" }
 const time_to_stop = 5s
 const save_delay = 200ms
 
+// **Only two things write files:** saving the house, and saving the printout.
+claim never uses files except [files.read, ProjectFile.save, save_printout]
+
 type State { app: App, file: ProjectFile }
 
 fn State.has_unsaved_work(self) -> Bool { @app.project != @file.saved }
@@ -38,6 +41,10 @@ fn autosave(path: Path, edit state: State) {
 }
 
 fn save_printout(house_path: Path, edit state: App) {
+  // **The printout doesn't replace the house.**
+  claim before io.save(saved, _, _) { last io.is_same_file(saved, house_path) returned false }
+  claim never uses files except [files.read, io.save]
+
   printout: Path = "panel-directory.txt"
   {
     if io.is_same_file(printout, house_path) {
@@ -71,6 +78,14 @@ fn run_on_screen(path: Path, edit state: State) -> ui.Ending {
 }
 
 fn save_before_leaving(path: Path, edit state: State) {
+  // **Quitting loses nothing.** Her work is in the file, or else it's printed.
+  claim identical(state.app.project, old state.app.project)
+  claim if succeeds {
+    state.file.saved == state.app.project
+  } else {
+    Console.print(storage.encode(state.app.project)) called
+  }
+
   if not state.has_unsaved_work() { return }
   state.file.save(path, state.app.project) catch e {
     Console.print(storage.encode(state.app.project))
@@ -79,6 +94,14 @@ fn save_before_leaving(path: Path, edit state: State) {
 }
 
 fn run(path: Path) -> u8 {
+  claim after run_on_screen(_, _) returned _ { save_before_leaving called }
+  claim after run_on_screen(_, _) failed _ { save_before_leaving called }
+  claim if succeeds { save_before_leaving returned _ }
+
+  // **A file that can't be read is left alone.**
+  claim before run_on_screen(shown, _) { ProjectFile.open(shown) returned _ }
+  claim before save_before_leaving(saved, _) { ProjectFile.open(saved) returned _ }
+
   file = ProjectFile.open(path)
   var state = State { app: App.new(file.saved), file }
   ending = run_on_screen(path, edit state) catch e {
@@ -94,6 +117,8 @@ fn run(path: Path) -> u8 {
 }
 
 fn print_directory(path: Path) -> u8 {
+  claim never uses files except [files.read]
+
   {
     if not io.exists(path) { fail io.error(path, :missing) }
     io.write_stdout(directory.text(ProjectFile.open(path).saved))

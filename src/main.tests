@@ -93,6 +93,45 @@ test "a second copy can't overwrite the first one's work, and prints its own" wi
   })
 }
 
+test "a change by an editor is left alone, however small" with scenarios {
+  scenarios.run(main, autostart: false, () => {
+    save_flat()
+    program = open_house()
+    press(program, "{right}o", "Kitchen D")
+    wait(1s)
+
+    // The second is the same size, and the last is what the file held when it was opened.
+    current = read_file("house.json") else ""
+    edited = each(
+      "",
+      current.replace("Den", "Bar"),
+      current + "\n",
+      storage.encode(Project.untested(flat(), 4)),
+    )
+    write_file("house.json", edited)
+    press(program, "{right}o", "NOT SAVED: another program has changed the file")
+    program.type_text("q")
+    expect program.wait_for_exit(2s) == 1 and read_file("house.json") == edited
+  })
+}
+
+test "answers are saved even while the keys keep coming" with scenarios {
+  scenarios.run(main, autostart: false, () => {
+    save_flat()
+    program = open_house()
+    press(program, "2\r ", "Plug in the lamp.")
+    for index in 0..40 {
+      program.type_text(if index % 2 == 0 { "d" } else { "l" })
+      wait(50ms)
+    }
+
+    // A change is saved within 200 ms, which is four of these answers.
+    program.signal(:kill)
+    expect program.wait_for_exit(2s) is not none and saved().survey.rounds.size == 1
+    expect saved().survey.answers_at(0).size >= 36
+  })
+}
+
 test "a full disk is shown, and the work is saved once there's room" with scenarios {
   scenarios.run(main, autostart: false, () => {
     save_flat()

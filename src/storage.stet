@@ -15,6 +15,12 @@ pub type ProjectFile {
 
 // A missing file is a new project.
 pub fn ProjectFile.open(path: Path) -> ProjectFile {
+  // It's taken for new only if it's missing, and not if it merely couldn't be read.
+  claim if succeeds {
+    (any io.read(_, _) returned contents { result.known == [some(contents)] })
+      or (result.known == [none] and io.read failed io.Error { reason: :missing, .. })
+  }
+
   contents = io.read(path) catch e {
     if e.reason is :missing { return ProjectFile { saved: Project.new(), known: [none] } }
     fail Failure { message: "can't read {e}" }
@@ -30,6 +36,13 @@ pub fn ProjectFile.open(path: Path) -> ProjectFile {
 pub fn encode(current: Project) -> Text { json.pretty(json.encode(current)) + "\n" }
 
 pub fn ProjectFile.save(edit self, path: Path, current: Project) {
+  // **Saved means written.** The work counts as saved only once the file has been updated.
+  claim if succeeds {
+    identical(@saved, current) and any io.update(updated, _, _, _) returned _ { updated == path }
+  } else {
+    identical(@saved, old @saved)
+  }
+
   contents = encode(current).into_bytes()
   io.update(path, wait: 1s, f: found => {
     had: List<u8>? = found.map(bytes => copy bytes)
