@@ -106,7 +106,7 @@ test "the printed page has each outlet beside its breaker, or else among those t
     if fate.breaker() is some(breaker) { mapped.get_or_insert(breaker, []).push(outlet) }
     name = "{room_names[outlet % 3]} {house.tag(outlet)}"
     match fate {
-      :mapped(_) => {}
+      :mapped(_) | :double_checked(_) => {}
       :untested | :never_lit(_) => unsettled.push(name)
       :contradicted(_) => to_retest.push(name)
       :remapped(_, _) => remapped.push(name)
@@ -131,4 +131,5 @@ test "the printed page has each outlet beside its breaker, or else among those t
   expect read_section(page, "NOT SETTLED YET") == unsettled
   expect read_section(page, "MAPPED, WITH SOME ANSWERS SET ASIDE") == remapped
   expect page.contains("Mapped: {fates.count(fate => fate.breaker() is not none)} of {fates.size} ")
+  expect page.contains("Double-checked: {fates.count(fate => fate is :double_checked(_))}.")
 }

@@ -59,6 +59,10 @@ pub fn check_in_sight(state: App, screen: Str, columns: Size) {
   conflicts = state.project.sketch.outlets.count((id, _) => record.verdict(id) is :conflict)
   expect lines[0].contains(" {conflicts} to retest ") == (conflicts > 0)
 
+  total = state.project.sketch.outlets.size
+  mapped = state.project.sketch.outlets.count((id, _) => record.verdict(id) is :assigned(_))
+  expect lines[0].ends_with(" {mapped}/{total} mapped") == (total > 0)
+
   if state.screen is not :test or has_dialog(state) { return }
   words = main_words(screen, columns)
   match state.stage {

@@ -29,6 +29,7 @@ pub type SmallBreaker = Int where 1 <= it <= 7
 pub type Fate =
   | untested
   | mapped(SmallBreaker)
+  | double_checked(SmallBreaker)
   | never_lit(SmallBreaker)
   | contradicted(SmallBreaker)
   | remapped(was: SmallBreaker, now: SmallBreaker)
@@ -37,7 +38,7 @@ pub type Fates = List<Fate> where it.size <= 40
 
 pub fn Fate.breaker(self) -> Breaker? {
   match self {
-    :mapped(breaker) | :remapped(_, breaker) => breaker
+    :mapped(breaker) | :double_checked(breaker) | :remapped(_, breaker) => breaker
     :untested | :never_lit(_) | :contradicted(_) => none
   }
 }
@@ -61,6 +62,7 @@ pub fn tested_house(fates: Fates) -> Project {
     match fate {
       :untested => {}
       :mapped(breaker) => try_alone(edit current, outlet, breaker, :lit)
+      :double_checked(breaker) => for _ in 0..2 { try_alone(edit current, outlet, breaker, :lit) }
       :never_lit(breaker) => answer_round(edit current, outlet, [breaker], :dark)
       :contradicted(breaker) => try_alone(edit current, outlet, breaker, :dark)
       :remapped(was, now) => {

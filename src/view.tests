@@ -292,6 +292,26 @@ test "a double-check catches a wrong answer, and a retest puts it right" {
   expect sitting.press(" ").contains("Breaker 1, double-checked.")
 }
 
+test "nothing is called double-checked while one slip could still mislead" {
+  var current = tested_house([:double_checked(1), :mapped(2)])
+  current.change_sketch(:place_panel(at(9, 1)))
+  current.change_sketch(:add_door(at(9, 2)))
+
+  // It has been dark twice but lit only once, so it might really be broken.
+  current.start_round(Round { off: [2] })
+  current.record(1, :dark)
+  var sitting = Sitting.new(current)
+  expect sitting.press("2").contains("Press c to double-check")
+  expect sitting.press(" ").contains("Breaker 1, double-checked.")
+  expect sitting.press(" ").contains("Breaker 2.")
+}
+
+test "a proposal is worked out again if the panel has changed meanwhile" {
+  var sitting = in_flat()
+  expect sitting.press("2").contains("Switch OFF 1, 2.")
+  expect sitting.press("1p\x7f20\r2").contains("Switch OFF 1-10.")
+}
+
 test "a double-check can be dropped at the panel" {
   var sitting = after_mapping([:breaker(2), :breaker(4), :breaker(1)])
   before = copy sitting.state.project
