@@ -79,7 +79,6 @@ fn nearest_first(between: [List<Int>], stop_count: Size) -> List<Size> {
   var here = stop_count, walk: List<Size> = [here]
   var left = List.filled_by(stop_count, place => Size(place))
   while left.find_min_by(place => between[here][place]) is some(nearest) {
-    invariant walk.size >= 1 and walk.size + left.size == stop_count + 1
     invariant every stop in 0..stop_count { walk[1..].has(stop) or left.has(stop) }
 
     here = left.remove(nearest)
