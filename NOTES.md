@@ -43,6 +43,8 @@
 - Only an answer from the current round can be taken back. A retest sets aside all of an outlet's.
 - Each sitting's testing begins at the panel, since the breakers may have been switched meanwhile.
 - The walk is short but not always the shortest. A flight of stairs counts as 12 paces.
+- A long list of candidates or answers is cut short in the sidebar, and `r` shows all of it. On a
+  floor with many circuits the legend is cut short too, but the map and the directory have them all.
 - A change is saved within about a fifth of a second. If saving fails, the screen says so and it's
   tried again. If it still fails on quitting, the work is printed as JSON and the exit code is 1.
 - `p` replaces any earlier panel-directory.txt.

@@ -6,13 +6,14 @@ each outlet lit or dark. Twenty breakers take five trips to the panel.
 
 It records lamp tests and nothing more. Treat all wiring as live.
 
-    ┌─────────────────────┬───────────────────┐   Round 1: 9 stops left
-    │ ?         ?         │ @●      ●         │   Off: 1-6
-    │                   ? │ ·                 │
-    │                   · │ ·               ● │   Kitchen E
-    │     Living room   · │ ·    Kitchen      │   Could be 1-6.
+    Off: 1-6                                      Round 1: 9 stops left
+    ┌─────────────────────┬───────────────────┐
+    │ ?         ?         │ @●      ●         │   Kitchen E
+    │                   ? │ ·                 │   Could be 1-6.
+    │                   · │ ·               ● │
+    │     Living room   · │ ·    Kitchen      │   Next: Living room C
     │                   · · ·                 │
-    │ ?                   │                 ● │   Next: Living room C
+    │ ?                   │                 ● │
     └───────  ────────────┴─────  ────────────┘
 
 ## Running it
@@ -35,25 +36,63 @@ Your work is saved in that file as you go. Each screen lists its keys, and `q` q
 
 ## What's proved
 
-These hold for the record of rounds and answers, in src/survey.stet.
+The proofs cover the record, the sketch and the commands that change them. They stop short of the
+screen: which key runs which command, and the text that's drawn or printed, are only tested.
 
+**Verdicts** (src/survey.stet, src/project.stet)
 - An outlet is assigned to a breaker exactly when that's the only one that fits all of its answers
   that count, and they include both lit and dark. It's marked for a retest exactly when none fits.
 - If an outlet is on one of the panel's breakers and its answers are right, it's never assigned to
   another or marked for a retest. If it's double-checked, its breaker is right even if one answer
   was wrong.
-- Recording an answer always adds it, even if it contradicts the others. No round or answer is ever
-  removed or rewritten. Only taking back and retesting make answers stop counting, and only at the
-  outlet that they're for.
+- The lists that the printed card and the plan's legend are made from have an outlet under a breaker
+  exactly when it's assigned to it. The legend's has just the outlets on its floor.
+- A newly sketched outlet has no answers, and an outlet can't be erased while one of its own counts.
+
+**Answers** (src/survey.stet, src/app.stet, src/testing.stet)
+- Only confirming the panel starts a round or a walk, and the walk is of the group that was
+  confirmed. Each sitting begins with no walk.
+- An answer is added to that round, at the outlet that the figure stands on and no other, even if it
+  contradicts the rest. The one exception is the same answer twice running, which is kept once.
+- No round or answer is ever removed or rewritten, and an answer that's set aside never counts again.
+- Taking back sets aside the last answer that counts at the outlet underfoot, and only if it's from
+  the current round. Confirming a retest sets aside all of that outlet's. Nothing else sets one aside.
+- The ranges in a list of breakers, such as 1-6, cover just the breakers that were meant.
+
+**Walks** (src/app.stet, src/planner.stet)
+- While a walk is on show, its stops are exactly the outlets that have no answer yet in this round,
+  and where one would tell you something. Either answer there rules out something that might feed
+  the outlet. In a double-check, it rules out something that one slip would have allowed, or else
+  marks the outlet for a retest.
+
+**Files** (src/house.stet, src/project.stet, src/storage.stet, src/main.stet)
+- No edit makes a house that breaks the rules for a file, which are listed below.
+- A house is saved only after its file has been read, or was found to be missing. `--print` writes
+  no file, and `p` saves only after finding that panel-directory.txt isn't the house's file.
+- When you quit, your work has been saved or else it's printed. What the file then holds, and that
+  the house reads back from it, is only tested.
+
+## What's checked as it runs
+
+- A file is tested as it's read, and left alone if it fails. Its numbers have to be in range. Each
+  room has a name and some floor, and overlaps no other. Doors are on walls, stairs don't go up from
+  the top floor, and no two outlets, stairs or panel share a cell. An outlet's answers are in order,
+  and belong to rounds that the file has. They're for an outlet that the house has, or else for an
+  erased one and all set aside.
+- The sketch and the panel's size change only on the sketch screen. The proof about stops relies on
+  this.
 
 ## What's only tested
 
-- That the keys record the right answer for the right outlet and round, and that the screens and the
-  directory show the verdicts. Random keys are checked against the rules in NOTES.md.
+- That each key runs the right command. Random keys are checked against the rules in NOTES.md, on
+  small panels and on one of 99 breakers, and the stops are compared with a separate model.
+- That the card, the plan and the counts show what's in the proved lists. The tests read them back.
+- That at 80 by 24 or more, the whole list of breakers to switch off is in sight unless a dialog is
+  open, and the warning, NOT SAVED and the count to retest always are.
 - That every size of panel is mapped in the fewest rounds, and double-checked in three more at most.
-- Sketching, and the routes between stops.
-- Saving, through kills, power cuts, a full disk and a second copy of the program. A file's ranges
-  and references are checked when it's read.
+- The rest of sketching, the routes between stops, and that a walk is short.
+- Saving, through kills, power cuts and a full disk, and that a file which an editor or a second copy
+  of the program has changed is left alone.
 - That no screen or printout calls anything safe, and that they carry the warning above.
 
 ## The code
