@@ -54,9 +54,11 @@ screen: which key runs which command, and the text that's drawn or printed, are 
   confirmed. Each sitting begins with no walk.
 - An answer is added to that round, at the outlet that the figure stands on and no other, even if it
   contradicts the rest. The one exception is the same answer twice running, which is kept once.
-- No round or answer is ever removed or rewritten, and an answer that's set aside never counts again.
+- No round or answer is ever removed or rewritten, and an answer that's set aside never counts
+  again.
 - Taking back sets aside the last answer that counts at the outlet underfoot, and only if it's from
-  the current round. Confirming a retest sets aside all of that outlet's. Nothing else sets one aside.
+  the current round. Confirming a retest sets aside all of that outlet's. Nothing else sets one
+  aside.
 - The ranges in a list of breakers, such as 1-6, cover just the breakers that were meant.
 
 **Walks** (src/app.stet, src/planner.stet)
@@ -91,8 +93,8 @@ screen: which key runs which command, and the text that's drawn or printed, are 
   open, and the warning, NOT SAVED and the count to retest always are.
 - That every size of panel is mapped in the fewest rounds, and double-checked in three more at most.
 - The rest of sketching, the routes between stops, and that a walk is short.
-- Saving, through kills, power cuts and a full disk, and that a file which an editor or a second copy
-  of the program has changed is left alone.
+- Saving, through kills, power cuts and a full disk, and that a file which an editor or a second
+  copy of the program has changed is left alone.
 - That no screen or printout calls anything safe, and that they carry the warning above.
 
 ## The code
