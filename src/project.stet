@@ -48,7 +48,11 @@ pub fn Project.change_sketch(edit self, change: SketchChange) {
     :add_door(spot) => @sketch.add_door(spot)
     :add_stairs(foot) => @sketch.add_stairs(foot)
     :place_panel(spot) => @sketch.place_panel(spot)
-    :add_outlet(spot) => @sketch.add_outlet(spot)
+    :add_outlet(spot) => {
+      // The id is fresh, so it has no answers, and an outlet with none is open.
+      proof survey.untested_is_open(@survey, @sketch.next_outlet)
+      @sketch.add_outlet(spot)
+    }
     :move_outlet(id, to) => @sketch.move_outlet(id, to)
     :rename(spot, typed) => @sketch.rename(spot, typed)
     :remove(:outlet(id)) if @survey.counted(id) > 0 => fail Refusal.has_answers

@@ -285,6 +285,15 @@ pub proof fn one_slip_never_misleads(survey: Survey, outlet: OutletId, actual: B
   claim survey.verdict(outlet) == :assigned(actual)
 }
 
+// An outlet gets neither a breaker nor a retest before it has been tested.
+pub proof fn untested_is_open(survey: Survey, outlet: OutletId) {
+  require survey.answers_at(outlet).is_empty()
+  claim survey.verdict(outlet) == :open
+
+  // With no answers, any breaker fits.
+  prove survey.explains(outlet, 1)
+}
+
 // **Each outlet stands alone.** What's known about it doesn't depend on the answers at any other.
 pub proof fn outlets_are_independent(one: Survey, other: Survey, outlet: OutletId) {
   require one.breaker_count == other.breaker_count and one.rounds == other.rounds
