@@ -2,7 +2,8 @@
 import json
 import extra/tui
 import server/scenarios {
-  HostProcess, becomes_true, main_host, read_file, run_command, start_command, wait, write_file,
+  HostProcess, becomes_true, main_host, read_file, remove_file, run_command, start_command, wait,
+  write_file,
 }
 import ./project { Project }
 import ./samples { flat }
@@ -112,6 +113,26 @@ test "a change by an editor is left alone, however small" with scenarios {
     press(program, "{right}o", "NOT SAVED: another program has changed the file")
     program.type_text("q")
     expect program.wait_for_exit(2s) == 1 and read_file("house.json") == edited
+  })
+}
+
+test "saved work isn't lost on quitting if its file has been deleted or replaced" with scenarios {
+  scenarios.run(main, autostart: false, () => {
+    save_flat()
+    program = open_house()
+    press(program, "{right}o", "Kitchen D")
+    wait(1s)
+
+    is_deleted = each(true, false)
+    if is_deleted { remove_file("house.json") } else { save_flat() }
+    program.type_text("q")
+    if is_deleted {
+      expect program.wait_for_exit(2s) == 0 and read_file("house.json") is not none
+      expect saved().sketch.outlets.size == 4
+    } else {
+      expect program.wait_for_exit(2s) == 1 and program.terminal_output().contains(`"next_outlet"`)
+      expect saved().sketch.outlets.size == 3
+    }
   })
 }
 
