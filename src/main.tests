@@ -6,7 +6,7 @@ import server/scenarios {
   write_file,
 }
 import ./project { Project }
-import ./samples { flat }
+import ./samples { at, flat }
 import ./typing { right }
 
 fn screen(program: HostProcess) -> Text {
@@ -132,6 +132,57 @@ test "saved work isn't lost on quitting if its file has been deleted or replaced
     } else {
       expect program.wait_for_exit(2s) == 1 and program.terminal_output().contains(`"next_outlet"`)
       expect saved().sketch.outlets.size == 3
+    }
+  })
+}
+
+// Returns the house that the program printed after it gave the terminal back.
+fn printed_house(program: HostProcess) -> Project? {
+  printed = try program.terminal_output().cut_text("\x1b[?1049l").1
+  json.decode<Project>(printed.cut_text("breakers: ").0) catch _ { none }
+}
+
+type Happening = rename_room | pause | delete_file | restore_file | overwrite_file | fill_disk
+type Happenings = List<Happening> where it.size <= 8
+
+test "whatever happens to the file, a sitting's work ends up in it or is printed" (
+  happenings: Happenings,
+) with scenarios {
+  scenarios.run(main, autostart: false, () => {
+    save_flat()
+    program = open_house()
+    var work = Project.untested(flat(), 4), name = "Kitchen", is_overwritten = false
+    for happening in happenings {
+      match happening {
+        :rename_room => {
+          name.add("s")
+          work.change_sketch(:rename(at(1, 2), name))
+          program.type_text("ns\r")
+          wait(10ms)
+        }
+        :pause => wait(1s)
+        :delete_file => remove_file("house.json")
+        :restore_file => save_flat()
+        :overwrite_file => write_file("house.json", "shopping list")
+        :fill_disk => main_host().edit_disk((edit disk) => disk.free_bytes = 0)
+      }
+
+      if happening is :delete_file | :restore_file | :overwrite_file {
+        is_overwritten = happening is :overwrite_file
+      }
+    }
+
+    before = read_file("house.json")
+    program.type_text("q")
+    exit_code = program.wait_for_exit(5s)
+    if is_overwritten { expect read_file("house.json") == "shopping list" }
+    if not happenings.has(:rename_room) or before == storage.encode(work) {
+      expect exit_code == 0 and read_file("house.json") == before
+    } else if exit_code == 0 {
+      expect read_file("house.json") == storage.encode(work)
+    } else {
+      expect exit_code == 1 and printed_house(program) == work and read_file("house.json") == before
+      expect happenings.any(happening => happening is :restore_file | :overwrite_file | :fill_disk)
     }
   })
 }
