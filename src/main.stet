@@ -78,15 +78,22 @@ fn run_on_screen(path: Path, edit state: State) -> ui.Ending {
 }
 
 fn save_before_leaving(path: Path, edit state: State) {
-  // **Quitting loses nothing.** Her work is in the file, or else it's printed.
+  // **Quitting loses nothing.** If she did any work, it's saved now or found in the file now, or
+  // else it's printed. An earlier save isn't enough, since the file may have been replaced.
   claim identical(state.app.project, old state.app.project)
   claim if succeeds {
     state.file.saved == state.app.project
+      and (not state.file.is_written
+        or ProjectFile.save(_, path, state.app.project) returned _
+        or storage.holds(path, state.app.project) returned true)
   } else {
     Console.print(storage.encode(state.app.project)) called
   }
 
-  if not state.has_unsaved_work() { return }
+  if not state.has_unsaved_work() {
+    if not state.file.is_written or storage.holds(path, state.app.project) { return }
+  }
+
   state.file.save(path, state.app.project) catch e {
     Console.print(storage.encode(state.app.project))
     fail Failure { message: "can't save your work, so it's printed above: {e.message}" }

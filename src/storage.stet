@@ -11,6 +11,8 @@ pub type ProjectFile {
   // What the file may hold if nobody else has touched it, where none is no file at all. A save that
   // failed may still have been written, so there can be two.
   known: List<List<u8>?>,
+  // Whether it has been saved since it was opened.
+  pub readonly is_written: Bool = false,
 }
 
 // A missing file is a new project.
@@ -38,7 +40,7 @@ pub fn encode(current: Project) -> Text { json.pretty(json.encode(current)) + "\
 pub fn ProjectFile.save(edit self, path: Path, current: Project) {
   // **Saved means written.** The work counts as saved only once the file has been updated.
   claim if succeeds {
-    identical(@saved, current) and any io.update(updated, _, _, _) returned _ { updated == path }
+    identical(@saved, current) and @is_written and any io.update(updated, _, _, _) returned _ { updated == path }
   } else {
     identical(@saved, old @saved)
   }
@@ -58,5 +60,15 @@ pub fn ProjectFile.save(edit self, path: Path, current: Project) {
     fail Failure { message: "{e}" }
   }
 
-  (@saved, @known) = (current, [contents])
+  (@saved, @known, @is_written) = (current, [contents], true)
+}
+
+// Returns whether the file is found to hold this project, just as a save would leave it.
+pub fn holds(path: Path, current: Project) -> Bool {
+  claim if result {
+    any io.read(file, _) returned contents { file == path and contents == encode(current).bytes }
+  }
+
+  found = io.read(path) catch _ { return false }
+  found == encode(current).bytes
 }
