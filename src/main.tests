@@ -2,11 +2,14 @@
 import json
 import extra/tui
 import server/scenarios {
-  HostProcess, becomes_true, main_host, read_file, remove_file, run_command, start_command, wait,
-  write_file,
+  CommandResult, HostProcess, becomes_true, main_host, read_file, remove_file, run_command,
+  start_command, wait, write_file,
 }
+import ./house { House, Outline }
+import ./planner
 import ./project { Project }
 import ./samples { at, flat }
+import ./survey { Breaker }
 import ./typing { right }
 
 fn screen(program: HostProcess) -> Text {
@@ -185,6 +188,60 @@ test "whatever happens to the file, a sitting's work ends up in it or is printed
       expect happenings.any(happening => happening is :restore_file | :overwrite_file | :fill_disk)
     }
   })
+}
+
+// Returns a house that has been mapped and double-checked, with its outlets on each breaker in
+// turn.
+fn finished_house(outlet_count: Size, breaker_count: Breaker) -> Project {
+  var current = Project.untested(House.new(), breaker_count)
+  current.change_sketch(:add_room("Great hall", Outline.between(at(0, 0), at(21, 21))))
+  current.change_sketch(:place_panel(at(20, 20)))
+  for id in 0..outlet_count {
+    current.change_sketch(:add_outlet(at(1 + id % 20, 1 + id / 20)))
+  }
+
+  outlets = current.sketch.outlets.keys()
+  while (planner.propose(current.survey, outlets)
+        else planner.propose_check(current.survey, outlets))
+      is some(round) {
+    current.start_round(round)
+    for id in outlets {
+      current.record(id, if round.off.has(id % breaker_count + 1) { :dark } else { :lit })
+    }
+  }
+
+  current
+}
+
+// Returns what she could scroll back to and copy, in a terminal that keeps 2,000 lines as tmux
+// does.
+fn scrollback(program: HostProcess) -> Text {
+  var pane = tui.Pane.new(80, 24, 2000), text = ""
+  _ = pane.push(program.terminal_output().bytes)
+  for number in pane.lines_scrolled - pane.scrollback_size()..pane.lines_scrolled + pane.rows {
+    text.add(pane.row(number).map(run => run.text).join(""))
+  }
+
+  text
+}
+
+// Makes a change that can't be saved, quits, and gets the house back from the terminal.
+fn check_rescue(take work: Project) {
+  write_file("house.json", storage.encode(work))
+  program = open_house()
+  write_file("house.json", "shopping list")
+  press(program, "nway\r", "NOT SAVED")
+  program.type_text("q")
+  expect program.wait_for_exit(2s) == 1
+
+  work.change_sketch(:rename(at(20, 20), "Great hallway"))
+  write_file("rescued.json", scrollback(program).cut_text("breakers: ").0)
+  expect run_command("rescued.json --print") == CommandResult { stdout: directory.text(work) }
+  expect json.decode<Project>(read_file("rescued.json") else "") == work
+}
+
+test "a house of sixty outlets that can't be saved can be copied from the terminal" with scenarios {
+  scenarios.run(main, autostart: false, () => check_rescue(finished_house(60, 30)))
 }
 
 test "answers are saved even while the keys keep coming" with scenarios {

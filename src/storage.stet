@@ -40,7 +40,9 @@ pub fn encode(current: Project) -> Text { json.pretty(json.encode(current)) + "\
 pub fn ProjectFile.save(edit self, path: Path, current: Project) {
   // **Saved means written.** The work counts as saved only once the file has been updated.
   claim if succeeds {
-    identical(@saved, current) and @is_written and any io.update(updated, _, _, _) returned _ { updated == path }
+    identical(@saved, current)
+      and @is_written
+      and any io.update(updated, _, _, _) returned _ { updated == path }
   } else {
     identical(@saved, old @saved)
   }
