@@ -244,6 +244,20 @@ test "a house of sixty outlets that can't be saved can be copied from the termin
   scenarios.run(main, autostart: false, () => check_rescue(finished_house(60, 30)))
 }
 
+type OutletCount = Int where 0 <= it <= 200
+
+test "any house that can't be saved reads back from the terminal" (
+  outlet_count: OutletCount,
+  breaker_count: Breaker,
+) with scenarios {
+  set_time_limit(120s)
+  scenarios.run(
+    main,
+    autostart: false,
+    () => check_rescue(finished_house(outlet_count, breaker_count)),
+  )
+}
+
 test "answers are saved even while the keys keep coming" with scenarios {
   scenarios.run(main, autostart: false, () => {
     save_flat()
