@@ -46,7 +46,8 @@
 - A long list of candidates or answers is cut short in the sidebar, and `r` shows all of it. On a
   floor with many circuits the legend is cut short too, but the map and the directory have them all.
 - A change is saved within about a fifth of a second. If saving fails, the screen says so and it's
-  tried again. If it still fails on quitting, the work is printed as JSON and the exit code is 1.
+  tried again. If it still fails on quitting, the exit code is 1, and the work is printed as one
+  line of JSON. Copied into a new file, that opens as the house.
 - Quitting after any change looks at the file again. If it has been deleted, it's saved again, and
   if something else has changed it, the work is printed.
 - `p` replaces any earlier panel-directory.txt.

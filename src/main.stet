@@ -4,6 +4,7 @@
 // FILE is already there, it carries on from that.
 import cli
 import io
+import json
 import screen_io { ScreenIo }
 import system
 import terminal
@@ -87,7 +88,7 @@ fn save_before_leaving(path: Path, edit state: State) {
         or ProjectFile.save(_, path, state.app.project) returned _
         or storage.holds(path, state.app.project) returned true)
   } else {
-    Console.print(storage.encode(state.app.project)) called
+    Console.print(json.encode(state.app.project)) called
   }
 
   if not state.has_unsaved_work() {
@@ -95,7 +96,8 @@ fn save_before_leaving(path: Path, edit state: State) {
   }
 
   state.file.save(path, state.app.project) catch e {
-    Console.print(storage.encode(state.app.project))
+    // Laid out as in the file, it would be thousands of lines, and its top would scroll away.
+    Console.print(json.encode(state.app.project))
     fail Failure { message: "can't save your work, so it's printed above: {e.message}" }
   }
 }
