@@ -365,3 +365,15 @@ test "the directory isn't saved over the house" with scenarios {
     expect read_file(directory.file_name) == contents
   })
 }
+
+test "the directory isn't saved where a new house is about to be" with scenarios {
+  scenarios.run(main, autostart: false, () => {
+    program =
+      start_command(each(directory.file_name, "./{directory.file_name}"), has_terminal: true)
+    press(program, "", "Ground floor")
+    press(program, "4p", "That would overwrite your house.")
+    program.type_text("1r{right}{right}{typing.down}{typing.down}\rLarder\rq")
+    expect program.wait_for_exit(2s) == 0
+    expect json.decode<Project>(read_file(directory.file_name) else "").sketch.rooms.size == 1
+  })
+}
