@@ -50,4 +50,4 @@
   line of JSON. Copied into a new file, that opens as the house.
 - Quitting after any change looks at the file again. If it has been deleted, it's saved again, and
   if something else has changed it, the work is printed.
-- `p` replaces any earlier panel-directory.txt.
+- `p` replaces any earlier panel-directory.txt. If the house has no file yet, it's saved first.

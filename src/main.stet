@@ -41,22 +41,31 @@ fn autosave(path: Path, edit state: State) {
   }
 }
 
-fn save_printout(house_path: Path, edit state: App) {
-  // **The printout doesn't replace the house.**
+fn save_printout(house_path: Path, edit state: State) {
+  // **The printout doesn't replace the house,** or take its place before it has been saved.
   claim before io.save(saved, _, _) { last io.is_same_file(saved, house_path) returned false }
-  claim never uses files except [files.read, io.save]
+  claim before io.is_same_file(_, _) {
+    io.stat(house_path) returned some(_) or ProjectFile.save(_, house_path, _) called
+  }
+
+  claim never uses files except [files.read, io.save, ProjectFile.save]
 
   printout: Path = "panel-directory.txt"
   {
+    // Only files that exist can be compared. If the house can't be saved, she still gets her page.
+    if io.stat(house_path) is none {
+      state.file.save(house_path, state.app.project) catch e { state.app.save_problem = e.message }
+    }
+
     if io.is_same_file(printout, house_path) {
-      state.notice = "That would overwrite your house. Use --print instead."
+      state.app.notice = "That would overwrite your house. Use --print instead."
       return
     }
 
-    io.save(printout, state.directory)
-    state.notice = "Saved {directory.file_name} in the folder that you started from."
+    io.save(printout, state.app.directory)
+    state.app.notice = "Saved {directory.file_name} in the folder that you started from."
   } catch e {
-    state.notice = "Can't save {e}"
+    state.app.notice = "Can't save {e}"
   }
 }
 
@@ -67,7 +76,7 @@ fn run_on_screen(path: Path, edit state: State) -> ui.Ending {
     ui.run(edit state, options, (edit draft, edit provider) => with ui.View = edit provider {
       autosave(path, edit draft)  // This comes first, so that the screen shows how it went.
       view.show(edit draft.app)
-      if replace(edit draft.app.is_printout_wanted, false) { save_printout(path, edit draft.app) }
+      if replace(edit draft.app.is_printout_wanted, false) { save_printout(path, edit draft) }
     })
   }) catch e {
     fail Failure { message: "can't use the terminal: {e}" }

@@ -1,4 +1,5 @@
 // These tests run the real main on a simulated machine, with a terminal and a disk.
+import file_details
 import json
 import extra/tui
 import server/scenarios {
@@ -368,8 +369,14 @@ test "the directory isn't saved over the house" with scenarios {
 
 test "the directory isn't saved where a new house is about to be" with scenarios {
   scenarios.run(main, autostart: false, () => {
-    program =
-      start_command(each(directory.file_name, "./{directory.file_name}"), has_terminal: true)
+    main_host().edit_disk((edit disk) => with Fs, Disk, FileInfo, FileControl = edit disk {
+      file_details.make_symlink("panel-directory.txt", "link.json") catch e { panic("{e}") }
+    })
+
+    program = start_command(
+      each(directory.file_name, "./{directory.file_name}", "link.json"),
+      has_terminal: true,
+    )
     press(program, "", "Ground floor")
     press(program, "4p", "That would overwrite your house.")
     program.type_text("1r{right}{right}{typing.down}{typing.down}\rLarder\rq")
