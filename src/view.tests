@@ -312,6 +312,18 @@ test "a proposal is worked out again if the panel has changed meanwhile" {
   expect sitting.press("1p\x7f20\r2").contains("Switch OFF 1-10.")
 }
 
+test "a setting of her own, or the last one, leaves out breakers that the panel has lost" {
+  // She has twelve breakers, with 2 to 6 off, and then finds that there are only four.
+  var sitting = Sitting.new(Project.untested(flat(), 12))
+  (before, after) = each(("2 ", "2"), ("2 \r\ry", "2b"))
+  _ = sitting.press(before)
+  expect sitting.press("1p\x7f\x7f4\r{after}").contains("Switch OFF 2-4.")
+
+  // Breakers that are added later count as on in that round.
+  _ = sitting.press("\r d1p\x7f12\r")
+  expect sitting.state.project.survey.candidates(0) == [2, 3, 4]
+}
+
 test "a double-check can be dropped at the panel" {
   var sitting = after_mapping([:breaker(2), :breaker(4), :breaker(1)])
   before = copy sitting.state.project
