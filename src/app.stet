@@ -42,6 +42,10 @@ pub type App {
 }
   claim if @stage is :walking(_) { not @project.survey.rounds.is_empty() }
   claim if @screen is :test { @stage is not :idle }
+  // **Only breakers that she has.** The setting that she's asked to confirm names no others.
+  claim if @screen is :test and @stage is :at_panel(proposal) {
+    @project.survey.has_breakers(proposal.round.off)
+  }
   // **No wasted stop, and no missed one.** On other screens the stops may be out of date, since the
   // sketch can change there.
   claim if @screen is :test and @stage is :walking(walk) { are_stops_of(@project, walk.stops) }

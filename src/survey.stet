@@ -251,6 +251,10 @@ pub spec fn Survey.is_possible(self, feed: Feed) -> Bool {
   if feed is :breaker(breaker) { breaker <= @breaker_count }
 }
 
+pub spec fn Survey.has_breakers(self, group: [Breaker]) -> Bool {
+  every breaker in group { breaker <= @breaker_count }
+}
+
 // The panel has this breaker, and the lamp was dark just when it was off.
 pub spec fn Survey.explains(self, outlet: OutletId, breaker: Breaker) -> Bool {
   breaker <= @breaker_count and every answer in @answers_at(outlet) {
