@@ -37,7 +37,8 @@
   then stay in the file, though nothing shows them.
 - Erasing a room leaves what stood in it, and removes doors that no longer have a wall.
 - The number of breakers can be changed at any time. Added ones count as on in the earlier rounds,
-  and an outlet that only a removed one fitted needs a retest.
+  and an outlet that only a removed one fitted needs a retest. A setting that she hasn't confirmed
+  yet loses the removed ones.
 - Any outlet can be answered during a walk, even a settled one. The same answer twice running in a
   round is kept once, and the opposite answer is a contradiction until it's taken back.
 - Only an answer from the current round can be taken back. A retest sets aside all of an outlet's.

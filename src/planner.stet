@@ -10,8 +10,14 @@ type Unknowns = Map<List<Feed>, Int>
 
 // Returns the next round for these outlets, or none if none of them is open.
 pub fn propose(survey: Survey, outlets: [OutletId]) -> Round? {
+  claim if result is some(round) { survey.has_breakers(round.off) }
+
   var unknowns: Unknowns = Map()
   for outlet in outlets {
+    invariant every suspects, _ in unknowns {
+      every feed in suspects { survey.is_possible(feed) }
+    }
+
     if survey.verdict(outlet) is :open { unknowns.increment(survey.suspects(outlet)) }
   }
 
@@ -26,6 +32,8 @@ pub fn propose(survey: Survey, outlets: [OutletId]) -> Round? {
 // contradiction. Rivals differ in one round, so most are told apart by switching off the breakers
 // that have been off an odd number of times, as a parity bit would.
 pub fn propose_check(survey: Survey, outlets: [OutletId]) -> Round? {
+  claim if result is some(round) { survey.has_breakers(round.off) }
+
   var doubts = Set<(Feed, Feed)>()
   for outlet in outlets {
     :assigned(breaker) = survey.verdict(outlet) else continue
@@ -117,6 +125,10 @@ fn dark_count(suspects: [Feed], off: [Breaker]) -> Size {
 // Switches off the lower half of each list, which gives runs of neighbors that are easy to find on
 // the panel. When every outlet was visited in every round, no lists overlap and this is the best.
 fn first_halves(unknowns: Unknowns) -> List<Breaker> {
+  claim every breaker in result {
+    any suspects, _ in unknowns { suspects.has(:breaker(breaker)) }
+  }
+
   var off = List<Breaker>(), decided = Set<Breaker>()
   for suspects in unknowns.keys().sorted_by(suspects => suspects.size) {
     // A broken outlet is unlikely, so an odd suspect joins its half. The likelier half is then
@@ -159,6 +171,8 @@ fn improve(
   breaker_count: Breaker,
   cost_of: fn([Breaker]) -> (Int, Int),
 ) -> List<Breaker> {
+  claim every breaker in result { breaker <= breaker_count or (old start).has(breaker) }
+
   var best = start.sorted(), lowest = cost_of(best)
   loop {
     before = lowest

@@ -76,6 +76,16 @@ pub fn Survey.answers_at(self, outlet: OutletId) -> [Answer] {
 
 pub fn Survey.set_breaker_count(edit self, count: Breaker) { @breaker_count = count }
 
+// Returns the round without any breakers that the panel has lost since it was chosen.
+pub fn Survey.on_panel(self, round: Round) -> Round {
+  claim result.is_check == round.is_check
+  claim every breaker: Breaker {
+    result.off.has(breaker) == (round.off.has(breaker) and breaker <= @breaker_count)
+  }
+
+  Round { ..round, off: round.off.filter(breaker => breaker <= @breaker_count) }
+}
+
 pub fn Survey.start_round(edit self, take round: Round) {
   claim @rounds == old @rounds + [old round]
   claim identical(@answers, old @answers)

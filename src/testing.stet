@@ -85,7 +85,14 @@ pub fn App.open_testing(edit self) {
   }
 
   match @stage {
-    :at_panel(proposal) if proposal.is_her_own => {}
+    :at_panel(proposal) if proposal.is_her_own => {
+      (record, selected) = (@project.survey, proposal.selected)
+      @stage = :at_panel(Proposal {
+        round: record.on_panel(proposal.round),
+        selected: min(selected, record.breaker_count - 1),
+        is_her_own: true,
+      })
+    }
     :idle | :at_panel(_) => @go_to_panel()
     :walking(walk) => {
       // The room that she was in may have been erased.
@@ -190,6 +197,8 @@ pub fn App.select_breaker(edit self, position: Size) {
 
 // Some breakers are tied together, or mustn't go off, so she has the last word on the group.
 pub fn App.flip_selected(edit self) {
+  require if @stage is :at_panel(proposal) { proposal.selected < @project.survey.breaker_count }
+
   if edit @stage is :at_panel(proposal) {
     proposal.round.off = planner.flipped(proposal.round.off, proposal.selected + 1)
     proposal.is_her_own = true
@@ -199,7 +208,7 @@ pub fn App.flip_selected(edit self) {
 // For when the breakers are still as they were at the end of the last sitting.
 pub fn App.propose_last_round(edit self) {
   if @project.survey.rounds.last() is some(round) {
-    @stage = :at_panel(Proposal { round, is_her_own: true })
+    @stage = :at_panel(Proposal { round: @project.survey.on_panel(round), is_her_own: true })
   }
 }
 
