@@ -186,6 +186,15 @@ test "a long record doesn't hide the retest's keys, the caution or the answers t
   expect sitting.press("y").contains("Kitchen A: Could be 1-4.")
 }
 
+test "answers can still be reviewed once they've all been set aside" {
+  var sitting = in_flat()
+  review = sitting.press("2\r dlryr")
+  expect review.contains("Round 1 (set aside): dark with 1, 2 off")
+    and review.contains("Round 1 (set aside): lit with 1, 2 off")
+  expect not review.contains("set them aside")
+  expect sitting.press(escape).contains("Plug in the lamp.")
+}
+
 test "an outlet can't be erased while it has answers that count" {
   var sitting = in_flat()
   expect sitting.press("2\r dl1{up}x").contains("This outlet has answers.")
