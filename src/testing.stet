@@ -307,6 +307,13 @@ pub fn App.take_back(edit self) {
 }
 
 pub fn App.ask_to_retest(edit self, spot: Spot) {
+  // **Every answer can be reviewed,** and the retest on offer is of the outlet that she's at.
+  claim every id, outlet in @project.sketch.outlets {
+    if outlet.at == spot and not @project.survey.answers_at(id).is_empty() { @retesting == id }
+  }
+
+  claim @retesting == old @retesting or @retesting == @project.sketch.outlet_at(spot)
+
   if @project.sketch.outlet_at(spot) is some(outlet) and @project.survey.counted(outlet) > 0 {
     @retesting = outlet
   } else {
