@@ -32,7 +32,7 @@ pub type App {
   // The room that she's being asked whether to erase.
   pub readonly erasing: house.Room? = none,
   pub readonly stage: Stage = :idle,
-  // The outlet whose retest she's being asked to confirm.
+  // The outlet whose answers she's reviewing. If any of them count, she's offered a retest.
   pub readonly retesting: OutletId? = none,
   // This is written when its screen opens, since nothing can change while that's shown.
   pub readonly directory: Text = "",

@@ -50,7 +50,9 @@ fn answer_list(record: Survey, id: OutletId) {
 
 fn retest_dialog(edit state: App, id: OutletId) {
   survey = copy state.project.survey
-  ui.dialog("retest", "Retest {state.project.sketch.outlet_name(id)}?", width: :fixed(64), () => {
+  name = state.project.sketch.outlet_name(id)
+  can_retest = survey.counted(id) > 0
+  ui.dialog("retest", if can_retest { "Retest {name}?" } else { name }, width: :fixed(64), () => {
     // A long record scrolls, so that the dialog doesn't lose its keys or cover the warnings.
     ui.scroll("answers", height: :at_most(13), () => {
       ui.text(wording.finding(survey, id), style: strong)
@@ -58,8 +60,11 @@ fn retest_dialog(edit state: App, id: OutletId) {
     })
 
     blank_line()
-    ui.text("A retest starts this outlet again. These answers stop counting, but stay on record.")
-    if offer(:char('y'), "set them aside, and retest") { state.confirm_retest() }
+    if can_retest {
+      ui.text("A retest starts this outlet again. These answers stop counting, but stay on record.")
+      if offer(:char('y'), "set them aside, and retest") { state.confirm_retest() }
+    }
+
     if offer(:escape, "leave them as they are") { state.cancel_retest() }
   })
 }

@@ -314,7 +314,8 @@ pub fn App.ask_to_retest(edit self, spot: Spot) {
 
   claim @retesting == old @retesting or @retesting == @project.sketch.outlet_at(spot)
 
-  if @project.sketch.outlet_at(spot) is some(outlet) and @project.survey.counted(outlet) > 0 {
+  if @project.sketch.outlet_at(spot) is some(outlet)
+      and not @project.survey.answers_at(outlet).is_empty() {
     @retesting = outlet
   } else {
     @notice = "There are no answers here to retest."
