@@ -14,6 +14,18 @@
 - **Should the double-check be compulsory?** The fewest rounds leave no answer to spare, so a wrong
   answer usually gives a wrong breaker and not a contradiction. Catching it costs one to three more
   trips, so it's offered and not required. The directory says how many outlets have had it.
+- **Should the panel be confirmed by a different key?** Enter ends a round, and Enter confirms the
+  next one. Pressed twice, it skips the instructions and starts a walk with the breakers unswitched.
+  Only the "Off:" line tells her, and her answers would then point to wrong breakers.
+- **What about breakers that are tied together, or have to stay on?** She can flip them to match,
+  but that isn't remembered. An outlet on one is never assigned, and testing goes on proposing a
+  setting that she can't make. She could be allowed to mark such breakers.
+- **Should the card say where an unsettled outlet might be?** It says "no outlet found" beside both
+  1 and 2 for an outlet that could be either, and lists that outlet only further down the page.
+- **Should work that can't be saved go to a second file?** It's printed on quitting, so it's lost if
+  the terminal is closed instead. A second file would need leave to write in the house's folder.
+- **Should `p` keep a panel-directory.txt that she has edited?** It's replaced without asking, along
+  with any lights and appliances that she added to it.
 
 ## Rules that must always hold
 1. An outlet is given a breaker only when that breaker, and no other, fits all my answers there.
@@ -33,6 +45,7 @@
 - Outlets, stairs and the panel stand on a room's floor, so an outdoor outlet needs a "room" too.
 - Testing opens only when the figure can walk from the panel to every outlet.
 - Outlets get letters in the order they're sketched, and a letter is never used again.
+- An outlet that's moved keeps its answers, even in another room.
 - An outlet can't be erased while it has answers that count. Once they're set aside it can, and they
   then stay in the file, though nothing shows them.
 - Erasing a room leaves what stood in it, and removes doors that no longer have a wall.

@@ -43,8 +43,8 @@ screen: which key runs which command, and the text that's drawn or printed, are 
 - An outlet is assigned to a breaker exactly when that's the only one that fits all of its answers
   that count, and they include both lit and dark. It's marked for a retest exactly when none fits.
 - If an outlet is on one of the panel's breakers and its answers are right, it's never assigned to
-  another or marked for a retest. If it's double-checked, its breaker is right even if one answer
-  was wrong.
+  another or marked for a retest. If such an outlet is double-checked, its breaker is right even if
+  one answer was wrong.
 - The lists that the printed card and the plan's legend are made from have an outlet under a breaker
   exactly when it's assigned to it. The legend's has just the outlets on its floor.
 - A newly sketched outlet has no answers, and an outlet can't be erased while one of its own counts.
@@ -52,6 +52,7 @@ screen: which key runs which command, and the text that's drawn or printed, are 
 **Answers** (src/survey.stet, src/app.stet, src/testing.stet)
 - Only confirming the panel starts a round or a walk, and the walk is of the group that was
   confirmed. Each sitting begins with no walk.
+- The group that you're asked to confirm has only breakers that are on your panel.
 - An answer is added to that round, at the outlet that the figure stands on and no other, even if it
   contradicts the rest. The one exception is the same answer twice running, which is kept once.
 - No round or answer is ever removed or rewritten, and an answer that's set aside never counts
@@ -59,6 +60,7 @@ screen: which key runs which command, and the text that's drawn or printed, are 
 - Taking back sets aside the last answer that counts at the outlet underfoot, and only if it's from
   the current round. Confirming a retest sets aside all of that outlet's. Nothing else sets one
   aside.
+- The review opens at any outlet that has answers, even if they're all set aside.
 - The ranges in a list of breakers, such as 1-6, cover just the breakers that were meant.
 
 **Walks** (src/app.stet, src/planner.stet)
@@ -70,9 +72,12 @@ screen: which key runs which command, and the text that's drawn or printed, are 
 **Files** (src/house.stet, src/project.stet, src/storage.stet, src/main.stet)
 - No edit makes a house that breaks the rules for a file, which are listed below.
 - A house is saved only after its file has been read, or was found to be missing. `--print` writes
-  no file, and `p` saves only after finding that panel-directory.txt isn't the house's file.
-- When you quit, your work has been saved or else it's printed. What the file then holds, and that
-  the house reads back from it, is only tested.
+  no file.
+- `p` saves the printout only after finding that panel-directory.txt isn't the house's file. If the
+  house has no file yet, it first tries to save one.
+- When you quit after making a change, your work is found in the file, or saved again, or else
+  printed. What a save writes, and that the house reads back from the file or from the print, is
+  only tested.
 
 ## What's checked as it runs
 
@@ -83,6 +88,7 @@ screen: which key runs which command, and the text that's drawn or printed, are 
   erased one and all set aside.
 - The sketch and the panel's size change only on the sketch screen. The proof about stops relies on
   this.
+- The breaker that you flip is one of the panel's. The proof about the group relies on this.
 
 ## What's only tested
 
@@ -95,6 +101,8 @@ screen: which key runs which command, and the text that's drawn or printed, are 
 - The rest of sketching, the routes between stops, and that a walk is short.
 - Saving, through kills, power cuts and a full disk, and that a file which an editor or a second
   copy of the program has changed is left alone.
+- That a house of up to 200 outlets that can't be saved can be copied from a terminal that keeps
+  2,000 lines.
 - That no screen or printout calls anything safe, and that they carry the warning above.
 
 ## The code
