@@ -3,7 +3,7 @@ import extra/term_ui as ui
 import extra/tui { Frame }
 import ./app { App }
 import ./project { Project }
-import ./survey { Feed }
+import ./survey { Breaker, Feed }
 import ./view
 
 pub const up = "\x1b[A"
@@ -29,19 +29,23 @@ pub fn Sitting.press(edit self, keys: Str) -> Text {
   @frame().text()
 }
 
-// Does as the screen says until there are no more rounds, in a house whose outlets really have
-// these feeds. Returns the last screen.
+// Answers each stop of the walk, where the outlets really have these feeds and these breakers are
+// really off.
+pub fn Sitting.answer_stops(edit self, wiring: [Feed], off: [Breaker]) {
+  while @state.stage is :walking(walk) and not walk.stops.is_empty() {
+    _ = @press(" ")
+    feed = wiring[@state.outlet_underfoot() else panic("Space leads to an outlet")]
+    is_dark = feed is :nothing or off.any(breaker => feed == :breaker(breaker))
+    _ = @press(if is_dark { "d" } else { "l" })
+  }
+}
+
+// Does as the screen says until there are no more rounds. Returns the last screen.
 pub fn Sitting.follow_rounds(edit self, wiring: [Feed]) -> Text {
   while @state.stage is :at_panel(proposal) {
     off = copy proposal.round.off
     _ = @press("\r")
-    while @state.stage is :walking(walk) and not walk.stops.is_empty() {
-      _ = @press(" ")
-      feed = wiring[@state.outlet_underfoot() else panic("Space leads to an outlet")]
-      is_dark = feed is :nothing or off.any(breaker => feed == :breaker(breaker))
-      _ = @press(if is_dark { "d" } else { "l" })
-    }
-
+    @answer_stops(wiring, off)
     _ = @press("\r")
   }
 

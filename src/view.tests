@@ -342,12 +342,29 @@ test "a double-check can be dropped at the panel" {
 
 const cottage: [u8] = embed "../examples/cottage.json"
 
+const cottage_breakers: List<Breaker> = [3, 3, 7, 3, 1, 2, 4, 1, 7, 9, 9, 7, 6, 10, 10, 12]
+
+fn in_cottage() -> Sitting { Sitting.new(json.decode_saved<Project>(cottage)) }
+
+fn cottage_wiring() -> List<survey.Feed> {
+  cottage_breakers.map(breaker => survey.Feed.breaker(breaker))
+}
+
 test "the example cottage is mapped in four rounds" {
-  breakers: List<Breaker> = [3, 3, 7, 3, 1, 2, 4, 1, 7, 9, 9, 7, 6, 10, 10, 12]
-  var sitting = Sitting.new(json.decode_saved<Project>(cottage))
+  var sitting = in_cottage()
   _ = sitting.press("2")
-  _ = sitting.follow_rounds(breakers.map(breaker => survey.Feed.breaker(breaker)))
+  _ = sitting.follow_rounds(cottage_wiring())
   record = sitting.state.project.survey
   expect record.rounds.size == 4
-  for outlet, breaker in breakers { expect record.verdict(outlet) == :assigned(breaker) }
+  for outlet, breaker in cottage_breakers { expect record.verdict(outlet) == :assigned(breaker) }
+}
+
+test "Enter pressed twice ends the round, and doesn't confirm the next" {
+  var sitting = in_cottage()
+  _ = sitting.press("2")
+  sitting.state.confirm_panel()
+  sitting.answer_stops(cottage_wiring(), [1, 2, 3, 4, 5, 6])
+  screen = sitting.press("\r\r")
+  expect sitting.state.project.survey.rounds.size == 1
+  expect screen.contains("Round 2") and screen.contains("Switch OFF 1-3, 7-9.")
 }
