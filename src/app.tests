@@ -86,6 +86,22 @@ fn check_stops(state: App, screen: Str) {
   expect screen.contains(": {due.size.with_noun("stop", "stops")} left")
 }
 
+// Returns the setting that the panel screen shows, if that screen is up.
+fn setting_on_show(state: App) -> Round? {
+  if state.screen is :test and state.stage is :at_panel(proposal) { proposal.round } else { none }
+}
+
+// If the key has just brought up a setting, she hasn't read it yet, so a bounce mustn't confirm it.
+fn check_second_press(before: App, sitting: Sitting, key: tui.Event) {
+  setting = setting_on_show(sitting.state) else return
+  if setting_on_show(before) == setting { return }
+
+  var bounced = copy sitting
+  bounced.session.send_event(key)
+  _ = bounced.frame()
+  expect bounced.state.stage is not :walking(_) and bounced.state.project == sitting.state.project
+}
+
 fn check_key(edit sitting: Sitting, key: tui.Event) {
   before = copy sitting.state
   sitting.session.send_event(key)
@@ -98,6 +114,7 @@ fn check_key(edit sitting: Sitting, key: tui.Event) {
 
   check_in_sight(sitting.state, screen, sitting.columns)
   check_stops(sitting.state, screen)
+  check_second_press(before, sitting, key)
 
   // A walk is always of the round that she confirmed.
   if sitting.state.stage is :walking(_) {
@@ -156,6 +173,40 @@ test "a double-check stops only where it could catch a slip" {
   check_keys(edit sitting, "c{each("", " ", "{down} ")}\r")
   expect sitting.state.current_round().is_check
   check_keys(edit sitting, " du lry d l")
+}
+
+// The keys come from the screen itself, so one that's added later is tried too.
+test "no key on any screen both brings up a setting and confirms it" {
+  var sitting = Sitting.new(Project.untested(flat(), 4))
+  _ = sitting.press("2")
+  match each(0..5) {
+    0 => {}                             // a new round
+    1 => sitting.state.confirm_panel()  // a walk with stops left
+    2 => {                              // a finished walk
+      sitting.state.confirm_panel()
+      _ = sitting.press(" d d l")
+    }
+    3 => {  // a round to resume in a new sitting
+      sitting.state.confirm_panel()
+      _ = sitting.press(" d")
+      sitting = Sitting.new(sitting.state.project)
+      _ = sitting.press("2")
+    }
+    else => {  // a double-check, or a retest
+      _ = sitting.follow_rounds([:breaker(1), :breaker(2), :breaker(4)])
+      _ = sitting.press(each("", " ry"))
+    }
+  }
+
+  // Any key can lead to another screen or a dialog, where each key is tried again.
+  for first in sitting.session.active_events() {
+    var near = copy sitting
+    check_key(edit near, first)
+    for second in near.session.active_events() {
+      var further = copy near
+      check_key(edit further, second)
+    }
+  }
 }
 
 test "the rules hold whatever keys are pressed" (choices: List<u8>) {
