@@ -14,9 +14,6 @@
 - **Should the double-check be compulsory?** The fewest rounds leave no answer to spare, so a wrong
   answer usually gives a wrong breaker and not a contradiction. Catching it costs one to three more
   trips, so it's offered and not required. The directory says how many outlets have had it.
-- **Should the panel be confirmed by a different key?** Enter ends a round, and Enter confirms the
-  next one. Pressed twice, it skips the instructions and starts a walk with the breakers unswitched.
-  Only the "Off:" line tells her, and her answers would then point to wrong breakers.
 - **What about breakers that are tied together, or have to stay on?** She can flip them to match,
   but that isn't remembered. An outlet on one is never assigned, and testing goes on proposing a
   setting that she can't make. She could be allowed to mark such breakers.
@@ -37,6 +34,7 @@
 5. My work survives quitting, and a crash loses only the last moment's keys. A file that the
    program can't read, or that something else has changed, is left alone.
 6. Nothing on the screen or on paper tells me that wiring is safe to touch.
+7. Pressing a key twice never confirms a setting of the panel that the first press brought up.
 
 ## Other rules
 - A panel has breakers numbered from 1 to at most 99, and each outlet is taken to be on just one.
@@ -55,6 +53,8 @@
 - Any outlet can be answered during a walk, even a settled one. The same answer twice running in a
   round is kept once, and the opposite answer is a contradiction until it's taken back.
 - Only an answer from the current round can be taken back. A retest sets aside all of an outlet's.
+- Only `m` confirms the panel, whether the round is new, resumed, a retest or a double-check. Enter
+  there changes nothing, and says to set the breakers and then press `m`.
 - Each sitting's testing begins at the panel, since the breakers may have been switched meanwhile.
 - The walk is short but not always the shortest. A flight of stairs counts as 12 paces.
 - A long list of candidates or answers is cut short in the sidebar, and `r` shows all of it. On a

@@ -27,8 +27,8 @@ Your work is saved in that file as you go. Each screen lists its keys, and `q` q
 
 1. **Sketch.** Press `r` at one corner of a room and Enter at the opposite one. Add doors with `d`,
    outlets with `o`, stairs with `s` and the panel with `p`.
-2. **Test.** Set your breakers as shown and press Enter. Walk with the arrows, or jump to the next
-   stop with Space, and press `l` for lit or `d` for dark. Enter ends the round.
+2. **Test.** Set your breakers as shown and press `m`, for "my panel matches". Walk with the arrows,
+   or jump to the next stop with Space, and press `l` for lit or `d` for dark. Enter ends the round.
 3. **Plan.** Each outlet has its breaker's number and color. `!!` means that no breaker fits its
    answers, and `r` shows them and offers a retest. Press `c` for a double-check round, since one
    wrong answer can otherwise lead to the wrong breaker.
@@ -94,6 +94,8 @@ screen: which key runs which command, and the text that's drawn or printed, are 
 
 - That each key runs the right command. Random keys are checked against the rules in NOTES.md, on
   small panels and on one of 99 breakers, and the stops are compared with a separate model.
+- That only `m` confirms the panel, and that no key pressed twice confirms a setting that its first
+  press brought up.
 - That the card, the plan and the counts show what's in the proved lists. The tests read them back.
 - That at 80 by 24 or more, the whole list of breakers to switch off is in sight unless a dialog is
   open, and the warning, NOT SAVED and the count to retest always are.

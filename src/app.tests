@@ -12,11 +12,11 @@ const moves: List<Text> = [
   "2",
   "3",
   "4",
-  "2\r",
+  "2m",
   " d",
   " l",
-  " d d l\r\r",
-  " l d l\r\r",
+  " d d l\rm",
+  " l d l\rm",
   "\r",
   " ",
   "d",
@@ -120,7 +120,7 @@ fn check_key(edit sitting: Sitting, key: tui.Event) {
   if sitting.state.stage is :walking(_) {
     match before.stage {
       :at_panel(proposal) =>
-        expect now.rounds.last() == proposal.round and key == :key(:enter, :plain)
+        expect now.rounds.last() == proposal.round and key == :key(:char('m'), :plain)
       :walking(_) => expect now.rounds == was.rounds
       :idle => expect false
     }
@@ -155,7 +155,7 @@ fn check_keys(edit sitting: Sitting, keys: Str) {
 
 test "the stops follow a change that's made on another screen during a walk" {
   var sitting = Sitting.new(Project.untested(flat(), 4))
-  check_keys(edit sitting, "2\r d")
+  check_keys(edit sitting, "2m d")
   (keys, stops) = each(
     ("1{right}o", "3 stops"),
     ("1{down}{right}{right}x", "1 stop"),
@@ -170,7 +170,7 @@ test "a double-check stops only where it could catch a slip" {
   var sitting = Sitting.new(Project.untested(flat(), 4))
   _ = sitting.press("2")
   _ = sitting.follow_rounds([:breaker(1), :breaker(2), :breaker(4)])
-  check_keys(edit sitting, "c{each("", " ", "{down} ")}\r")
+  check_keys(edit sitting, "c{each("", " ", "{down} ")}m")
   expect sitting.state.current_round().is_check
   check_keys(edit sitting, " du lry d l")
 }
@@ -178,21 +178,18 @@ test "a double-check stops only where it could catch a slip" {
 // The keys come from the screen itself, so one that's added later is tried too.
 test "no key on any screen both brings up a setting and confirms it" {
   var sitting = Sitting.new(Project.untested(flat(), 4))
-  _ = sitting.press("2")
-  match each(0..5) {
-    0 => {}                             // a new round
-    1 => sitting.state.confirm_panel()  // a walk with stops left
-    2 => {                              // a finished walk
-      sitting.state.confirm_panel()
-      _ = sitting.press(" d d l")
-    }
-    3 => {  // a round to resume in a new sitting
-      sitting.state.confirm_panel()
-      _ = sitting.press(" d")
+  match each(0..3) {
+    // These lead to a new round, a walk with stops left, and a finished one.
+    0 => _ = sitting.press(each("2", "2m", "2m d d l"))
+    // This round can be resumed, in a new sitting.
+    1 => {
+      _ = sitting.press("2m d")
       sitting = Sitting.new(sitting.state.project)
       _ = sitting.press("2")
     }
-    else => {  // a double-check, or a retest
+    // A double-check or a retest can follow.
+    else => {
+      _ = sitting.press("2")
       _ = sitting.follow_rounds([:breaker(1), :breaker(2), :breaker(4)])
       _ = sitting.press(each("", " ry"))
     }
@@ -212,7 +209,7 @@ test "no key on any screen both brings up a setting and confirms it" {
 test "the rules hold whatever keys are pressed" (choices: List<u8>) {
   set_time_limit(120s)
   var sitting = Sitting.new(Project.untested(flat(), 4))
-  _ = sitting.press("2\r")
+  _ = sitting.press("2m")
   for choice in choices { check_keys(edit sitting, moves[choice % moves.size]) }
 
   expect json.decode<Project>(json.encode(sitting.state.project)) == sitting.state.project
@@ -247,14 +244,15 @@ const grand_tour: List<(Text, Text)> = [
   (escape, "Kitchen"),
   ("2", "Round 2"),
   ("b", "drop this setting"),
-  ("\r", "Round 1: 2 stops left"),
+  ("m", "Round 1: 2 stops left"),
   (" dl", "No breaker fits"),
   ("uududud", "Could be 1, 2, 4, 5"),
   ("r", "leave them as they are"),
   (escape, "Round 1: 1 stop left"),
   ("\r", "1 stop has no answer yet"),
   ("y", "my panel matches"),
-  ("\r ", "or dark?"),
+  ("\r", "and then press m."),
+  ("m ", "or dark?"),
   ("3 ", "Round 1: dark with 1, 2, 4"),
   ("r", "Round 1: lit with 1, 2, 4"),
   (escape, "Kitchen B"),
@@ -283,7 +281,7 @@ test "each group that's proposed for the largest panel is all in sight" {
         else planner.propose_check(current.survey, outlets))
       is some(round) {
     var sitting = Sitting.new(current)
-    for keys in [if round.is_check { "3c" } else { "2" }, "\r d"] {
+    for keys in [if round.is_check { "3c" } else { "2" }, "m d"] {
       screen = sitting.press(keys)
       check_in_sight(sitting.state, screen, sitting.columns)
     }
@@ -308,7 +306,7 @@ test "the rules hold whatever keys are pressed on a large panel" (
   set_time_limit(120s)
   var sitting = Sitting.new(crowded_flat(pattern))
   if not is_saved { sitting.state.save_problem = "the disk is full" }
-  check_keys(edit sitting, "2b\r")
+  check_keys(edit sitting, "2bm")
   for choice in choices { check_keys(edit sitting, moves[choice % moves.size]) }
 }
 

@@ -263,7 +263,7 @@ test "answers are saved even while the keys keep coming" with scenarios {
   scenarios.run(main, autostart: false, () => {
     save_flat()
     program = open_house()
-    press(program, "2\r ", "Plug in the lamp.")
+    press(program, "2m ", "Plug in the lamp.")
     for index in 0..40 {
       program.type_text(if index % 2 == 0 { "d" } else { "l" })
       wait(50ms)

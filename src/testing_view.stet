@@ -50,7 +50,12 @@ fn panel_sidebar(edit state: App, proposal: Proposal) {
   }
 
   if proposal.is_her_own and offer(:escape, "drop this setting") { state.go_to_panel() }
-  if offer(:enter, "my panel matches") { state.confirm_panel() }
+
+  // No key that leads to this screen may confirm it, since she might press that key twice.
+  if offer(:char('m'), "my panel matches") { state.confirm_panel() }
+  if ui.is_pressed(:enter) {
+    state.notice = "Set the breakers as shown, and then press m."
+  }
 }
 
 fn walk_screen(edit state: App, walk: Walk) {

@@ -44,7 +44,7 @@ pub fn Sitting.answer_stops(edit self, wiring: [Feed], off: [Breaker]) {
 pub fn Sitting.follow_rounds(edit self, wiring: [Feed]) -> Text {
   while @state.stage is :at_panel(proposal) {
     off = copy proposal.round.off
-    _ = @press("\r")
+    _ = @press("m")
     @answer_stops(wiring, off)
     _ = @press("\r")
   }

@@ -79,18 +79,18 @@ test "testing waits for a sketch that can be walked" {
 test "a round is proposed, walked and answered, and the next one follows" {
   var sitting = in_flat()
   expect sitting.press("2").contains("Switch OFF 1, 2. Switch all the others on.")
-  expect sitting.press("\r").contains("Round 1: 3 stops left")
+  expect sitting.press("m").contains("Round 1: 3 stops left")
   expect sitting.press("l").contains("Walk onto an outlet first.")
   expect sitting.press("{up}d").contains("Kitchen A: Could be 1, 2.")
   expect sitting.press("{down}{down}{right}{right}l").contains("Kitchen B: Could be 3, 4.")
   expect sitting.press("{up}{right.repeat(4)}{up}d").contains("Round 1: 0 stops left")
   expect sitting.press("\r").contains("Switch OFF 1, 3.")
-  expect sitting.press("\r{up}l").contains("Kitchen A: Breaker 2.")
+  expect sitting.press("m{up}l").contains("Kitchen A: Breaker 2.")
 }
 
 test "the figure can't walk through a wall or a ceiling" {
   var sitting = in_flat()
-  _ = sitting.press("2\r{up}{up}{right.repeat(9)}+")
+  _ = sitting.press("2m{up}{up}{right.repeat(9)}+")
   expect sitting.state.stage is :walking(walk) and walk.figure == at(3, 1)
 }
 
@@ -98,39 +98,39 @@ test "an answer is recorded against the breakers that she confirmed" {
   var sitting = in_flat()
   expect sitting.press("2 {down} ").contains("Switch OFF 2, 3.")
   expect sitting.press("12").contains("Switch OFF 2, 3.")
-  expect sitting.press("\r{up}d").contains("Kitchen A: Could be 2, 3.")
+  expect sitting.press("m{up}d").contains("Kitchen A: Could be 2, 3.")
 }
 
 test "no answer can be given at the panel, or in a new sitting, until the round is confirmed" {
   var sitting = in_flat()
-  _ = sitting.press("2\r{up}d")
+  _ = sitting.press("2m{up}d")
   before = copy sitting.state.project
   sitting = Sitting.new(before)
   expect sitting.press("2{up}l").contains("At the panel") and sitting.state.project == before
-  expect sitting.press("b\r").contains("Round 1: 2 stops left")
+  expect sitting.press("bm").contains("Round 1: 2 stops left")
 }
 
 test "ending a round early has to be confirmed" {
   var sitting = in_flat()
-  expect sitting.press("2\r{up}d\r").contains("2 stops have no answer yet")
+  expect sitting.press("2m{up}d\r").contains("2 stops have no answer yet")
   expect sitting.press("{escape}").contains("Round 1: 2 stops left")
   expect sitting.press("\ry").contains("Then visit 3 outlets.")
 }
 
 test "a repeated answer is kept once, and a contrary one is kept and shown" {
   var sitting = in_flat()
-  expect sitting.press("2\r{up}dddl").contains("No breaker fits all of its answers.")
+  expect sitting.press("2m{up}dddl").contains("No breaker fits all of its answers.")
   expect sitting.state.project.survey.answers_at(0).map(answer => answer.lamp) == [:dark, :lit]
 }
 
 test "an outlet that's sketched during a round joins the walk" {
   var sitting = in_flat()
-  expect sitting.press("2\r{up}d1{right}o2").contains("Round 1: 3 stops left")
+  expect sitting.press("2m{up}d1{right}o2").contains("Round 1: 3 stops left")
 }
 
 test "Space follows the tour, and ends at the panel" {
   var sitting = in_flat()
-  expect sitting.press("2\r").contains("Next: Kitchen A")
+  expect sitting.press("2m").contains("Next: Kitchen A")
   expect sitting.press(" ").contains("Plug in the lamp.")
   expect sitting.press("d l").contains("Next: Den C")
   expect sitting.press(" l ").contains("That's the round.")
@@ -139,11 +139,11 @@ test "Space follows the tour, and ends at the panel" {
 
 test "a stop that's passed over comes up again at the end" {
   var sitting = in_flat()
-  expect sitting.press("2\r  d d").contains("Next: Kitchen A")
+  expect sitting.press("2m  d d").contains("Next: Kitchen A")
 }
 
 test "a dotted trail leads through the door" {
-  screen = in_flat().press("2\r d l")
+  screen = in_flat().press("2m d l")
   expect screen.contains("│ ●     │ · · ? │") and screen.contains("· ·Den  │")
   expect screen.contains("│     @☼│       │")
 }
@@ -154,14 +154,14 @@ test "the stairs lead to a stop on another floor" {
   sketch.add_stairs(at(2, 2, -1))
   sketch.place_panel(at(1, 2, -1))
   var sitting = Sitting.new(Project.untested(sketch, 4))
-  expect sitting.press("2\r").contains("up the")
+  expect sitting.press("2m").contains("up the")
   expect sitting.press("+").contains("Stand on stairs")
   expect sitting.press("{right}+").contains("Ground floor")
 }
 
 test "a slip of the finger can be taken back, which makes the outlet a stop again" {
   var sitting = in_flat()
-  expect sitting.press("2\r u").contains("Stand on an outlet that you've answered")
+  expect sitting.press("2m u").contains("Stand on an outlet that you've answered")
   expect sitting.press("dl").contains("1 to retest")
   expect not sitting.press("u").contains("to retest")
   expect sitting.press("u").contains("Round 1: 3 stops left")
@@ -169,7 +169,7 @@ test "a slip of the finger can be taken back, which makes the outlet a stop agai
 
 test "contradictory answers are shown, and count until she confirms a retest" {
   var sitting = in_flat()
-  review = sitting.press("2\r dlr")
+  review = sitting.press("2m dlr")
   expect review.contains("Round 1: dark with 1, 2 off")
     and review.contains("Round 1: lit with 1, 2 off")
   expect sitting.press(escape).contains("1 to retest")
@@ -179,7 +179,7 @@ test "contradictory answers are shown, and count until she confirms a retest" {
 
 test "a long record doesn't hide the retest's keys, the caution or the answers that count" {
   var sitting = in_flat()
-  review = sitting.press("2\r {"dl".repeat(15)}rydr")
+  review = sitting.press("2m {"dl".repeat(15)}rydr")
   expect review.contains("Round 1: dark with 1, 2 off")
     and review.contains("leave them as they are")
   expect review.contains(wording.caution)
@@ -188,7 +188,7 @@ test "a long record doesn't hide the retest's keys, the caution or the answers t
 
 test "answers can still be reviewed once they've all been set aside" {
   var sitting = in_flat()
-  review = sitting.press("2\r dlryr")
+  review = sitting.press("2m dlryr")
   expect review.contains("Round 1 (set aside): dark with 1, 2 off")
     and review.contains("Round 1 (set aside): lit with 1, 2 off")
   expect not review.contains("set them aside")
@@ -197,7 +197,7 @@ test "answers can still be reviewed once they've all been set aside" {
 
 test "an outlet can't be erased while it has answers that count" {
   var sitting = in_flat()
-  expect sitting.press("2\r dl1{up}x").contains("This outlet has answers.")
+  expect sitting.press("2m dl1{up}x").contains("This outlet has answers.")
   _ = sitting.press("2ry1x")
   expect not sitting.state.project.sketch.outlets.has(0)
   expect sitting.state.project.survey.answers_at(0).size == 2
@@ -288,7 +288,7 @@ test "a double-check catches a wrong answer, and a retest puts it right" {
   var sitting = in_flat()
 
   // Kitchen A is really dark in the first round.
-  _ = sitting.press("2\r l l d\r")
+  _ = sitting.press("2m l l d\r")
   expect sitting.follow_rounds(wiring).contains("Press c to double-check")
   expect sitting.state.project.survey.verdict(0) == :assigned(3)
 
@@ -324,12 +324,12 @@ test "a proposal is worked out again if the panel has changed meanwhile" {
 test "a setting of her own, or the last one, leaves out breakers that the panel has lost" {
   // She has twelve breakers, with 2 to 6 off, and then finds that there are only four.
   var sitting = Sitting.new(Project.untested(flat(), 12))
-  (before, after) = each(("2 ", "2"), ("2 \r\ry", "2b"))
+  (before, after) = each(("2 ", "2"), ("2 m\ry", "2b"))
   _ = sitting.press(before)
   expect sitting.press("1p\x7f\x7f4\r{after}").contains("Switch OFF 2-4.")
 
   // Breakers that are added later count as on in that round.
-  _ = sitting.press("\r d1p\x7f12\r")
+  _ = sitting.press("m d1p\x7f12\r")
   expect sitting.state.project.survey.candidates(0) == [2, 3, 4]
 }
 
@@ -359,12 +359,32 @@ test "the example cottage is mapped in four rounds" {
   for outlet, breaker in cottage_breakers { expect record.verdict(outlet) == :assigned(breaker) }
 }
 
+test "Enter at the panel changes nothing, and says to press m" {
+  var sitting = in_cottage()
+  expect sitting.press("2").contains("m      my panel matches")
+  before = copy sitting.state
+  screen = sitting.press("\r\r\r")
+  expect screen.contains("Switch OFF 1-6.")
+    and screen.contains("Set the breakers as shown, and then press m.")
+  expect sitting.state.stage == before.stage and sitting.state.project == before.project
+  expect sitting.state.project.survey.rounds.is_empty()
+  expect sitting.press("m").contains("Round 1: 16 stops left")
+}
+
 test "Enter pressed twice ends the round, and doesn't confirm the next" {
   var sitting = in_cottage()
-  _ = sitting.press("2")
-  sitting.state.confirm_panel()
+  _ = sitting.press("2m")
   sitting.answer_stops(cottage_wiring(), [1, 2, 3, 4, 5, 6])
   screen = sitting.press("\r\r")
   expect sitting.state.project.survey.rounds.size == 1
   expect screen.contains("Round 2") and screen.contains("Switch OFF 1-3, 7-9.")
+  expect sitting.press("mm").contains("Round 2: 16 stops left")
+  expect sitting.state.project.survey.rounds.size == 2
+}
+
+test "keys that are repeated as a round is ended early don't confirm the next" {
+  var sitting = in_cottage()
+  screen = sitting.press("2m d\ryy\r")
+  expect screen.contains("At the panel") and screen.contains("Round 2")
+  expect sitting.state.project.survey.rounds.size == 1
 }

@@ -49,7 +49,7 @@ while b"Ground floor" not in screen:
 
 def type_keys():
     # Every outlet is dark in the first round and lit in the rest, which takes seven rounds.
-    keys = b"2" + b"".join(b"\r" + (b" " + lamp) * OUTLETS + b"\r" for lamp in [b"d"] + [b"l"] * 6)
+    keys = b"2" + b"".join(b"m" + (b" " + lamp) * OUTLETS + b"\r" for lamp in [b"d"] + [b"l"] * 6)
     with open(keyboard, "wb", closefd=False) as typist:
         typist.write(keys + b"q")
 
