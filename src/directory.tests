@@ -1,6 +1,6 @@
 import ./house { Outline }
 import ./samples { Fates, at, flat, room_names, tested_house }
-import ./survey { Lamp, Round }
+import ./survey { Breaker, Lamp, Round }
 
 // Breaker 1 is off in the first round and breaker 2 in the second. Each outlet has two answers.
 fn tested(answers: [(Lamp, Lamp)]) -> Project {
@@ -60,6 +60,41 @@ test "an outlet that isn't assigned is under no breaker, and its answers are pri
   current.take_back(0)
   expect text(current).contains("SET ASIDE\nKitchen A: Breaker 1.")
   expect text(current).contains("Round 2 (set aside): dark with 2 off")
+}
+
+// Returns a house with four breakers, and this many outlets in its kitchen.
+fn kitchen(outlet_count: Size) -> Project {
+  var current = Project.untested(House.new(), 4)
+  current.change_sketch(:add_room("Kitchen", Outline.between(at(0, 0), at(9, 2))))
+  for id in 0..outlet_count { current.change_sketch(:add_outlet(at(1 + id, 1))) }
+  current
+}
+
+fn play_round(edit current: Project, take off: List<Breaker>, answers: [(OutletId, Lamp)]) {
+  current.start_round(Round { off })
+  for (outlet, lamp) in answers { current.record(outlet, lamp) }
+}
+
+test "a breaker that an unsettled outlet may be on isn't shown as unused" {
+  var current = kitchen(2)
+  play_round(edit current, [1, 2], [(0, :dark), (1, :lit)])
+  expect not text(current).contains("no outlet found")
+  expect text(current).contains("""
+    ┌─────────────────────────────────┬────┬────┬─────────────────────────────────┐
+    │ Maybe: 1 unsettled outlet       │  1 │  2 │ Maybe: 1 unsettled outlet       │
+    ├─────────────────────────────────┼────┼────┼─────────────────────────────────┤
+    │ Maybe: 1 unsettled outlet       │  3 │  4 │ Maybe: 1 unsettled outlet       │
+    └─────────────────────────────────┴────┴────┴─────────────────────────────────┘
+    """)
+
+  current.change_sketch(:add_outlet(at(3, 1)))
+  expect text(current).contains("""
+    ┌─────────────────────────────────┬────┬────┬─────────────────────────────────┐
+    │ Maybe: 2 unsettled outlets      │  1 │  2 │ Maybe: 2 unsettled outlets      │
+    ├─────────────────────────────────┼────┼────┼─────────────────────────────────┤
+    │ Maybe: 2 unsettled outlets      │  3 │  4 │ Maybe: 2 unsettled outlets      │
+    └─────────────────────────────────┴────┴────┴─────────────────────────────────┘
+    """)
 }
 
 test "long names and a wide house still fit the page" {
