@@ -1,5 +1,5 @@
 import ./house { Outline }
-import ./samples { Fates, at, flat, room_names, tested_house }
+import ./samples { Fates, SmallBreaker, at, flat, room_names, tested_house }
 import ./survey { Breaker, Lamp, Round }
 
 // Breaker 1 is off in the first round and breaker 2 in the second. Each outlet has two answers.
@@ -107,22 +107,21 @@ test "long names and a wide house still fit the page" {
   expect page.contains("Ground floor, further right") and page.contains("D │")
 }
 
-// Reads the card as the owner would, and returns the words beside each breaker's number.
+// Reads the card as the owner would, and returns the lines beside each breaker's number.
 fn read_card(page: Str) -> Map<Int, List<Text>> {
-  var words = Map<Int, List<Text>>(), numbers: [Int?; 2] = [none, none]
+  var entries = Map<Int, List<Text>>(), numbers: [Int?; 2] = [none, none]
   for line in page.cut_text("└").0.lines() {
     if line.starts_with("├") { numbers = [none, none] }
     [_, left, odd, even, right, _] = line.split_text("│").list() else continue
     for side, (number, names) in [(odd, left), (even, right)] {
       numbers[side] = number.trim().to_int() else numbers[side]
-      for word in names.words() {
-        breaker = numbers[side] else panic("{word} is beside no number")
-        words.get_or_insert(breaker, []).push(word.trim_suffix(","))
-      }
+      if names.is_blank() { continue }
+      breaker = numbers[side] else panic("{names} is beside no number")
+      entries.get_or_insert(breaker, []).push(names.trim())
     }
   }
 
-  words
+  entries
 }
 
 // Returns the names of the outlets that are listed under this title.
@@ -151,14 +150,14 @@ test "the printed page has each outlet beside its breaker, or else among those t
   page = text(tested_house(fates))
   printed = read_card(page)
   expect printed.keys().sorted() == [1, 2, 3, 4, 5, 6, 7]
-  for breaker, words in printed {
+  for breaker, lines in printed {
     var expected = List<Text>()
     for room, outlets in (mapped.get(breaker) else []).group_by(outlet => outlet % 3) {
       expected.push("{room_names[room]}:")
       expected.append(outlets.map(outlet => house.tag(outlet)))
     }
 
-    expect words.join(" ")
+    expect lines.join(" ").replace(",", "")
       == if expected.is_empty() { "no outlet found" } else { expected.join(" ") }
   }
 
@@ -167,4 +166,79 @@ test "the printed page has each outlet beside its breaker, or else among those t
   expect read_section(page, "MAPPED, WITH SOME ANSWERS SET ASIDE") == remapped
   expect page.contains("Mapped: {fates.count(fate => fate.breaker() is not none)} of {fates.size} ")
   expect page.contains("Double-checked: {fates.count(fate => fate is :double_checked(_))}.")
+}
+
+type FewOutlets = Int where 0 <= it <= 3
+
+// The bits of a round's number say which breakers are off. Each answer is for the next outlet.
+type Step =
+  | round(off: u8, answers: [Lamp?; 4])
+  | answer(FewOutlets, Lamp)
+  | take_back(FewOutlets)
+  | retest(FewOutlets)
+  | resize_panel(SmallBreaker)
+
+fn after_steps(steps: [Step]) -> Project {
+  var current = kitchen(4)
+  current.start_round(Round { off: [1, 2] })
+  for step in steps {
+    match step {
+      :round(bits, answers) => {
+        var off = List<Breaker>()
+        for breaker in 1..=current.survey.breaker_count {
+          if ((Int(bits) >> (breaker - 1)) & 1) == 1 { off.push(breaker) }
+        }
+
+        current.start_round(Round { off })
+        for outlet, answer in answers {
+          if answer is some(lamp) { current.record(outlet, lamp) }
+        }
+      }
+      :answer(outlet, lamp) => current.record(outlet, lamp)
+      :take_back(outlet) => current.take_back(outlet)
+      :retest(outlet) => current.retest(outlet)
+      :resize_panel(count) => current.set_breaker_count(count)
+    }
+  }
+
+  current
+}
+
+// This works from the bare answers, and uses none of the survey's verdicts.
+test "each breaker's entry accounts for every outlet that it fits" (steps: List<Step>) {
+  current = after_steps(steps)
+  record = current.survey
+  var assigned = Map<Int, List<Text>>(), unsettled = Map<Int, Int>()
+  for outlet in 0..4 {
+    answers = record.answers_at(outlet).filter(answer => not answer.is_set_aside)
+    var fitting = List<Breaker>()
+    for breaker in 1..=record.breaker_count {
+      if answers.all(
+        answer => (answer.lamp is :dark) == record.rounds[answer.round].off.has(breaker)
+      ) {
+        fitting.push(breaker)
+      }
+    }
+
+    if fitting is [only] and Set.of(answers.map(answer => answer.lamp)).size == 2 {
+      assigned.get_or_insert(only, []).push(house.tag(outlet))
+    } else {
+      for breaker in fitting { unsettled.increment(breaker) }
+    }
+  }
+
+  printed = read_card(text(current))
+  expect printed.size == record.breaker_count
+  for breaker, lines in printed {
+    is_unused = not assigned.has(breaker) and not unsettled.has(breaker)
+    expect lines.has("no outlet found") == is_unused
+
+    var expected = List<Text>()
+    if assigned.get(breaker) is some(tags) { expected.push("Kitchen: {tags.join(", ")}") }
+    if unsettled.get(breaker) is some(count) {
+      expected.push("Maybe: {count} unsettled outlet{if count == 1 { "" } else { "s" }}")
+    }
+
+    expect if is_unused { lines.size == 1 } else { lines == expected }
+  }
 }
