@@ -17,8 +17,6 @@
 - **What about breakers that are tied together, or have to stay on?** She can flip them to match,
   but that isn't remembered. An outlet on one is never assigned, and testing goes on proposing a
   setting that she can't make. She could be allowed to mark such breakers.
-- **Should the card say where an unsettled outlet might be?** It says "no outlet found" beside both
-  1 and 2 for an outlet that could be either, and lists that outlet only further down the page.
 - **Should work that can't be saved go to a second file?** It's printed on quitting, so it's lost if
   the terminal is closed instead. A second file would need leave to write in the house's folder.
 - **Should `p` keep a panel-directory.txt that she has edited?** It's replaced without asking, along
@@ -35,6 +33,7 @@
    program can't read, or that something else has changed, is left alone.
 6. Nothing on the screen or on paper tells me that wiring is safe to touch.
 7. Pressing a key twice never confirms a setting of the panel that the first press brought up.
+8. The card never says "no outlet found" beside a breaker that an assigned or unsettled outlet fits.
 
 ## Other rules
 - A panel has breakers numbered from 1 to at most 99, and each outlet is taken to be on just one.
@@ -59,6 +58,9 @@
 - The walk is short but not always the shortest. A flight of stairs counts as 12 paces.
 - A long list of candidates or answers is cut short in the sidebar, and `r` shows all of it. On a
   floor with many circuits the legend is cut short too, but the map and the directory have them all.
+- A breaker's entry on the card ends with a line such as "Maybe: 2 unsettled outlets" if it fits any,
+  going by their answers that count. An outlet with no such answers fits every breaker, and one that
+  needs a retest fits none. An entry with no assigned outlet and no such line is "no outlet found".
 - A change is saved within about a fifth of a second. If saving fails, the screen says so and it's
   tried again. If it still fails on quitting, the exit code is 1, and the work is printed as one
   line of JSON. Copied into a new file, that opens as the house.

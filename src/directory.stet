@@ -3,7 +3,7 @@ import unicode
 import extra/tui { Frame, Run }
 import ./drawing { Window }
 import ./house { House }
-import ./project { Circuit, Project }
+import ./project { CardEntry, Project }
 import ./survey { OutletId }
 import ./wording
 
@@ -34,15 +34,15 @@ fn tally(current: Project) -> Text {
 // Lays the breakers out as a panel does, with odd numbers on the left and even ones on the right.
 fn card(current: Project) -> List<Text> {
   var lines: List<Text> = [card_rule("┌", "┬", "┐")]
-  for pair in current.circuits().chunks(2) {
+  for pair in current.card_entries().chunks(2) {
     if lines.size > 1 { lines.push(card_rule("├", "┼", "┤")) }
-    entries = pair.map(circuit => wrapped(entry(current.sketch, circuit), entry_columns))
+    entries = pair.map(entry => wrapped(entry_text(current.sketch, entry), entry_columns))
     for row in 0..(entries.map(rows => rows.size).max() else 0) {
       names =
         [0, 1].map(side => unicode.pad_end(entries.get(side)?.get(row) else "", entry_columns))
       numbers = [0, 1].map(side => {
-        if row == 0 and pair.get(side) is some(circuit) {
-          "{circuit.breaker}".pad_start(2)
+        if row == 0 and pair.get(side) is some(entry) {
+          "{entry.circuit.breaker}".pad_start(2)
         } else {
           "  "
         }
@@ -67,13 +67,18 @@ fn card_rule(left: Str, middle: Str, right: Str) -> Text {
   "{left}{wide}{middle}────{middle}────{middle}{wide}{right}"
 }
 
-// Returns a line for each room, such as "Kitchen: A (by the sink), B".
-fn entry(sketch: House, circuit: Circuit) -> Text {
-  if circuit.outlets.is_empty() { return "no outlet found" }
-  by_room = circuit.outlets.group_by(outlet => Text(sketch.room_name_of(outlet)))
-  lines = by_room.map(
+// Returns a line for each room, such as "Kitchen: A (by the sink), B", and then one for any outlets
+// that may yet turn out to be on this breaker.
+fn entry_text(sketch: House, entry: CardEntry) -> Text {
+  if entry.is_unused() { return "no outlet found" }
+  by_room = entry.circuit.outlets.group_by(outlet => Text(sketch.room_name_of(outlet)))
+  var lines = by_room.map(
     (room, outlets) => "{room}: {outlets.map(outlet => sketch.tag_and_note(outlet)).join(", ")}"
   )
+  if not entry.unsettled.is_empty() {
+    lines.push("Maybe: {entry.unsettled.size.with_noun("unsettled outlet")}")
+  }
+
   lines.join("\n")
 }
 

@@ -42,7 +42,9 @@ test "an outlet that isn't assigned is under no breaker, and its answers are pri
   var current = tested([(:dark, :lit), (:lit, :lit)])
   current.record(0, :dark)
   page = text(current)
-  expect page.count("no outlet found") == 3
+  printed = read_card(page)
+  expect printed[1] == ["Maybe: 1 unsettled outlet"] and printed[2] == printed[1]
+  expect printed[3] == ["Maybe: 2 unsettled outlets"]
   expect page.contains("""
     TO RETEST
     Kitchen A: No breaker fits all of its answers.
@@ -93,6 +95,20 @@ test "a breaker that an unsettled outlet may be on isn't shown as unused" {
     │ Maybe: 2 unsettled outlets      │  1 │  2 │ Maybe: 2 unsettled outlets      │
     ├─────────────────────────────────┼────┼────┼─────────────────────────────────┤
     │ Maybe: 2 unsettled outlets      │  3 │  4 │ Maybe: 2 unsettled outlets      │
+    └─────────────────────────────────┴────┴────┴─────────────────────────────────┘
+    """)
+}
+
+test "an entry ends with its unsettled outlets, and one to retest counts for no breaker" {
+  var current = kitchen(4)
+  play_round(edit current, [1, 2], [(0, :dark), (1, :dark), (2, :dark), (3, :dark), (3, :lit)])
+  play_round(edit current, [1, 3], [(0, :dark), (1, :lit)])
+  expect text(current).contains("""
+    ┌─────────────────────────────────┬────┬────┬─────────────────────────────────┐
+    │ Maybe: 2 unsettled outlets      │  1 │  2 │ Kitchen: B                      │
+    │                                 │    │    │ Maybe: 1 unsettled outlet       │
+    ├─────────────────────────────────┼────┼────┼─────────────────────────────────┤
+    │ no outlet found                 │  3 │  4 │ no outlet found                 │
     └─────────────────────────────────┴────┴────┴─────────────────────────────────┘
     """)
 }
@@ -155,6 +171,11 @@ test "the printed page has each outlet beside its breaker, or else among those t
     for room, outlets in (mapped.get(breaker) else []).group_by(outlet => outlet % 3) {
       expected.push("{room_names[room]}:")
       expected.append(outlets.map(outlet => house.tag(outlet)))
+    }
+
+    maybe = fates.count(fate => fate is :untested or fate == :never_lit(SmallBreaker(breaker)))
+    if maybe > 0 {
+      expected.push("Maybe: {maybe} unsettled outlet{if maybe == 1 { "" } else { "s" }}")
     }
 
     expect lines.join(" ").replace(",", "")

@@ -351,6 +351,7 @@ test "p and --print both give the directory" with scenarios {
     press(open_house(), "4p", "Saved panel-directory.txt")
     printed = run_command("house.json --print")
     expect printed.exit_code == 0 and printed.stdout.starts_with("PANEL DIRECTORY")
+    expect printed.stdout.count("Maybe: 3 unsettled outlets") == 4
     expect read_file(directory.file_name) == printed.stdout
     expect run_command("missing.json --print").exit_code == 1
   })

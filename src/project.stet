@@ -77,6 +77,7 @@ pub fn Project.retest(edit self, outlet: OutletId) { @survey.retest(outlet) }
 // Returns the outlets with this verdict.
 pub fn Project.outlets_that_are(self, verdict: Verdict) -> List<OutletId> {
   claim every outlet: OutletId { result.has(outlet) == @has_outlet_that_is(outlet, verdict) }
+  claim result.all_distinct(outlet => outlet)
 
   @sketch.outlets.keys().filter(outlet => @survey.verdict(outlet) == verdict)
 }
@@ -158,4 +159,46 @@ pub fn Project.circuits_on(self, floor: Floor) -> List<Circuit> {
   }
 
   reaching
+}
+
+// What the directory's card has beside a breaker: its circuit, and the outlets that may yet join
+// it.
+pub data CardEntry { circuit: Circuit, unsettled: List<OutletId> }
+
+pub fn CardEntry.is_unused(self) -> Bool { @circuit.outlets.is_empty() and @unsettled.is_empty() }
+
+pub fn Project.card_entries(self) -> List<CardEntry> {
+  claim result.map(entry => entry.circuit) == @circuits()
+  claim every entry in result {
+    every outlet: OutletId {
+      entry.unsettled.has(outlet)
+        == (@has_outlet_that_is(outlet, :open) and @survey.explains(outlet, entry.circuit.breaker))
+    }
+  }
+
+  claim every entry in result { entry.unsettled.all_distinct(outlet => outlet) }
+
+  // **No breaker is taken for unused too soon,** but only once every outlet has ruled it out.
+  claim every entry in result {
+    entry.is_unused()
+      == every outlet, _ in @sketch.outlets { not @survey.explains(outlet, entry.circuit.breaker) }
+  } by {
+    prove if entry.circuit.outlets.first() is some(outlet) {
+      entry.circuit.outlets.has(outlet)
+        and @sketch.outlets.has(outlet)
+        and @survey.explains(outlet, entry.circuit.breaker)
+    }
+
+    prove if entry.unsettled.first() is some(outlet) {
+      entry.unsettled.has(outlet)
+        and @sketch.outlets.has(outlet)
+        and @survey.explains(outlet, entry.circuit.breaker)
+    }
+  }
+
+  unsettled = @outlets_that_are(:open)
+  @circuits().map(circuit => CardEntry {
+    circuit,
+    unsettled: unsettled.filter(outlet => @survey.fits(outlet, :breaker(circuit.breaker))),
+  })
 }
