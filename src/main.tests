@@ -357,6 +357,38 @@ test "p and --print both give the directory" with scenarios {
   })
 }
 
+const replace_question = "Replace panel-directory.txt?"
+
+test "a printout that she has added to is replaced only once she says so" with scenarios {
+  scenarios.run(main, autostart: false, () => {
+    save_flat()
+    page = run_command("house.json --print").stdout
+    program = open_house()
+    for keys in ["4p", "p"] {
+      program.type_text(keys)
+      wait(1s)
+      expect screen(program).contains("Saved panel-directory.txt")
+      expect not screen(program).contains(replace_question)
+        and read_file(directory.file_name) == page
+    }
+
+    edited = page + "5: hall light\n"
+    write_file(directory.file_name, edited)
+    program.type_text("p")
+    wait(1s)
+    expect read_file(directory.file_name) == edited and screen(program).contains(replace_question)
+
+    program.type_text(typing.escape)
+    wait(1s)
+    expect read_file(directory.file_name) == edited
+      and not screen(program).contains(replace_question)
+
+    press(program, "p", replace_question)
+    press(program, "y", "Saved panel-directory.txt")
+    expect read_file(directory.file_name) == page and not screen(program).contains(replace_question)
+  })
+}
+
 test "the directory isn't saved over the house" with scenarios {
   scenarios.run(main, autostart: false, () => {
     contents = storage.encode(Project.new())
