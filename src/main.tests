@@ -3,8 +3,8 @@ import file_details
 import json
 import extra/tui
 import server/scenarios {
-  CommandResult, HostProcess, becomes_true, main_host, read_file, remove_file, run_command,
-  start_command, wait, write_file,
+  CommandResult, HostProcess, becomes_true, main_host, read_file, read_file_bytes, remove_file,
+  run_command, start_command, wait, write_file,
 }
 import ./house { House, Outline }
 import ./planner
@@ -386,6 +386,75 @@ test "a printout that she has added to is replaced only once she says so" with s
     press(program, "p", replace_question)
     press(program, "y", "Saved panel-directory.txt")
     expect read_file(directory.file_name) == page and not screen(program).contains(replace_question)
+  })
+}
+
+type Change = add_line | add_newline | change_letter | cut_short | empty | other_encoding
+
+fn Change.made_to(self, page: Str) -> List<u8> {
+  match self {
+    :add_line => concat([page, "5: hall light\n"])
+    :add_newline => concat([page, "\n"])
+    :change_letter => concat([page.replace("Den", "Pen")])
+    :cut_short => concat([page.trim_end()])
+    :empty => []
+    :other_encoding => concat([page]) + [0xe9]
+  }
+}
+
+// The file can change at any point, even while she's being asked about it.
+type PrintStep = p | y | escape | enter | change(Change) | restore | delete | add_outlet
+type PrintSteps = List<PrintStep> where it.size <= 12
+
+test "whatever she does, a printout that differs is replaced only by y at the question" (
+  first: Change,
+  steps: PrintSteps,
+) with scenarios {
+  scenarios.run(main, autostart: false, () => {
+    save_flat()
+    var page = run_command("house.json --print").stdout, is_asked = false
+    var expected: List<u8>? = none
+    program = open_house()
+    press(program, "4", "PANEL DIRECTORY")
+    for step in [PrintStep.change(first), :p] + steps {
+      match step {
+        :p => {
+          program.type_text("p")
+          if expected is some(had) and had != page.bytes { is_asked = true }
+          if not is_asked { expected = copy page.bytes }
+        }
+        :y => {
+          program.type_text("y")
+          if replace(edit is_asked, false) { expected = copy page.bytes }
+        }
+        :escape => {
+          program.type_text(typing.escape)
+          is_asked = false
+        }
+        :enter => program.type_text("\r")
+        :change(change) => {
+          write_file(directory.file_name, change.made_to(page))
+          expected = change.made_to(page)
+        }
+        :restore => {
+          write_file(directory.file_name, page)
+          expected = copy page.bytes
+        }
+        :delete => if expected.take() is not none { remove_file(directory.file_name) }
+        :add_outlet => {
+          program.type_text("1{right}o4")
+          wait(1s)
+          page = run_command("house.json --print").stdout
+        }
+      }
+
+      wait(1s)
+      expect read_file_bytes(directory.file_name) == expected
+      expect screen(program).contains(replace_question) == is_asked
+    }
+
+    program.type_text("q")
+    expect program.wait_for_exit(2s) == 0 and read_file_bytes(directory.file_name) == expected
   })
 }
 
