@@ -19,8 +19,6 @@
   setting that she can't make. She could be allowed to mark such breakers.
 - **Should work that can't be saved go to a second file?** It's printed on quitting, so it's lost if
   the terminal is closed instead. A second file would need leave to write in the house's folder.
-- **Should `p` keep a panel-directory.txt that she has edited?** It's replaced without asking, along
-  with any lights and appliances that she added to it.
 
 ## Rules that must always hold
 1. An outlet is given a breaker only when that breaker, and no other, fits all my answers there.
@@ -29,11 +27,12 @@
 3. An answer is recorded against the breakers that I confirmed were off when I gave it.
 4. No trip is wasted: every stop on a walk tells me something, and if I follow the proposals, the
    house takes as few rounds as its panel allows.
-5. My work survives quitting, and a crash loses only the last moment's keys. A file that the
+5. My work survives quitting, and a crash loses only the last moment's keys. A house's file that the
    program can't read, or that something else has changed, is left alone.
 6. Nothing on the screen or on paper tells me that wiring is safe to touch.
 7. Pressing a key twice never confirms a setting of the panel that the first press brought up.
 8. The card never says "no outlet found" beside a breaker that an assigned or unsettled outlet fits.
+9. A printout that I've changed is replaced only when I say so.
 
 ## Other rules
 - A panel has breakers numbered from 1 to at most 99, and each outlet is taken to be on just one.
@@ -66,4 +65,6 @@
   line of JSON. Copied into a new file, that opens as the house.
 - Quitting after any change looks at the file again. If it has been deleted, it's saved again, and
   if something else has changed it, the work is printed.
-- `p` replaces any earlier panel-directory.txt. If the house has no file yet, it's saved first.
+- `p` asks "Replace panel-directory.txt?" if that file is there, and either can't be read or differs
+  at all from the page, even if only the house has changed. Quitting at the question keeps the file.
+  If it's the house's own file, `p` refuses without asking. A house with no file yet is saved first.

@@ -33,7 +33,8 @@ Your work is saved in that file as you go. Each screen lists its keys, and `q` q
    answers, and `r` shows them and offers a retest. Press `c` for a double-check round, since one
    wrong answer can otherwise lead to the wrong breaker.
 4. **Directory.** "Maybe" counts the unsettled outlets that could be on a breaker. `p` saves the page
-   as panel-directory.txt, to print.
+   as panel-directory.txt, to print. If that file differs or can't be read, it asks first: `y`
+   replaces it, and Esc keeps it.
 
 ## What's proved
 
@@ -79,6 +80,9 @@ screen: which key runs which command, and the text that's drawn or printed, are 
   no file.
 - `p` saves the printout only after finding that panel-directory.txt isn't the house's file. If the
   house has no file yet, it first tries to save one.
+- The printout is saved only once you've said to replace it, which is good for one save, or else
+  just after panel-directory.txt was found to be missing or the same. That only `y` at the question
+  says so is only tested.
 - When you quit after making a change, your work is found in the file, or saved again, or else
   printed. What a save writes, and that the house reads back from the file or from the print, is
   only tested.

@@ -17,6 +17,13 @@ pub table Screen | key: Char | title: Str {
   directory      | '4'       | "Directory"
 }
 
+// How far she has got with saving the directory. The files are left to main.
+pub type Printout =
+  | idle
+  | wanted
+  | asking       // There's another file in its place, and she's being asked whether to replace it.
+  | may_replace  // She has just said yes.
+
 pub type App {
   pub readonly project: Project,
   pub readonly screen: Screen = :sketch,
@@ -36,7 +43,7 @@ pub type App {
   pub readonly retesting: OutletId? = none,
   // This is written when its screen opens, since nothing can change while that's shown.
   pub readonly directory: Text = "",
-  pub is_printout_wanted: Bool = false,
+  pub printout: Printout = :idle,
   // These are worked out again each time the test screen opens, since the sketch may have changed.
   routes: Frozen<Routes>,
 }

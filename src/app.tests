@@ -268,6 +268,16 @@ test "the longest list of breakers, the warnings and the count to retest all sta
   }
 }
 
+test "the question about the printout leaves the warnings in sight" {
+  var sitting = Sitting.new(crowded_flat(longest_pattern))
+  _ = sitting.press("4")
+  (sitting.state.save_problem, sitting.state.printout) = ("the disk is full", :asking)
+  screen = sitting.press("")
+  expect screen.contains("Replace panel-directory.txt?")
+    and not screen.lower_ascii().contains("safe")
+  check_in_sight(sitting.state, screen, sitting.columns)
+}
+
 test "each group that's proposed for the largest panel is all in sight" {
   var current = Project.untested(house.House.new(), 99)
   current.change_sketch(:add_room("Hall", Outline.between(at(0, 0), at(11, 11))))

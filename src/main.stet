@@ -41,7 +41,31 @@ fn autosave(path: Path, edit state: State) {
   }
 }
 
+// Returns whether saving this page there would lose nothing. A file that can't be read might.
+fn is_missing_or_same(path: Path, page: Str) -> Bool {
+  claim result
+    == (io.stat(path) returned none
+      or any io.read(file, _) returned contents { file == path and contents == page.bytes })
+
+  {
+    found = io.stat(path) else return true
+
+    // Reading a pipe would freeze the screen, and a file of another size might be huge.
+    found.kind is :file and found.size == page.size and io.read(path) == page.bytes
+  } catch _ {
+    false
+  }
+}
+
 fn save_printout(house_path: Path, edit state: State) {
+  // **Her additions go only if she says so,** and each yes is good for one save.
+  claim before io.save(saved, page, _) {
+    (old state).app.printout is :may_replace
+      or any is_missing_or_same(file, same) returned true { file == saved and same.bytes == page }
+  }
+
+  claim state.app.printout is :idle | :asking
+
   // **The printout doesn't replace the house,** or take its place before it has been saved.
   claim before io.save(saved, _, _) { last io.is_same_file(saved, house_path) returned false }
   claim before io.is_same_file(_, _) {
@@ -51,19 +75,28 @@ fn save_printout(house_path: Path, edit state: State) {
   claim never uses files except [files.read, io.save, ProjectFile.save]
 
   printout: Path = "panel-directory.txt"
+  may_replace = replace(edit state.app.printout, :idle) is :may_replace
   {
     // Only files that exist can be compared. If the house can't be saved, she still gets her page.
     if io.stat(house_path) is none {
       state.file.save(house_path, state.app.project) catch e { state.app.save_problem = e.message }
     }
 
-    if io.is_same_file(printout, house_path) {
-      state.app.notice = "That would overwrite your house. Use --print instead."
-      return
+    must_ask = not may_replace and not is_missing_or_same(printout, state.app.directory)
+
+    // She's asked even about a file that can't be compared, such as a link that can't be followed.
+    is_house = io.is_same_file(printout, house_path) catch e {
+      if must_ask { false } else { fail e }
     }
 
-    io.save(printout, state.app.directory)
-    state.app.notice = "Saved {directory.file_name} in the folder that you started from."
+    if is_house {
+      state.app.notice = "That would overwrite your house. Use --print instead."
+    } else if must_ask {
+      state.app.printout = :asking
+    } else {
+      io.save(printout, state.app.directory)
+      state.app.notice = "Saved {directory.file_name} in the folder that you started from."
+    }
   } catch e {
     state.app.notice = "Can't save {e}"
   }
@@ -76,7 +109,7 @@ fn run_on_screen(path: Path, edit state: State) -> ui.Ending {
     ui.run(edit state, options, (edit draft, edit provider) => with ui.View = edit provider {
       autosave(path, edit draft)  // This comes first, so that the screen shows how it went.
       view.show(edit draft.app)
-      if replace(edit draft.app.is_printout_wanted, false) { save_printout(path, edit draft) }
+      if draft.app.printout is :wanted | :may_replace { save_printout(path, edit draft) }
     })
   }) catch e {
     fail Failure { message: "can't use the terminal: {e}" }

@@ -12,6 +12,7 @@ import ./project { Project }
 import ./samples { at, flat }
 import ./survey { Breaker }
 import ./typing { right }
+import ./wording
 
 fn screen(program: HostProcess) -> Text {
   var pane = tui.Pane.new(80, 24, 0)
@@ -389,6 +390,82 @@ test "a printout that she has added to is replaced only once she says so" with s
   })
 }
 
+test "quitting at the question leaves the printout as it is" with scenarios {
+  scenarios.run(main, autostart: false, () => {
+    save_flat()
+    write_file(directory.file_name, "5: hall light\n")
+    program = open_house()
+
+    // Keys that are typed ahead go to the question, which ignores these.
+    press(program, "{right}o4pp\r1", replace_question)
+    expect screen(program).contains(wording.caution)
+    match each(0..3) {
+      0 => {
+        program.type_text("q")
+        expect program.wait_for_exit(2s) == 0
+      }
+      1 => {
+        program.type_text("\x03")
+        expect program.wait_for_exit(2s) == 130
+      }
+      else => program.signal(:hup)
+    }
+
+    expect program.wait_for_exit(2s) is not none and saved().sketch.outlets.size == 4
+    expect read_file(directory.file_name) == "5: hall light\n"
+  })
+}
+
+type Unreadable = write_only | folder | pipe | looped_link
+
+test "she's asked about a printout that can't be read" with scenarios {
+  scenarios.run(main, autostart: false, () => {
+    save_flat()
+    kind = each(Unreadable.all)
+    page = run_command("house.json --print").stdout
+    if kind is :write_only { write_file(directory.file_name, page) }
+    if kind is :folder { write_file("{directory.file_name}/page", page) }
+    main_host().edit_disk((edit disk) => with Fs, Disk, FileInfo, FileControl = edit disk {
+      path: Path = "panel-directory.txt"
+      {
+        match kind {
+          :write_only => file_details.chmod(path, 0o200)
+          :folder => {}
+          :pipe => file_details.make_pipe(path, 0o600)
+          :looped_link => file_details.make_symlink("panel-directory.txt", path)
+        }
+      } catch e {
+        panic("{e}")
+      }
+    })
+
+    program = open_house()
+    press(program, "4p", replace_question)
+    press(
+      program,
+      "y",
+      if kind is :write_only { "Saved panel-directory.txt" } else { "Can't save" },
+    )
+    expect not screen(program).contains(replace_question)
+  })
+}
+
+test "y doesn't replace a printout that has become the house while she was asked" with scenarios {
+  scenarios.run(main, autostart: false, () => {
+    save_flat()
+    write_file(directory.file_name, "5: hall light\n")
+    program = open_house()
+    press(program, "4p", replace_question)
+    remove_file(directory.file_name)
+    main_host().edit_disk((edit disk) => with Fs, Disk, FileInfo, FileControl = edit disk {
+      file_details.make_symlink("house.json", "panel-directory.txt") catch e { panic("{e}") }
+    })
+
+    press(program, "y", "That would overwrite your house.")
+    expect saved() == Project.untested(flat(), 4)
+  })
+}
+
 type Change = add_line | add_newline | change_letter | cut_short | empty | other_encoding
 
 fn Change.made_to(self, page: Str) -> List<u8> {
@@ -465,7 +542,9 @@ test "the directory isn't saved over the house" with scenarios {
     program = start_command(directory.file_name, has_terminal: true)
     press(program, "", "Ground floor")
     press(program, "4p", "That would overwrite your house.")
-    expect read_file(directory.file_name) == contents
+    expect not screen(program).contains(replace_question)
+    program.type_text("yq")
+    expect program.wait_for_exit(2s) == 0 and read_file(directory.file_name) == contents
   })
 }
 

@@ -46,6 +46,7 @@ pub fn has_dialog(state: App) -> Bool {
   state.question is not none
     or state.erasing is not none
     or state.retesting is not none
+    or state.printout is :asking
     or (state.stage is :walking(walk) and walk.is_confirming_end)
 }
 

@@ -68,9 +68,20 @@ fn directory_screen(edit state: App) {
   ui.separator()
   ui.row(gap: 3, () => {
     hint("Arrows", "scroll")
-    if offer(:char('p'), "save as {directory.file_name}, to print") {
-      state.is_printout_wanted = true
-    }
+    if offer(:char('p'), "save as {directory.file_name}, to print") { state.printout = :wanted }
+  })
+
+  if state.printout is :asking { replace_dialog(edit state) }
+}
+
+fn replace_dialog(edit state: App) {
+  ui.dialog("replace", "Replace {directory.file_name}?", () => {
+    ui.text("It differs from this page, or can't be read.")
+    ui.text("Anything that you added to it would be lost.")
+    blank_line()
+    if offer(:char('y'), "replace it") { state.printout = :may_replace }
+    if offer(:escape, "keep it") { state.printout = :idle }
+    if offer(:char('q'), "keep it, and quit") { ui.quit() }
   })
 }
 
