@@ -32,9 +32,15 @@ Your work is saved in that file as you go. Each screen lists its keys, and `q` q
 3. **Plan.** Each outlet has its breaker's number and color. `!!` means that no breaker fits its
    answers, and `r` shows them and offers a retest. Press `c` for a double-check round, since one
    wrong answer can otherwise lead to the wrong breaker.
-4. **Directory.** "Maybe" counts the unsettled outlets that could be on a breaker. `p` saves the page
-   as panel-directory.txt, to print. If that file differs or can't be read, it asks first: `y`
+4. **Directory.** "Maybe" counts the unsettled outlets that could be on a breaker. `p` saves the
+   page as panel-directory.txt, to print. If that file differs or can't be read, it asks first: `y`
    replaces it, and Esc keeps it.
+
+## Limits
+
+- On a floor with many circuits the plan's legend is cut short. The map and the directory have them
+  all.
+- On paper, the letters of outlets in neighboring cells can run together, as AK and AW do in "AKAW".
 
 ## What's proved
 
@@ -49,9 +55,9 @@ screen: which key runs which command, and the text that's drawn or printed, are 
   one answer was wrong.
 - The lists that the printed card and the plan's legend are made from have an outlet under a breaker
   exactly when it's assigned to it. The legend's has just the outlets on its floor.
-- For each breaker, the card's list counts exactly the unsettled outlets that it fits. It has the
-  breaker as unused exactly when it fits no outlet at all. Printing these as "Maybe" and "no outlet
-  found" is only tested.
+- Beside each breaker, the card's list also has just the unsettled outlets that it fits, once each.
+  It has a breaker as unused exactly when that fits no outlet at all. Printing these as "Maybe" and
+  "no outlet found" is only tested.
 - A newly sketched outlet has no answers, and an outlet can't be erased while one of its own counts.
 
 **Answers** (src/survey.stet, src/app.stet, src/testing.stet)
