@@ -16,9 +16,26 @@ None.
 7. Pressing a key twice never confirms a setting of the panel that the first press brought up.
 8. The card never says "no outlet found" beside a breaker that an assigned or unsettled outlet fits.
 9. A printout that I've changed is replaced only when I say so.
+10. I can never confirm a setting that switches off an empty slot or a breaker that stays on, or
+    splits a pair.
+11. Describing the panel changes no round or answer, so undoing a mark brings back the earlier
+    findings.
+12. Following the proposals always ends. From the start, it takes no more rounds than a plain panel
+    of just the breakers that can be switched.
 
 ## Other rules
-- A panel has breakers numbered from 1 to at most 99, and each outlet is taken to be on just one.
+- A panel is numbered from 1 to at most 99, and each outlet is taken to be on just one breaker. The
+  sketch's "Panel of 12 breakers" gives the highest number, whatever the marks.
+- An empty slot fits no outlet, and can't have another mark or a label. The mark or label that
+  comes second is refused, and so is marking the last breaker as empty.
+- A number can be tied to the one below it, which is two higher, if that's on the panel and is
+  neither empty nor tied. `t` on either half unties them.
+- A pair is one breaker. It fits an outlet if either of its numbers fits all the answers that count
+  there, even from before the tie. Findings and the legend call it "5+7", and the map shows 5. In a
+  list it comes at its lower number, and never inside a range: "1-4, 5+7, 6, 8".
+- A breaker that stays on fits outlets as any other does. On a pair, `k` marks or clears both
+  halves. Tying spreads the mark to both, and untying leaves it on both.
+- Each number has its own old label, and a blank one removes it.
 - The sheet is 199 cells square, with two floors below the ground floor and five above.
 - Rooms are rectangles that may share walls. For an L, draw two and join them with doors.
 - Outlets, stairs and the panel stand on a room's floor, so an outdoor outlet needs a "room" too.
@@ -28,17 +45,26 @@ None.
 - An outlet can't be erased while it has answers that count. Once they're set aside it can, and they
   then stay in the file, though nothing shows them.
 - Erasing a room leaves what stood in it, and removes doors that no longer have a wall.
-- The number of breakers can be changed at any time. Added ones count as on in the earlier rounds,
-  and an outlet that only a removed one fitted needs a retest. A setting that she hasn't confirmed
-  yet loses the removed ones.
+- The panel's size can be changed at any time, unless that would cut off a number with a mark or a
+  label, or leave only empty slots. Added numbers count as on in the earlier rounds, and an outlet
+  that only a removed one fitted needs a retest.
+- A setting that she goes back to, or has changed or asked for and not yet confirmed, leaves on
+  whatever is by then removed, empty, staying on or half of a split pair. Any other proposal is
+  worked out again.
+- At the panel, Space flips both halves of a pair, and refuses on an empty slot or a breaker that
+  stays on. The list to switch off names both halves.
+- Setting or clearing a mark ends any walk, and testing then opens as in a new sitting. So a
+  double-check has to be asked for again. A label, or a mark that's refused, doesn't end the walk.
 - The fewest trips come before the shortest walks. An outlet leaves the walk once it's settled, so
   the early walks are as long as each other, and the last ones are shorter.
 - An outlet needs both a lit and a dark answer to be assigned, so a broken one, or one on another
   panel, gets no breaker. For a few sizes of panel, such as 16 or 32, this costs one more round.
 - The double-check is optional. The directory says how many outlets have had it.
-- Breakers that are tied together, or have to stay on, can be flipped to match for one round, but
-  that isn't remembered. An outlet on one is never assigned, and testing goes on proposing a setting
-  that she can't make.
+- Testing ends when no allowed setting could tell her more, and so does the double-check. If that
+  leaves outlets unsettled, the plan opens at the first of them, unless one needs a retest. Their
+  finding is "Could be 4, which stays on." or "Could be 1, 4, which stay on."
+- The plan always says how many outlets are unsettled because of breakers that stay on, if any are.
+  It never calls them mapped, or an unfinished double-check done.
 - Only the owner sets answers aside. They stay in the record and on show.
 - Any outlet can be answered during a walk, even a settled one. The same answer twice running in a
   round is kept once, and the opposite answer is a contradiction until it's taken back.
@@ -49,9 +75,12 @@ None.
 - The walk is short but not always the shortest. A flight of stairs counts as 12 paces.
 - A long list of candidates or answers is cut short in the sidebar, and `r` shows all of it.
 - If a breaker fits any unsettled outlets, going by their answers that count, its entry on the card
-  ends with a line such as "Maybe: 2 unsettled outlets". An outlet with no such answers fits every
+  has a line such as "Maybe: 2 unsettled outlets". An outlet with no such answers fits every
   breaker, and one that needs a retest fits none. Only an entry with no assigned outlet and no such
   line says "no outlet found".
+- On the card, an empty slot says just "Empty slot". A pair's outlets, "Maybe" or "no outlet found"
+  go beside its lower number, and the higher says "Tied to 5". Then come "Stays on" and "Old label:
+  Kitchen", beside each number that has them.
 - A change is saved within about a fifth of a second. If saving fails, the screen says so and it's
   tried again. If it still fails on quitting, the exit code is 1, and the work is printed as one
   line of JSON. Copied into a new file, that opens as the house. It goes to no second file, so it's
