@@ -1,6 +1,7 @@
 // Everything that's known about one house.
 import json { Json }
-import ./house { Floor, House, Outline, Refusal, Spot, Thing }
+import ./panel { Mark }
+import ./house { Floor, House, Label, Outline, Refusal, Spot, Thing }
 import ./survey { Breaker, Lamp, OutletId, Round, Survey, Verdict }
 
 // A file is tested against these claims as it's read.
@@ -61,6 +62,14 @@ pub fn Project.change_sketch(edit self, change: SketchChange) {
 }
 
 pub fn Project.set_breaker_count(edit self, count: Breaker) { @survey.set_breaker_count(count) }
+
+pub fn Project.toggle_mark(edit self, mark: Mark, number: Breaker) {
+  @survey.toggle_mark(mark, number)
+}
+
+pub fn Project.set_label(edit self, number: Breaker, take label: Label) {
+  @survey.set_label(number, label)
+}
 
 pub fn Project.start_round(edit self, take round: Round) { @survey.start_round(round) }
 

@@ -86,9 +86,14 @@ fn App.place_panel(edit self, typed_count: Str) -> Bool {
   require @screen is :sketch
 
   if typed_count.trim().to_int() is some(number) and Breaker.of(number) is some(count) {
-    is_placed = @project.sketch.panel == @cursor or @change_sketch(:place_panel(@cursor))
-    if is_placed { @project.set_breaker_count(count) }
-    return is_placed
+    // The size comes first, so that the panel isn't moved if it's refused. The spot was checked
+    // before she was asked.
+    @project.set_breaker_count(count) catch refusal {
+      @notice = refusal.message
+      return false
+    }
+
+    return @project.sketch.panel == @cursor or @change_sketch(:place_panel(@cursor))
   }
 
   @notice = "Type a number from 1 to 99."

@@ -1,6 +1,8 @@
 // The record of the tests, and what it says about each outlet. Nothing here knows about rooms or
 // the screen, and a verdict is never stored, so it can't fall out of step with the answers.
 import json { Json }
+import ./house { Label }
+import ./panel { Mark, Panel }
 
 // Breakers are numbered from 1. A number has to fit in one cell of the plan, which is two columns.
 pub type Breaker = Int where 1 <= it <= 99
@@ -28,9 +30,11 @@ pub type Verdict =
 
 pub type Survey {
   pub readonly breaker_count: Breaker,
+  pub readonly panel: Panel = Panel.new(),
   pub readonly rounds: List<Round> = [],
   pub readonly answers: Map<OutletId, List<Answer>> = Map(),
 }
+  claim @panel.suits(@breaker_count)
   claim every _, given in @answers {
     every answer in given { answer.round < @rounds.size }
   }
@@ -74,7 +78,22 @@ pub fn Survey.answers_at(self, outlet: OutletId) -> [Answer] {
   if @answers.get(outlet) is some(given) { given[..] } else { [] }
 }
 
-pub fn Survey.set_breaker_count(edit self, count: Breaker) { @breaker_count = count }
+pub fn Survey.set_breaker_count(edit self, count: Breaker) {
+  @panel.check_size(count)
+  @breaker_count = count
+}
+
+pub fn Survey.toggle_mark(edit self, mark: Mark, number: Breaker) {
+  require number <= @breaker_count
+
+  @panel.toggle(mark, number, @breaker_count)
+}
+
+pub fn Survey.set_label(edit self, number: Breaker, take label: Label) {
+  require number <= @breaker_count
+
+  @panel.set_label(number, label)
+}
 
 // Returns the round without any breakers that the panel has lost since it was chosen.
 pub fn Survey.on_panel(self, round: Round) -> Round {

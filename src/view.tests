@@ -32,6 +32,15 @@ test "the panel's size has to be a number in range" {
   expect sitting.state.project.sketch.panel == at(2, 2)
 }
 
+test "a size that cuts off a mark is refused, and the panel stays where it was" {
+  var current = Project.untested(flat(), 4)
+  current.toggle_mark(:stays_on, 4)
+  var sitting = Sitting.new(current)
+  expect sitting.press("{right}p3\r").contains("A higher number has a mark or a label.")
+  expect sitting.state.project == current
+  expect sitting.press("\x7f4\r").contains("Panel of 4 breakers")
+}
+
 test "letters typed in a name aren't taken as commands" {
   var sitting = in_flat()
   expect sitting.press("{up}nquiet box 2\r").contains("Kitchen A (quiet box 2)")
