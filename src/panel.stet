@@ -55,6 +55,13 @@ pub fn Panel.is_described(self, number: Breaker) -> Bool {
 // Returns the number that shares this one's handle, which is itself if it isn't tied.
 pub fn Panel.other_half(self, number: Breaker) -> Breaker { @partners.get(number) else number }
 
+// Returns whether a breaker goes by this number, which an empty slot or a higher half doesn't.
+pub fn Panel.is_breaker(self, number: Breaker) -> Bool {
+  claim result == (not @empty.has(number) and @partners.get(number) != number - 2)
+
+  not @empty.has(number) and @other_half(number) >= number
+}
+
 // A panel of this size has every number that's described, and at least one breaker.
 pub spec fn Panel.suits(self, size: Breaker) -> Bool {
   (every number in size + 1..100 { not @is_described(number) })

@@ -81,6 +81,8 @@ fn legend(current: Project, floor: house.Floor) {
   ui.label("○ not settled   !! retest", style: faint)
   for circuit in current.circuits_on(floor) {
     rooms = Run { text: " " + wording.rooms(current.sketch, circuit.outlets) }
-    ui.styled_text([breaker_mark(circuit.breaker), rooms], wraps: false)
+    name = wording.breaker_name(current.survey.panel, circuit.breaker)
+    chip = Run { ..breaker_mark(circuit.breaker), text: name.pad_start(2) }
+    ui.styled_text([chip, rooms], wraps: false)
   }
 }

@@ -12,9 +12,9 @@ pub type Lamp = lit | dark
 // What might be supplying an outlet. The last two are suspects as much as any breaker is, or a
 // broken outlet would be blamed on whichever breaker happened to be off in every round.
 pub type Feed =
-  | breaker(Breaker)
-  | nothing    // It's dark whatever the panel does.
-  | elsewhere  // It's lit whatever the panel does.
+  | breaker(Breaker)  // A pair goes by its lower number.
+  | nothing           // It's dark whatever the panel does.
+  | elsewhere         // It's lit whatever the panel does.
 
 // The breakers in `off` are switched off together, and all the others are on. A check round
 // revisits outlets that are already assigned, to catch a wrong answer.
@@ -186,7 +186,7 @@ pub fn Survey.latest_lamp(self, outlet: OutletId) -> Lamp? {
   if answer.round == @rounds.size - 1 { answer.lamp } else { none }
 }
 
-// Returns what the lamp would show at an outlet with this feed.
+// Returns what the lamp would show at an outlet with this feed, if the setting splits no pair.
 pub fn Feed.lamp(self, off: [Breaker]) -> Lamp {
   match self {
     :breaker(breaker) => if off.has(breaker) { :dark } else { :lit }
@@ -195,7 +195,17 @@ pub fn Feed.lamp(self, off: [Breaker]) -> Lamp {
   }
 }
 
+// A round from before a tie may have split the pair, so each half is tried against all the answers.
 pub fn Survey.fits(self, outlet: OutletId, feed: Feed) -> Bool {
+  @fits_alone(outlet, feed) or (@partner(feed) is some(other) and @fits_alone(outlet, other))
+}
+
+fn Survey.partner(self, feed: Feed) -> Feed? {
+  :breaker(breaker) = feed else return none
+  :breaker(try @panel.partners.get(breaker))
+}
+
+fn Survey.fits_alone(self, outlet: OutletId, feed: Feed) -> Bool {
   @answers_at(outlet).all(answer => {
     answer.is_set_aside or answer.lamp == feed.lamp(@rounds[answer.round].off)
   })
@@ -212,7 +222,7 @@ pub fn Survey.candidates(self, outlet: OutletId) -> List<Breaker> {
       found.has(breaker) == (breaker < number and @explains(outlet, breaker))
     }
 
-    if @fits(outlet, :breaker(number)) { found.push(number) }
+    if @fits(outlet, :breaker(number)) and @panel.is_breaker(number) { found.push(number) }
   }
 
   found
@@ -251,7 +261,7 @@ pub fn Survey.verdict(self, outlet: OutletId) -> Verdict {
 // Returns the feeds that would fit if just one of the outlet's answers were wrong.
 pub fn Survey.rivals(self, outlet: OutletId) -> List<Feed> {
   claim every breaker: Breaker {
-    if breaker <= @breaker_count and @misses(outlet, :breaker(breaker)) == 1 {
+    if @is_possible(:breaker(breaker)) and @misses(outlet, :breaker(breaker)) == 1 {
       result.has(:breaker(breaker))
     }
   }
@@ -261,12 +271,20 @@ pub fn Survey.rivals(self, outlet: OutletId) -> List<Feed> {
   }
 
   var feeds: List<Feed> = [:nothing, :elsewhere]
-  for number in 1..@breaker_count + 1 { feeds.push(:breaker(number)) }
+  for number in 1..@breaker_count + 1 {
+    if @panel.is_breaker(number) { feeds.push(:breaker(number)) }
+  }
 
   feeds.filter(feed => @misses(outlet, feed) == 1)
 }
 
+// Returns how many of the answers that count would be wrong, going by the better half of a pair.
 pub fn Survey.misses(self, outlet: OutletId, feed: Feed) -> Size {
+  alone = @misses_alone(outlet, feed)
+  if @partner(feed) is some(other) { min(alone, @misses_alone(outlet, other)) } else { alone }
+}
+
+fn Survey.misses_alone(self, outlet: OutletId, feed: Feed) -> Size {
   @answers_at(outlet).count(answer => {
     not answer.is_set_aside and answer.lamp != feed.lamp(@rounds[answer.round].off)
   })
@@ -277,17 +295,24 @@ pub fn Survey.is_double_checked(self, outlet: OutletId) -> Bool {
 }
 
 pub spec fn Survey.is_possible(self, feed: Feed) -> Bool {
-  if feed is :breaker(breaker) { breaker <= @breaker_count }
+  if feed is :breaker(breaker) { breaker <= @breaker_count and @panel.is_breaker(breaker) }
 }
 
 pub spec fn Survey.has_breakers(self, group: [Breaker]) -> Bool {
   every breaker in group { breaker <= @breaker_count }
 }
 
-// The panel has this breaker, and the lamp was dark just when it was off.
+// The panel has this breaker, and one of its numbers fits all the answers that count.
 pub spec fn Survey.explains(self, outlet: OutletId, breaker: Breaker) -> Bool {
-  breaker <= @breaker_count and every answer in @answers_at(outlet) {
-    answer.is_set_aside or (answer.lamp is :dark) == @rounds[answer.round].off.has(breaker)
+  @is_possible(:breaker(breaker))
+    and (@follows(outlet, breaker)
+      or (@panel.partners.get(breaker) is some(other) and @follows(outlet, other)))
+}
+
+// The lamp was dark just when this number was off.
+pub spec fn Survey.follows(self, outlet: OutletId, number: Breaker) -> Bool {
+  every answer in @answers_at(outlet) {
+    answer.is_set_aside or (answer.lamp is :dark) == @rounds[answer.round].off.has(number)
   }
 }
 
@@ -300,22 +325,26 @@ spec fn Survey.has_seen(self, outlet: OutletId, lamp: Lamp) -> Bool {
 }
 
 // **No false label.** If the owner reports what she sees at an outlet that's really on `actual`,
-// it's never given another breaker, and she's never sent to retest it.
+// which may be either half of a pair, it's never given another breaker or sent for a retest.
 pub proof fn true_answers_never_mislead(survey: Survey, outlet: OutletId, actual: Breaker) {
-  require survey.explains(outlet, actual)
-  claim survey.verdict(outlet) == :open or survey.verdict(outlet) == :assigned(actual)
+  require actual <= survey.breaker_count and not survey.panel.empty.has(actual)
+  require survey.follows(outlet, actual)
+
+  spec breaker = min(actual, survey.panel.other_half(actual))
+  claim survey.verdict(outlet) == :open or survey.verdict(outlet) == :assigned(breaker)
 }
 
 // **One slip can't hide.** A double-checked outlet has the right breaker, even if she got one of
 // her answers there wrong.
 pub proof fn one_slip_never_misleads(survey: Survey, outlet: OutletId, actual: Breaker) {
-  require actual <= survey.breaker_count and survey.is_double_checked(outlet)
+  require actual <= survey.breaker_count and not survey.panel.empty.has(actual)
+  require survey.is_double_checked(outlet)
   require survey.answers_at(outlet).count(answer => {
     not answer.is_set_aside
       and (answer.lamp is :dark) != survey.rounds[answer.round].off.has(actual)
   }) <= 1
 
-  claim survey.verdict(outlet) == :assigned(actual)
+  claim survey.verdict(outlet) == :assigned(min(actual, survey.panel.other_half(actual)))
 }
 
 // An outlet gets neither a breaker nor a retest before it has been tested.
@@ -323,13 +352,18 @@ pub proof fn untested_is_open(survey: Survey, outlet: OutletId) {
   require survey.answers_at(outlet).is_empty()
   claim survey.verdict(outlet) == :open
 
-  // With no answers, any breaker fits.
-  prove survey.explains(outlet, 1)
+  // With no answers, any breaker fits, and the panel has one.
+  prove every number in 1..survey.breaker_count + 1 {
+    survey.panel.empty.has(number)
+      or survey.explains(outlet, min(number, survey.panel.other_half(number)))
+  }
 }
 
-// **Each outlet stands alone.** What's known about it doesn't depend on the answers at any other.
+// **Each outlet stands alone.** What's known about it doesn't depend on the answers at any other,
+// or on the labels, or on which breakers stay on.
 pub proof fn outlets_are_independent(one: Survey, other: Survey, outlet: OutletId) {
   require one.breaker_count == other.breaker_count and one.rounds == other.rounds
+  require one.panel.empty == other.panel.empty and one.panel.partners == other.panel.partners
   require one.answers_at(outlet) == other.answers_at(outlet)
 
   claim one.verdict(outlet) == other.verdict(outlet)

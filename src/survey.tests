@@ -65,3 +65,41 @@ test "an answer from an earlier round can't be taken back, and one that's set as
   survey.take_back(each(0, 1))  // Outlet 1 has no answers.
   expect survey == before
 }
+
+test "an empty slot fits no outlet" {
+  var survey = surveyed(4, [([1, 2], :dark), ([3], :lit)])
+  survey.toggle_mark(:empty, 1)
+  expect survey.verdict(0) == :assigned(2) and survey.candidates(1) == [2, 3, 4]
+  survey.toggle_mark(:empty, 2)
+  expect survey.verdict(0) == :conflict
+}
+
+test "a pair fits if either number fits all the answers, even from before the tie" {
+  var survey = surveyed(4, [([each(1, 3)], :dark), ([], :lit)])
+  survey.toggle_mark(:tied, 1)
+  expect survey.verdict(0) == :assigned(1) and survey.candidates(1) == [1, 2, 4]
+}
+
+test "a pair doesn't fit by taking some answers from each of its numbers" {
+  var survey = surveyed(4, [([1], :dark), ([3], :dark), ([], :lit)])
+  survey.toggle_mark(:tied, 1)
+  expect survey.verdict(0) == :conflict
+}
+
+test "a pair is a rival if either number is one slip away, but isn't its own" {
+  var survey = surveyed(4, [([1, 3], :dark), ([1], :dark), ([], :lit), ([4], :lit)])
+  survey.toggle_mark(:tied, 2)
+  expect survey.rivals(0) == [:breaker(3)]
+  survey.toggle_mark(:tied, 1)
+  expect survey.is_double_checked(0)
+
+  survey = surveyed(4, [([1, 4], :dark), ([1], :dark), ([], :lit), ([], :lit)])
+  survey.toggle_mark(:tied, 2)
+  expect survey.rivals(0) == [:breaker(2)]
+}
+
+test "a breaker that stays on fits outlets as any other does" {
+  var survey = surveyed(4, [([1], :dark), ([], :lit)])
+  survey.toggle_mark(:stays_on, 1)
+  expect survey.verdict(0) == :assigned(1) and survey.candidates(1) == [1, 2, 3, 4]
+}

@@ -36,7 +36,7 @@ spec fn needs_visit(current: Project, outlet: OutletId) -> Bool {
 proof fn other_stops_stay(was: Project, now: Project, changed: OutletId) {
   require identical(now.sketch, was.sketch)
   require now.survey.breaker_count == was.survey.breaker_count
-  require now.survey.rounds == was.survey.rounds
+  require identical(now.survey.panel, was.survey.panel) and now.survey.rounds == was.survey.rounds
   require every outlet: OutletId {
     outlet == changed or now.survey.answers_at(outlet) == was.survey.answers_at(outlet)
   }

@@ -269,6 +269,16 @@ test "the plan marks each outlet with its breaker, and its legend has that floor
   }
 }
 
+test "the legend and the finding name a pair, and the map shows its lower number" {
+  var current = tested_house([:mapped(7)])
+  current.toggle_mark(:tied, 5)
+  var sitting = Sitting.new(current)
+  screen = sitting.press("3")
+  window = sitting.state.window else panic("the plan has been drawn")
+  expect screen.contains("5+7 Hall") and cell_at(screen, window, at(1, 1)) == " 5"
+  expect sitting.press(" ").contains("Breaker 5+7.")
+}
+
 test "an outlet that's never lit or never dark gets no breaker, and can be retested alone" {
   (feed, reason) =
     each((survey.Feed.nothing, "Never lit."), (survey.Feed.elsewhere, "Never went dark."))

@@ -1,5 +1,6 @@
 // Words that the screen and the printed directory share.
 import ./house { House }
+import ./panel { Panel }
 import ./survey { Answer, Breaker, OutletId, Survey }
 
 // This is on every screen and every printout. A dark lamp only shows that the lamp was dark.
@@ -33,16 +34,32 @@ spec fn is_in_runs(breaker: Breaker, runs: [(Breaker, Breaker)]) -> Bool {
 // Returns a list such as "1-5, 8, 9".
 pub fn numbers(breakers: [Breaker]) -> Text {
   if breakers.is_empty() { return "none" }
-  parts = runs_of(breakers).map(((first, last)) => match last - first {
+  runs_of(breakers).map(((first, last)) => run_text(first, last)).join(", ")
+}
+
+fn run_text(first: Breaker, last: Breaker) -> Text {
+  match last - first {
     0 => "{first}"
     1 => "{first}, {last}"
     else => "{first}-{last}"
-  })
-
-  parts.join(", ")
+  }
 }
 
 expect numbers([]) == "none" and numbers([9, 1, 2, 3, 5, 8]) == "1-3, 5, 8, 9"
+
+// Returns a name such as "4", or "5+7" for a pair.
+pub fn breaker_name(marks: Panel, breaker: Breaker) -> Text {
+  if marks.partners.get(breaker) is some(other) { "{breaker}+{other}" } else { "{breaker}" }
+}
+
+// Returns a list such as "1-4, 5+7, 6", in which no range takes in a pair.
+fn breaker_names(marks: Panel, breakers: [Breaker]) -> Text {
+  singles = breakers.filter(breaker => not marks.partners.has(breaker))
+  pairs = breakers.filter(breaker => marks.partners.has(breaker))
+  parts = runs_of(singles).map(((first, last)) => (first, run_text(first, last)))
+    + pairs.map(pair => (pair, breaker_name(marks, pair)))
+  parts.sorted().map(((_, text)) => text).join(", ")
+}
 
 pub fn instruction(off: [Breaker]) -> Text {
   if off.is_empty() { return "Switch every breaker on." }
@@ -53,12 +70,13 @@ pub fn instruction(off: [Breaker]) -> Text {
 pub fn finding(survey: Survey, outlet: OutletId) -> Text {
   suspects = survey.suspects(outlet)
   candidates = survey.candidates(outlet)
+  names = breaker_names(survey.panel, candidates)
   match survey.verdict(outlet) {
-    :assigned(breaker) if survey.is_double_checked(outlet) => "Breaker {breaker}, double-checked."
-    :assigned(breaker) => "Breaker {breaker}."
-    :open if candidates.size > 1 => "Could be {numbers(candidates)}."
-    :open if suspects.has(:nothing) => "Could be {numbers(candidates)}, but not yet seen lit."
-    :open => "Could be {numbers(candidates)}, but not yet seen dark."
+    :assigned(_) if survey.is_double_checked(outlet) => "Breaker {names}, double-checked."
+    :assigned(_) => "Breaker {names}."
+    :open if candidates.size > 1 => "Could be {names}."
+    :open if suspects.has(:nothing) => "Could be {names}, but not yet seen lit."
+    :open => "Could be {names}, but not yet seen dark."
     :conflict if suspects.has(:nothing) =>
       "Never lit. Check the lamp, and any switch or reset button."
     :conflict if suspects.has(:elsewhere) => "Never went dark. It may be on another panel."

@@ -1,4 +1,5 @@
 import ./reading { read_numbers }
+import ./survey { Round }
 
 // There are few, so that they often make runs.
 type Neighbor = Int where 90 <= it <= 99
@@ -10,4 +11,14 @@ test "a list of breakers reads back as the same ones, in order" (
   breakers = scattered + neighbors.map(number => Breaker(number))
   expect read_numbers(numbers(breakers))
     == Set.of(breakers.map(breaker => Int(breaker))).keys().sorted()
+}
+
+test "a finding names both halves of a pair, and no range takes in a pair or an empty slot" {
+  var survey = Survey.new(14)
+  survey.toggle_mark(:tied, 5)
+  survey.toggle_mark(:empty, 11)
+  expect finding(survey, 0) == "Could be 1-4, 5+7, 6, 8-10, 12-14."
+  survey.start_round(Round { off: [5, 7] })
+  survey.record(0, :dark)
+  expect finding(survey, 0) == "Could be 5+7, but not yet seen lit."
 }
