@@ -36,7 +36,7 @@ fn card(current: Project) -> List<Text> {
   var lines: List<Text> = [card_rule("┌", "┬", "┐")]
   for pair in current.card_entries().chunks(2) {
     if lines.size > 1 { lines.push(card_rule("├", "┼", "┤")) }
-    entries = pair.map(entry => wrapped(entry_text(current.sketch, entry), entry_columns))
+    entries = pair.map(entry => wrapped(entry_text(current, entry), entry_columns))
     for row in 0..(entries.map(rows => rows.size).max() else 0) {
       names =
         [0, 1].map(side => unicode.pad_end(entries.get(side)?.get(row) else "", entry_columns))
@@ -67,9 +67,25 @@ fn card_rule(left: Str, middle: Str, right: Str) -> Text {
   "{left}{wide}{middle}────{middle}────{middle}{wide}{right}"
 }
 
+// Returns all that the card has beside one number.
+fn entry_text(current: Project, entry: CardEntry) -> Text {
+  (marks, number) = (current.survey.panel, entry.circuit.breaker)
+  if marks.empty.has(number) { return "Empty slot" }
+
+  var text = if marks.is_breaker(number) {
+    outlets_text(current.sketch, entry)
+  } else {
+    "Tied to {marks.other_half(number)}"
+  }
+
+  if marks.staying_on.has(number) { text.add("\nStays on") }
+  if marks.labels.get(number) is some(label) { text.add("\nOld label: {label}") }
+  text
+}
+
 // Returns a line for each room, such as "Kitchen: A (by the sink), B", and then one for any outlets
 // that may yet turn out to be on this breaker.
-fn entry_text(sketch: House, entry: CardEntry) -> Text {
+fn outlets_text(sketch: House, entry: CardEntry) -> Text {
   if entry.is_unused() { return "no outlet found" }
   by_room = entry.circuit.outlets.group_by(outlet => Text(sketch.room_name_of(outlet)))
   var lines = by_room.map(

@@ -1,4 +1,6 @@
 import ./house { Outline }
+import ./panel { Mark }
+import ./reading { read_card }
 import ./samples { Fates, SmallBreaker, at, flat, room_names, tested_house }
 import ./survey { Breaker, Lamp, Round }
 
@@ -113,31 +115,62 @@ test "an entry ends with its unsettled outlets, and one to retest counts for no 
     """)
 }
 
+test "the card has each number's marks and old label, after its outlets" {
+  var current = kitchen(1)
+  play_round(edit current, [3], [(0, :dark)])
+  play_round(edit current, [], [(0, :lit)])
+  current.toggle_mark(:tied, 1)
+  current.toggle_mark(:stays_on, 1)
+  current.toggle_mark(:empty, 2)
+  current.set_label(3, "Freezer")
+  current.set_label(4, "Kitchen")
+  expect text(current).contains("""
+    ┌─────────────────────────────────┬────┬────┬─────────────────────────────────┐
+    │ Kitchen: A                      │  1 │  2 │ Empty slot                      │
+    │ Stays on                        │    │    │                                 │
+    ├─────────────────────────────────┼────┼────┼─────────────────────────────────┤
+    │ Tied to 1                       │  3 │  4 │ no outlet found                 │
+    │ Stays on                        │    │    │ Old label: Kitchen              │
+    │ Old label: Freezer              │    │    │                                 │
+    └─────────────────────────────────┴────┴────┴─────────────────────────────────┘
+    """)
+}
+
+test "marks change what the earlier answers show, and clearing them brings the page back" {
+  var current = kitchen(5)
+  play_round(edit current, [1, 2], [(0, :dark), (1, :lit), (3, :dark), (4, :dark), (4, :lit)])
+  play_round(edit current, [1, 3], [(0, :lit), (1, :dark), (2, :dark)])
+  play_round(edit current, [4], [(2, :lit), (3, :lit)])
+  first = text(current)
+  expect [0, 1, 2, 3, 4].map(outlet => current.survey.verdict(outlet))
+    == [:assigned(2), :assigned(3), :open, :open, :conflict]
+
+  current.toggle_mark(:tied, 1)
+  expect [1, 2].all(outlet => wording.finding(current.survey, outlet) == "Breaker 1+3.")
+  printed = read_card(text(current))
+  expect printed[1] == ["Kitchen: B, C", "Maybe: 1 unsettled outlet"]
+  expect printed[2] == ["Kitchen: A", "Maybe: 1 unsettled outlet"]
+  expect printed[3] == ["Tied to 1"] and printed[4] == ["no outlet found"]
+  expect read_section(text(current), "TO RETEST") == ["Kitchen E"]
+
+  current.toggle_mark(:empty, 2)
+  expect read_section(text(current), "TO RETEST") == ["Kitchen A", "Kitchen E"]
+  expect wording.finding(current.survey, 3) == "Breaker 1+3."
+
+  current.toggle_mark(:tied, 1)
+  current.toggle_mark(:empty, 2)
+  expect text(current) == first
+}
+
 test "long names and a wide house still fit the page" {
   var current = tested([(:dark, :lit)])
   current.change_sketch(:rename(at(2, 2), "台所".repeat(60)))
+  current.set_label(2, "台所".repeat(60))
   current.change_sketch(:add_room("Barn", Outline.between(at(8, 0), at(70, 4))))
   current.change_sketch(:add_outlet(at(69, 1)))
   page = text(current)
   expect page.lines().all(line => tui.display_width(line) <= page_columns)
   expect page.contains("Ground floor, further right") and page.contains("D │")
-}
-
-// Reads the card as the owner would, and returns the lines beside each breaker's number.
-fn read_card(page: Str) -> Map<Int, List<Text>> {
-  var entries = Map<Int, List<Text>>(), numbers: [Int?; 2] = [none, none]
-  for line in page.cut_text("└").0.lines() {
-    if line.starts_with("├") { numbers = [none, none] }
-    [_, left, odd, even, right, _] = line.split_text("│").list() else continue
-    for side, (number, names) in [(odd, left), (even, right)] {
-      numbers[side] = number.trim().to_int() else numbers[side]
-      if names.is_blank() { continue }
-      breaker = numbers[side] else panic("{names} is beside no number")
-      entries.get_or_insert(breaker, []).push(names.trim())
-    }
-  }
-
-  entries
 }
 
 // Returns the names of the outlets that are listed under this title.
@@ -198,6 +231,7 @@ type Step =
   | take_back(FewOutlets)
   | retest(FewOutlets)
   | resize_panel(SmallBreaker)
+  | toggle(Mark, SmallBreaker)
 
 fn after_steps(steps: [Step]) -> Project {
   var current = kitchen(4)
@@ -218,7 +252,12 @@ fn after_steps(steps: [Step]) -> Project {
       :answer(outlet, lamp) => current.record(outlet, lamp)
       :take_back(outlet) => current.take_back(outlet)
       :retest(outlet) => current.retest(outlet)
-      :resize_panel(count) => current.set_breaker_count(count)
+      // Either of these may be refused.
+      :resize_panel(count) => current.set_breaker_count(count) catch _ {}
+      :toggle(mark, pick) => current.toggle_mark(
+        mark,
+        1 + pick % current.survey.breaker_count,
+      ) catch _ {}
     }
   }
 
@@ -233,11 +272,12 @@ test "each breaker's entry accounts for every outlet that it fits" (steps: List<
   for outlet in 0..4 {
     answers = record.answers_at(outlet).filter(answer => not answer.is_set_aside)
     var fitting = List<Breaker>()
-    for breaker in 1..=record.breaker_count {
-      if answers.all(
-        answer => (answer.lamp is :dark) == record.rounds[answer.round].off.has(breaker)
-      ) {
-        fitting.push(breaker)
+    for number in 1..=record.breaker_count {
+      if not record.panel.empty.has(number)
+          and answers.all(
+            answer => (answer.lamp is :dark) == record.rounds[answer.round].off.has(number)
+          ) {
+        fitting.push_unique(min(number, record.panel.partners.get(number) else number))
       }
     }
 
@@ -251,15 +291,16 @@ test "each breaker's entry accounts for every outlet that it fits" (steps: List<
   printed = read_card(text(current))
   expect printed.size == record.breaker_count
   for breaker, lines in printed {
-    is_unused = not assigned.has(breaker) and not unsettled.has(breaker)
-    expect lines.has("no outlet found") == is_unused
-
     var expected = List<Text>()
+    if record.panel.empty.has(breaker) { expected.push("Empty slot") }
+    if record.panel.partners.get(breaker) == breaker - 2 { expected.push("Tied to {breaker - 2}") }
     if assigned.get(breaker) is some(tags) { expected.push("Kitchen: {tags.join(", ")}") }
     if unsettled.get(breaker) is some(count) {
       expected.push("Maybe: {count} unsettled outlet{if count == 1 { "" } else { "s" }}")
     }
 
-    expect if is_unused { lines.size == 1 } else { lines == expected }
+    if expected.is_empty() { expected.push("no outlet found") }
+    if record.panel.staying_on.has(breaker) { expected.push("Stays on") }
+    expect lines == expected
   }
 }

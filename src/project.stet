@@ -105,7 +105,8 @@ pub fn Project.double_checked_count(self) -> Size {
 
 pub data Circuit { breaker: Breaker, outlets: List<OutletId> }
 
-// Returns each of the panel's breakers in order, with the outlets that are assigned to it.
+// Returns each of the panel's numbers in order, with the outlets that are assigned to it. An empty
+// slot has none, and a pair's are all at its lower number.
 pub fn Project.circuits(self) -> List<Circuit> {
   claim result.size == @survey.breaker_count
   claim every index, circuit in result { circuit.breaker == index + 1 }
@@ -208,6 +209,8 @@ pub fn Project.card_entries(self) -> List<CardEntry> {
   unsettled = @outlets_that_are(:open)
   @circuits().map(circuit => CardEntry {
     circuit,
-    unsettled: unsettled.filter(outlet => @survey.fits(outlet, :breaker(circuit.breaker))),
+    unsettled: unsettled.filter(outlet => {
+      @survey.panel.is_breaker(circuit.breaker) and @survey.fits(outlet, :breaker(circuit.breaker))
+    }),
   })
 }

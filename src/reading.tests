@@ -42,6 +42,23 @@ fn between(words: Str, start: Str, end: Str) -> List<Int> {
   read_numbers(list)
 }
 
+// Reads the card as the owner would, and returns the lines beside each breaker's number.
+pub fn read_card(page: Str) -> Map<Int, List<Text>> {
+  var entries = Map<Int, List<Text>>(), numbers: [Int?; 2] = [none, none]
+  for line in page.cut_text("└").0.lines() {
+    if line.starts_with("├") { numbers = [none, none] }
+    [_, left, odd, even, right, _] = line.split_text("│").list() else continue
+    for side, (number, names) in [(odd, left), (even, right)] {
+      numbers[side] = number.trim().to_int() else numbers[side]
+      if names.is_blank() { continue }
+      breaker = numbers[side] else panic("{names} is beside no number")
+      entries.get_or_insert(breaker, []).push(names.trim())
+    }
+  }
+
+  entries
+}
+
 pub fn has_dialog(state: App) -> Bool {
   state.question is not none
     or state.erasing is not none
