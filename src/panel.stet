@@ -62,6 +62,33 @@ pub fn Panel.is_breaker(self, number: Breaker) -> Bool {
   not @empty.has(number) and @other_half(number) >= number
 }
 
+pub fn Panel.can_switch(self, number: Breaker) -> Bool {
+  not @empty.has(number) and not @staying_on.has(number)
+}
+
+// The setting switches off no empty slot and no breaker that stays on, and splits no pair.
+pub spec fn Panel.allows(self, off: [Breaker]) -> Bool {
+  every number in off {
+    not @empty.has(number)
+      and not @staying_on.has(number)
+      and if @partners.get(number) is some(other) { off.has(other) }
+  }
+}
+
+// Returns these breakers' numbers in order, with both halves of each pair.
+pub fn Panel.numbers_of(self, breakers: [Breaker]) -> List<Breaker> {
+  claim every number: Breaker {
+    result.has(number) == (breakers.has(number) or breakers.has(@other_half(number)))
+  }
+
+  var numbers = List<Breaker>()
+  for number in 1..100 {
+    if breakers.has(number) or breakers.has(@other_half(number)) { numbers.push(number) }
+  }
+
+  numbers
+}
+
 // A panel of this size has every number that's described, and at least one breaker.
 pub spec fn Panel.suits(self, size: Breaker) -> Bool {
   (every number in size + 1..100 { not @is_described(number) })

@@ -3,55 +3,91 @@
 // An answer can at best halve an outlet's suspects, so the fewest trips come from a group that
 // halves them at every outlet at once. A poor choice would only cost time, since the survey's
 // verdicts don't depend on how its rounds were chosen.
+//
+// It plans for a plain panel of just the breakers that can be switched. A pair is one of those, and
+// all that stay on count as one feed with `:elsewhere`, since no setting can tell them from it.
 import ./survey { Answer, Breaker, Feed, Lamp, OutletId, Round, Survey }
 
 // How many open outlets have each list of suspects.
 type Unknowns = Map<List<Feed>, Int>
 
-// Returns the next round for these outlets, or none if none of them is open.
+// Returns the next round for these outlets, or none if no allowed setting could tell her more.
 pub fn propose(survey: Survey, outlets: [OutletId]) -> Round? {
-  claim if result is some(round) { survey.has_breakers(round.off) }
+  claim if result is some(round) {
+    survey.has_breakers(round.off) and survey.panel.allows(round.off)
+  }
+
+  claim (result is none) == every outlet in outlets {
+    survey.verdict(outlet) is not :open or survey.is_blocked(outlet)
+  }
 
   var unknowns: Unknowns = Map()
   for outlet in outlets {
     invariant every suspects, _ in unknowns {
-      every feed in suspects { survey.is_possible(feed) }
+      every feed in suspects {
+        if feed is :breaker(breaker) { survey.is_switchable(breaker) }
+      }
     }
 
-    if survey.verdict(outlet) is :open { unknowns.increment(survey.suspects(outlet)) }
+    if survey.verdict(outlet) is :open and not survey.is_blocked(outlet) {
+      unknowns.increment(distinct_suspects(survey, outlet))
+    }
   }
 
   if unknowns.is_empty() { return none }
-  off = improve(first_halves(unknowns), survey.breaker_count, group => cost(unknowns, group))
-  Round { off }
+  off = improve(first_halves(unknowns), survey.switchable(), group => cost(unknowns, group))
+  Round { off: survey.panel.numbers_of(off) }
 }
 
-// Returns a round that tells assigned breakers from their rivals, or none if they have none.
+// Returns the outlet's suspects, with `:elsewhere` standing for all those that are always lit.
+fn distinct_suspects(survey: Survey, outlet: OutletId) -> List<Feed> {
+  claim every feed in result {
+    if feed is :breaker(breaker) { survey.is_switchable(breaker) }
+  }
+
+  suspects = survey.suspects(outlet)
+  var distinct = suspects.filter(feed => not survey.is_always_lit(feed))
+  if distinct.size < suspects.size { distinct.push(:elsewhere) }
+  distinct
+}
+
+// Returns a round that tells assigned breakers from their rivals, or none if no allowed one could.
 //
 // Halving leaves no answer to spare, so a wrong one leads to a wrong breaker and not to a
 // contradiction. Rivals differ in one round, so most are told apart by switching off the breakers
 // that have been off an odd number of times, as a parity bit would.
 pub fn propose_check(survey: Survey, outlets: [OutletId]) -> Round? {
-  claim if result is some(round) { survey.has_breakers(round.off) }
+  claim if result is some(round) {
+    survey.has_breakers(round.off) and survey.panel.allows(round.off)
+  }
+
+  claim (result is none) == every outlet in outlets { doubts_at(survey, outlet).is_empty() }
 
   var doubts = Set<(Feed, Feed)>()
-  for outlet in outlets {
-    :assigned(breaker) = survey.verdict(outlet) else continue
-    for rival in survey.rivals(outlet) { doubts.add((:breaker(breaker), rival)) }
-  }
+  for outlet in outlets { doubts.extend(doubts_at(survey, outlet)) }
 
   if doubts.is_empty() { return none }
-  var parity = List<Breaker>()
-  for breaker in 1..=survey.breaker_count {
-    if survey.rounds.count(round => round.off.has(breaker)) % 2 == 1 { parity.push(breaker) }
-  }
+  choices = survey.switchable()
+  parity = choices.filter(breaker => survey.rounds.count(round => round.off.has(breaker)) % 2 == 1)
 
   // The second part of the cost leaves a breaker on if switching it off would add nothing.
-  off = improve(parity, survey.breaker_count, group => {
+  off = improve(parity, choices, group => {
     (doubts.count(((assigned, rival)) => assigned.lamp(group) == rival.lamp(group)), group.size)
   })
 
-  Round { off, is_check: true }
+  Round { off: survey.panel.numbers_of(off), is_check: true }
+}
+
+// Pairs the outlet's breaker, if it has one, with each rival that an allowed setting can tell from
+// it.
+pub fn doubts_at(survey: Survey, outlet: OutletId) -> List<(Feed, Feed)> {
+  :assigned(breaker) = survey.verdict(outlet) else return []
+  assigned = Feed.breaker(breaker)
+  rivals = survey.rivals(outlet).filter(rival => {
+    not (survey.is_always_lit(assigned) and survey.is_always_lit(rival))
+  })
+
+  rivals.map(rival => (assigned, rival))
 }
 
 // Returns whether an answer at this outlet in this round would rule something out.
@@ -91,11 +127,27 @@ spec fn could_show(survey: Survey, outlet: OutletId, round: Round, lamp: Lamp) -
   }
 }
 
+// **Testing doesn't end too soon.** Once nothing is proposed for an open outlet, or no double-check
+// for an assigned one, no allowed setting could tell her more about it.
+pub proof fn nothing_is_left_to_tell(survey: Survey, outlet: OutletId, round: Round) {
+  require survey.panel.allows(round.off)
+  require if survey.verdict(outlet) is :open {
+    survey.is_blocked(outlet)
+  } else {
+    doubts_at(survey, outlet).is_empty()
+  }
+
+  claim not would_tell(survey, outlet, round)
+}
+
 // **No wasted visit.** Whichever answer she gives there, an open outlet loses a suspect, and an
 // assigned one either loses a rival or is marked for a retest.
 pub proof fn either_answer_tells(was: Survey, now: Survey, outlet: OutletId, lamp: Lamp) {
-  require was.rounds.last() is some(round) and would_tell(was, outlet, round)
-  require now.breaker_count == was.breaker_count and now.rounds == was.rounds
+  require was.rounds.last() is some(round)
+    and was.panel.allows(round.off)
+    and would_tell(was, outlet, round)
+  require now.breaker_count == was.breaker_count and identical(now.panel, was.panel)
+  require now.rounds == was.rounds
   require now.answers_at(outlet)
     == was.answers_at(outlet) + [Answer { round: was.rounds.size - 1, lamp }]
 
@@ -165,18 +217,19 @@ fn halvings(count: Int) -> Int {
   times
 }
 
-// Flips one breaker at a time for as long as that lowers the cost, and returns the group in order.
+// Flips one of the choices at a time for as long as that lowers the cost, and returns the group in
+// order.
 fn improve(
   take start: List<Breaker>,
-  breaker_count: Breaker,
+  choices: [Breaker],
   cost_of: fn([Breaker]) -> (Int, Int),
 ) -> List<Breaker> {
-  claim every breaker in result { breaker <= breaker_count or (old start).has(breaker) }
+  claim every breaker in result { choices.has(breaker) or (old start).has(breaker) }
 
   var best = start.sorted(), lowest = cost_of(best)
   loop {
     before = lowest
-    for breaker in 1..=breaker_count {
+    for breaker in choices {
       tried = flipped(best, breaker)
       tried_cost = cost_of(tried)
       if tried_cost < lowest { (best, lowest) = (tried, tried_cost) }

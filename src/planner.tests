@@ -1,4 +1,9 @@
+import random
+import ./panel { Mark }
+import ./reading { can_be_set }
+import ./samples { SmallBreaker }
 import ./survey { Verdict }
+import ./wording
 
 // The real house, which doesn't use the survey's own idea of what a lamp shows.
 fn lamp_at(feed: Feed, off: [Breaker]) -> Lamp {
@@ -18,9 +23,10 @@ fn every_feed(breaker_count: Breaker) -> List<Feed> {
 fn outlets(wiring: [Feed]) -> List<OutletId> { List.filled_by(wiring.size, outlet => Size(outlet)) }
 
 // Follows the planner to the end, and returns the number of stops on each walk.
-fn finish(edit survey: Survey, wiring: [Feed]) -> List<Int> {
+fn follow(edit survey: Survey, wiring: [Feed]) -> List<Int> {
   var walks = List<Int>()
   while propose(survey, outlets(wiring)) is some(round) {
+    expect can_be_set(survey.panel, round.off)
     survey.start_round(round)
     stops = outlets(wiring).filter(outlet => is_worth_visiting(survey, outlet, round))
     expect not stops.is_empty()
@@ -33,6 +39,12 @@ fn finish(edit survey: Survey, wiring: [Feed]) -> List<Int> {
     walks.push(stops.size)
   }
 
+  walks
+}
+
+// The same, where every outlet can be settled.
+fn finish(edit survey: Survey, wiring: [Feed]) -> List<Int> {
+  walks = follow(edit survey, wiring)
   for outlet, feed in wiring { expect survey.verdict(outlet) == right_verdict(feed) }
   walks
 }
@@ -110,6 +122,7 @@ test "it finishes the job after any rounds of the owner's own, with any outlets 
 fn check(edit survey: Survey, wiring: [Feed]) -> Int {
   var count = 0
   while propose_check(survey, outlets(wiring)) is some(round) {
+    expect can_be_set(survey.panel, round.off)
     survey.start_round(round)
     stops = outlets(wiring).filter(outlet => is_worth_visiting(survey, outlet, round))
     expect not stops.is_empty()
@@ -148,5 +161,106 @@ test "a wrong answer in any round becomes a conflict at its outlet, and nowhere 
   for outlet, feed in wiring {
     expect survey.verdict(outlet)
       == if outlet == slipped_outlet { :conflict } else { right_verdict(feed) }
+  }
+}
+
+test "twenty numbers with three pairs, two empty slots and one that stays on take four rounds" {
+  var survey = Survey.new(20)
+  for number in [1, 2, 5] { survey.toggle_mark(:tied, number) }
+  for number in [19, 20] { survey.toggle_mark(:empty, number) }
+  survey.toggle_mark(:stays_on, 6)
+  breakers: List<Breaker> = [1, 2, 5, 6, 8, 9, 10, 11, 12, 13, 14, 15, 16, 17, 18]
+  expect follow(edit survey, breakers.map(breaker => Feed.breaker(breaker))).size == 4
+  for outlet, breaker in breakers {
+    expect survey.verdict(outlet) == if breaker == 6 { :open } else { :assigned(breaker) }
+  }
+
+  expect wording.finding(survey, 3) == "Could be 6, which stays on."
+}
+
+// Makes the mark, unless it's refused.
+fn try_mark(edit survey: Survey, mark: Mark, pick: Int) {
+  survey.toggle_mark(mark, 1 + pick % survey.breaker_count) catch _ {}
+}
+
+test "a marked panel takes the same walks as a plain one of the breakers that can be switched" (
+  size: Breaker,
+  marks: List<(Mark, u8)>,
+  picks: List<u8>,
+) {
+  var survey = Survey.new(size)
+  for (mark, pick) in marks { try_mark(edit survey, mark, pick) }
+  panel = copy survey.panel
+
+  // On the plain panel, an outlet whose breaker stays on is one that never goes dark.
+  var real: List<Feed> = [:nothing, :elsewhere], plain = copy real, lower_numbers = List<Breaker>()
+  for number in 1..=size {
+    if panel.empty.has(number) { continue }
+    real.push(:breaker(number))
+    lower = min(number, panel.other_half(number))
+    if not panel.staying_on.has(number) { lower_numbers.push_unique(lower) }
+    plain.push(if lower_numbers.find(lower) is some(at) { :breaker(at + 1) } else { :elsewhere })
+  }
+
+  chosen = if picks.is_empty() { outlets(real) } else { picks.map(pick => Size(pick % real.size)) }
+  walks = follow(edit survey, chosen.map(at => real[at]))
+  expect 2.pow(walks.size) < 2 * (lower_numbers.size + 2)
+  if Breaker.of(lower_numbers.size) is some(count) {
+    var plain_survey = Survey.new(count)
+    expect walks == finish(edit plain_survey, chosen.map(at => plain[at]))
+  }
+
+  for outlet, at in chosen {
+    if real[at] is :breaker(number) and panel.can_switch(number) {
+      expect survey.verdict(outlet) == :assigned(min(number, panel.other_half(number)))
+    } else {
+      expect survey.verdict(outlet) is not :assigned(_)
+    }
+  }
+}
+
+// Returns every setting that she could make.
+fn every_setting(survey: Survey) -> List<List<Breaker>> {
+  var settings: List<List<Breaker>> = [[]]
+  for number in 1..=survey.breaker_count {
+    settings.append(settings.map(off => flipped(off, number)))
+  }
+
+  settings.filter(off => can_be_set(survey.panel, off))
+}
+
+test "whatever was answered before the marks, testing ends just when no setting could tell more" (
+  rounds: List<(List<SmallBreaker>, [Lamp?; 3])>,
+  marks: List<(Mark, u8)>,
+  later_answers: u64,
+) {
+  var survey = Survey.new(7), all: List<OutletId> = [0, 1, 2]
+  for (group, answers) in rounds.first_items(4) {
+    survey.start_round(Round { off: group.map(number => Breaker(number)) })
+    for outlet, answer in answers {
+      if answer is some(lamp) { survey.record(outlet, lamp) }
+    }
+  }
+
+  for (mark, pick) in marks { try_mark(edit survey, mark, pick) }
+
+  // Her answers from here on are arbitrary, so they may be wrong.
+  var rng = random.new(later_answers)
+  for is_check in [false, true] {
+    var count = 0
+    while (if is_check { propose_check(survey, all) } else { propose(survey, all) })
+        is some(round) {
+      count += 1
+      stops = all.filter(outlet => is_worth_visiting(survey, outlet, round))
+      expect can_be_set(survey.panel, round.off) and not stops.is_empty() and count <= 3 * 9
+      survey.start_round(round)
+      for outlet in stops {
+        survey.record(outlet, if rng.below(2) == 0 { :lit } else { :dark })
+      }
+    }
+
+    for off in every_setting(survey) {
+      expect not all.any(outlet => is_worth_visiting(survey, outlet, Round { off, is_check }))
+    }
   }
 }

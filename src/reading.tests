@@ -1,5 +1,7 @@
 // Reads a screen as the owner would, to check that what she relies on is all in sight.
 import ./app { App }
+import ./panel { Panel }
+import ./survey { Breaker }
 
 // The sidebar has the rest of the screen's width.
 const sidebar_columns = 31
@@ -57,6 +59,13 @@ pub fn read_card(page: Str) -> Map<Int, List<Text>> {
   }
 
   entries
+}
+
+// Returns whether she could really set her panel like this.
+pub fn can_be_set(marks: Panel, off: [Breaker]) -> Bool {
+  not marks.empty.any(number => off.has(number))
+    and not marks.staying_on.any(number => off.has(number))
+    and marks.partners.all((number, other) => off.has(number) == off.has(other))
 }
 
 pub fn has_dialog(state: App) -> Bool {

@@ -95,6 +95,27 @@ pub fn Survey.set_label(edit self, number: Breaker, take label: Label) {
   @panel.set_label(number, label)
 }
 
+// Returns the breakers that may be switched off, in order.
+pub fn Survey.switchable(self) -> List<Breaker> {
+  claim every breaker: Breaker { result.has(breaker) == @is_switchable(breaker) }
+
+  numbers = List.filled_by(@breaker_count, index => Breaker(index + 1))
+  numbers.filter(number => @panel.is_breaker(number) and @panel.can_switch(number))
+}
+
+pub spec fn Survey.is_switchable(self, breaker: Breaker) -> Bool {
+  @is_possible(:breaker(breaker)) and not @panel.staying_on.has(breaker)
+}
+
+// No allowed setting can tell two such feeds apart.
+pub fn Survey.is_always_lit(self, feed: Feed) -> Bool {
+  match feed {
+    :breaker(breaker) => @panel.staying_on.has(breaker)
+    :nothing => false
+    :elsewhere => true
+  }
+}
+
 // Returns the round without any breakers that the panel has lost since it was chosen.
 pub fn Survey.on_panel(self, round: Round) -> Round {
   claim result.is_check == round.is_check
@@ -256,6 +277,19 @@ pub fn Survey.verdict(self, outlet: OutletId) -> Verdict {
     [only] if not @fits(outlet, :nothing) and not @fits(outlet, :elsewhere) => :assigned(only)
     else => :open
   }
+}
+
+// Returns whether the outlet is unsettled because of breakers that stay on.
+pub fn Survey.is_blocked(self, outlet: OutletId) -> Bool {
+  claim result
+    == (@verdict(outlet) is :open and @has_seen(outlet, :lit) and every breaker: Breaker {
+      if @explains(outlet, breaker) { @panel.staying_on.has(breaker) }
+    })
+
+  // The plan asks this of every outlet at every key, so the quick test comes first.
+  @panel.staying_on.any(number => @fits(outlet, :breaker(number)))
+    and @verdict(outlet) is :open
+    and @suspects(outlet).all(feed => @is_always_lit(feed))
 }
 
 // Returns the feeds that would fit if just one of the outlet's answers were wrong.

@@ -74,6 +74,8 @@ pub fn finding(survey: Survey, outlet: OutletId) -> Text {
   match survey.verdict(outlet) {
     :assigned(_) if survey.is_double_checked(outlet) => "Breaker {names}, double-checked."
     :assigned(_) => "Breaker {names}."
+    :open if survey.is_blocked(outlet) =>
+      "Could be {names}, which {if candidates.size == 1 { "stays" } else { "stay" }} on."
     :open if candidates.size > 1 => "Could be {names}."
     :open if suspects.has(:nothing) => "Could be {names}, but not yet seen lit."
     :open => "Could be {names}, but not yet seen dark."
