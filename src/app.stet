@@ -53,6 +53,14 @@ pub type App {
   claim if @screen is :test and @stage is :at_panel(proposal) {
     @project.survey.has_breakers(proposal.round.off)
   }
+  // **Only settings that she can make.** None that's on show or being walked switches off an empty
+  // slot or a breaker that stays on, or splits a pair.
+  claim if @screen is :test and @stage is :at_panel(proposal) {
+    @project.survey.panel.allows(proposal.round.off)
+  }
+  claim if @stage is :walking(_) and @project.survey.rounds.last() is some(round) {
+    @project.survey.panel.allows(round.off)
+  }
   // **No wasted stop, and no missed one.** On other screens the stops may be out of date, since the
   // sketch can change there.
   claim if @screen is :test and @stage is :walking(walk) { are_stops_of(@project, walk.stops) }

@@ -116,14 +116,27 @@ pub fn Survey.is_always_lit(self, feed: Feed) -> Bool {
   }
 }
 
-// Returns the round without any breakers that the panel has lost since it was chosen.
+// Returns the round as it can be set now. Since it was chosen, the panel may have lost some of its
+// numbers or gained marks.
 pub fn Survey.on_panel(self, round: Round) -> Round {
   claim result.is_check == round.is_check
-  claim every breaker: Breaker {
-    result.off.has(breaker) == (round.off.has(breaker) and breaker <= @breaker_count)
+  claim @panel.allows(result.off)
+  claim every number: Breaker {
+    result.off.has(number)
+      == (round.off.has(number)
+        and number <= @breaker_count
+        and not @panel.empty.has(number)
+        and not @panel.staying_on.has(number)
+        and if @panel.partners.get(number) is some(other) { round.off.has(other) })
   }
 
-  Round { ..round, off: round.off.filter(breaker => breaker <= @breaker_count) }
+  off = round.off.filter(number => {
+    number <= @breaker_count
+      and @panel.can_switch(number)
+      and round.off.has(@panel.other_half(number))
+  })
+
+  Round { ..round, off }
 }
 
 pub fn Survey.start_round(edit self, take round: Round) {

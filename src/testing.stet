@@ -195,12 +195,23 @@ pub fn App.select_breaker(edit self, position: Size) {
   if edit @stage is :at_panel(proposal) { proposal.selected = position }
 }
 
-// Some breakers are tied together, or mustn't go off, so she has the last word on the group.
+// She has the last word on the group, within what her panel allows.
 pub fn App.flip_selected(edit self) {
   require if @stage is :at_panel(proposal) { proposal.selected < @project.survey.breaker_count }
 
-  if edit @stage is :at_panel(proposal) {
-    proposal.round.off = planner.flipped(proposal.round.off, proposal.selected + 1)
+  :at_panel(proposal) = edit @stage else return
+  marks = @project.survey.panel
+  number = Breaker(proposal.selected + 1)
+  if marks.empty.has(number) {
+    @notice = "{number} is an empty slot, so there's nothing to flip."
+  } else if marks.staying_on.has(number) {
+    @notice = "{number} stays on. To switch it off, first press 5 and clear its mark."
+  } else {
+    proposal.round.off = planner.flipped(proposal.round.off, number)
+    if marks.partners.get(number) is some(other) {
+      proposal.round.off = planner.flipped(proposal.round.off, other)
+    }
+
     proposal.is_her_own = true
   }
 }
@@ -214,11 +225,14 @@ pub fn App.propose_last_round(edit self) {
 
 // She says that the panel matches the proposal. If that's how it was already, the round goes on.
 pub fn App.confirm_panel(edit self) {
+  require @screen is :test  // A setting is brought up to date when its screen opens.
+
   spec rounds = (old @project).survey.rounds
 
   // **The walk is of the round that was on show.**
   claim if old @stage is :at_panel(proposal) {
     @stage is :walking(_)
+      and @project.survey.panel.allows(proposal.round.off)
       and @project.survey.rounds.last() == proposal.round
       and (@project.survey.rounds == rounds or @project.survey.rounds == rounds + [proposal.round])
   } else {

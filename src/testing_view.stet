@@ -17,7 +17,8 @@ fn panel_screen(edit state: App, proposal: Proposal) {
       blank_line()
       count = state.project.survey.breaker_count
       selected = ui.grid("breakers", count, proposal.selected, 2, width: :fixed(30), index => {
-        breaker_switch(index + 1, off.any(breaker => breaker == index + 1))
+        number = Breaker(index + 1)
+        breaker_switch(number, off.has(number), state.project.survey.panel.empty.has(number))
       })
 
       state.select_breaker(selected)
@@ -27,8 +28,8 @@ fn panel_screen(edit state: App, proposal: Proposal) {
   })
 }
 
-fn breaker_switch(number: Int, is_off: Bool) {
-  position = if is_off { "■── OFF" } else { "──■ on" }
+fn breaker_switch(number: Breaker, is_off: Bool, is_empty: Bool) {
+  position = if is_empty { "empty" } else if is_off { "■── OFF" } else { "──■ on" }
   ui.label(
     " {"{number}".pad_start(2)} {position}",
     style: if is_off { attention } else { Style {} },

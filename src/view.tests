@@ -352,6 +352,33 @@ test "a setting of her own, or the last one, leaves out breakers that the panel 
   expect sitting.state.project.survey.candidates(0) == [2, 3, 4]
 }
 
+test "the last setting leaves on what's now empty, stays on or is half of a split pair" {
+  var current = Project.untested(flat(), 12)
+  current.start_round(Round { off: [1, 2, 3, 4, 5, 6, 8] })
+  current.toggle_mark(:empty, 1)
+  current.toggle_mark(:stays_on, 3)
+  for number in [5, 6] { current.toggle_mark(:tied, number) }
+  var sitting = Sitting.new(current)
+  expect sitting.press("2b").contains("Switch OFF 2, 4, 6, 8.")
+  expect sitting.press("m").contains("Round 2: 3 stops left")
+}
+
+test "Space flips both halves of a pair, and refuses on an empty slot or one that stays on" {
+  var current = Project.untested(flat(), 6)
+  current.toggle_mark(:empty, 1)
+  current.toggle_mark(:tied, 2)
+  current.toggle_mark(:stays_on, 3)
+  var sitting = Sitting.new(current)
+  screen = sitting.press("2")
+  expect screen.contains("Switch OFF 2, 4, 5.") and screen.contains(" 1 empty")
+
+  before = copy sitting.state.stage
+  expect sitting.press(" ").contains("1 is an empty slot") and sitting.state.stage == before
+  expect sitting.press("{down} ").contains("3 stays on.")
+  expect sitting.press("{right} ").contains("Switch OFF 5.")
+  expect sitting.press("{up} ").contains("Switch OFF 2, 4, 5.")
+}
+
 test "a double-check can be dropped at the panel" {
   var sitting = after_mapping([:breaker(2), :breaker(4), :breaker(1)])
   before = copy sitting.state.project
