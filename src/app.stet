@@ -1,9 +1,10 @@
 // The state of the interface, and what the owner can do to it. It uses no ports.
-part sketching, testing
+part describing, sketching, testing
 
 import ./directory
 import ./drawing { Window }
 import ./house { Outline, Refusal, Spot }
+import ./panel { Mark }
 import ./planner
 import ./project { Project, SketchChange }
 import ./routes { Routes }
@@ -15,6 +16,7 @@ pub table Screen | key: Char | title: Str {
   test           | '2'       | "Test"
   plan           | '3'       | "Plan"
   directory      | '4'       | "Directory"
+  panel          | '5'       | "Panel"
 }
 
 // How far she has got with saving the directory. The files are left to main.
@@ -28,6 +30,8 @@ pub type App {
   pub readonly project: Project,
   pub readonly screen: Screen = :sketch,
   pub cursor: Spot = Spot {},
+  // The position of the number that's chosen on the panel screen, counted from 0.
+  pub selected_slot: Size = 0,
   pub window: Window? = none,
   // What the last key did, or why it was refused.
   pub notice: Text = "",

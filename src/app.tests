@@ -257,6 +257,9 @@ const grand_tour: List<(Text, Text)> = [
   ("r", "Round 1: lit with 1, 2, 4"),
   (escape, "Kitchen B"),
   ("4", "PANEL DIRECTORY"),
+  ("5k", "1 Stays on"),
+  ("n", "What does the old label at 1 say?"),
+  ("Oven\re", "clear those first"),
 ]
 
 test "the longest list of breakers, the warnings and the count to retest all stay in sight" {

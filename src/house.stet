@@ -203,7 +203,7 @@ pub fn House.check_free_floor(self, spot: Spot) {
   if @occupied_spots().has(spot) { fail Refusal.taken }
 }
 
-fn label(typed: Str) -> Label {
+pub fn label(typed: Str) -> Label {
   Label.of(copy unicode.trim(typed)) else fail Refusal.unprintable
 }
 

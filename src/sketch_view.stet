@@ -92,6 +92,7 @@ fn question_dialog(edit state: App, question: Question) {
     :new_name if state.project.sketch.outlet_at(state.cursor) is none => "What's this room called?"
     :new_name => "Where is this outlet? (by the sink…)"
     :breaker_count => "What's the highest number on the panel?"
+    :old_label(number) => "What does the old label at {number} say?"
   }
 
   ui.dialog("question", title, () => {

@@ -5,7 +5,7 @@ part of app
 pub type Tool = free | drawing(corner: Spot) | carrying(OutletId)
 
 // What a dialog is asking her to type.
-pub type Question = new_room(Outline) | new_name | breaker_count
+pub type Question = new_room(Outline) | new_name | breaker_count | old_label(Breaker)
 
 fn App.change_sketch(edit self, change: SketchChange) -> Bool {
   require @screen is :sketch  // A walk's stops are worked out again when its screen opens.
@@ -77,6 +77,7 @@ pub fn App.submit(edit self) {
     :new_room(outline) => @change_sketch(:add_room(@typed, outline))
     :new_name => @change_sketch(:rename(@cursor, @typed))
     :breaker_count => @place_panel(@typed)
+    :old_label(number) => @set_label(number, @typed)
   }
 
   if is_accepted { @cancel() }

@@ -42,7 +42,9 @@ fn panel_sidebar(edit state: App, proposal: Proposal) {
   ui.label("Round {number}{if round.is_check { ", a double-check" } else { "" }}", style: strong)
   ui.text("Then visit {state.useful_outlets(round).size.with_noun("outlet", "outlets")}.")
   blank_line()
-  ui.text("If a breaker has to stay on, or moves with another, flip it here to match your panel.")
+  ui.text(
+    "If a slot is empty, or a breaker has to stay on or moves with another, mark it on screen 5 Panel."
+  )
   ui.spacer()
   hint("Arrows", "choose a breaker")
   if offer(:char(' '), "flip it") { state.flip_selected() }

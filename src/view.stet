@@ -1,6 +1,6 @@
 // What the screen shows, and what each key does. The view runs several times for each key, so the
 // project is changed only inside a handler, such as `if ui.is_pressed(…)`.
-part outlet_view, plan_view, sketch_view, testing_view
+part describing_view, outlet_view, plan_view, sketch_view, testing_view
 
 import extra/term_ui as ui
 import extra/tui { Frame, Run, Style }
@@ -8,11 +8,13 @@ import ./app { App, Proposal, Question, Screen, Walk }
 import ./directory
 import ./drawing { Window }
 import ./house { Outline, Spot }
+import ./panel { Panel }
 import ./project { Project }
 import ./survey { Breaker, Lamp, OutletId, Round, Survey, Verdict }
 import ./wording
 
 const sidebar_columns = 31
+const padded_tabs_columns = 55
 
 const strong = Style { bold: true }
 const faint = Style { dim: true }
@@ -32,6 +34,7 @@ pub fn show(edit state: App) {
     :test => test_screen(edit state)
     :plan => plan_screen(edit state)
     :directory => directory_screen(edit state)
+    :panel => describing_screen(edit state)
   }
 
   if state.retesting is some(id) { retest_dialog(edit state, id) }
@@ -41,17 +44,26 @@ pub fn show(edit state: App) {
 }
 
 fn screen_tabs(edit state: App) {
-  ui.row(() => {
-    for screen in Screen.all {
-      ui.label(" {screen.key} {screen.title} ", style: Style { reverse: screen == state.screen })
-      if ui.is_pressed(:char(screen.key)) { state.open(screen) }
-    }
+  ui.row(gap: 1, () => {
+    // The counts have first call on the width, so the tabs close up when those are long.
+    ui.with_size(height: :fixed(1), (columns, _) => ui.row(() => {
+      padding = if columns < padded_tabs_columns { "" } else { " " }
+      for screen in Screen.all {
+        style = Style { reverse: screen == state.screen }
+        ui.label(" {screen.key} {screen.title}{padding}", style: style)
+      }
 
-    ui.label(" q Quit")
-    if ui.is_pressed(:char('q')) { ui.quit() }
-    ui.spacer()
-    progress(state.project)
+      ui.label(" q Quit")
+    }))
+
+    ui.row(() => progress(state.project))
   })
+
+  for screen in Screen.all {
+    if ui.is_pressed(:char(screen.key)) { state.open(screen) }
+  }
+
+  if ui.is_pressed(:char('q')) { ui.quit() }
 }
 
 // This is on every screen, so a contradiction can't go unnoticed.

@@ -499,3 +499,119 @@ test "keys that are repeated as a round is ended early don't confirm the next" {
   expect screen.contains("At the panel") and screen.contains("Round 2")
   expect sitting.state.project.survey.rounds.size == 1
 }
+
+// Returns the keys that choose this number on either screen that shows the panel.
+fn to_number(number: Breaker) -> Text {
+  "\x1b[H{down.repeat((number - 1) / 2)}{right.repeat((number - 1) % 2)}"
+}
+
+test "the panel screen shows each number with its marks and label, as they are at the panel" {
+  var sitting = in_cottage()
+  expect sitting.press("2").contains("5 Panel.")
+  screen = sitting.press("5{to_number(4)}knUpstairs bath\r{down}t{to_number(11)}e")
+  expect screen.contains("""
+    │   1                                     2                                    │
+    │   3                                     4 Stays on, "Upstairs bath"          │
+    │   5                                     6 Tied to 8                          │
+    │   7                                     8 Tied to 6                          │
+    │   9                                    10                                    │
+    │  11 Empty slot                         12                                    │
+    """)
+  expect ui.highlighted_text(sitting.frame()).contains("11 Empty slot")
+}
+
+test "a label is typed like a note, and a blank one removes it" {
+  var sitting = in_flat()
+  _ = sitting.press("5n  quiet kitchen 2 \r")
+  expect sitting.state.project.survey.panel.labels == Map.of_pairs([(1, "quiet kitchen 2")])
+  expect sitting.press("nx{escape}nb\r").contains(`"quiet kitchen 2b"`)
+  expect sitting.press("n\u{202e}\r").contains("can't be printed")
+  _ = sitting.press("\x15 \r")
+  expect sitting.state.project == in_flat().state.project and not sitting.session.has_quit()
+}
+
+test "the last number can be reached on the largest panel, and marked once that has shrunk" {
+  var sitting = Sitting.new(Project.untested(flat(), 99))
+  expect sitting.press("5{to_number(99)}k").contains("99 Stays on")
+  expect sitting.press("k1p\x7f\r5e").contains(" 9 Empty slot")
+}
+
+fn expect_refused(edit sitting: Sitting, keys: Str, reason: Str) {
+  before = copy sitting.state.project
+  expect sitting.press(keys).contains(reason) and sitting.state.project == before
+}
+
+test "a mark, a label or a size that doesn't fit the rest is refused, with the reason" {
+  var sitting = in_cottage()
+  expect_refused(edit sitting, "5{to_number(11)}t", "There's no number below")
+  _ = sitting.press("{to_number(5)}t")
+  expect_refused(edit sitting, "{to_number(3)}t", "already tied")
+  expect_refused(edit sitting, "{to_number(7)}e", "clear those first")
+
+  screen = sitting.press("kt")
+  expect screen.contains("5 Stays on") and screen.contains("7 Stays on")
+  expect not screen.contains("Tied to")
+
+  _ = sitting.press("{to_number(9)}e")
+  for key in ["k", "t", "n"] {
+    expect_refused(edit sitting, key, "An empty slot can't have another mark or a label.")
+  }
+
+  expect_refused(edit sitting, "{to_number(7)}t", "The number below is an empty slot")
+  expect_refused(edit sitting, "1p\x7f\x7f8\r", "A higher number has a mark")
+  expect sitting.press("\x7f9\r").contains("Panel of 9 breakers")
+}
+
+test "a panel whose only breaker stays on takes one round" {
+  var sketch = flat()
+  sketch.remove(:outlet(2))
+  var sitting = Sitting.new(Project.untested(sketch, 2))
+  _ = sitting.press("5e")
+  expect_refused(edit sitting, "{right}e", "no breaker")
+  expect_refused(edit sitting, "1p\x7f1\r", "no breaker")
+  expect sitting.press("{escape}5k2").contains("Switch every breaker on.")
+
+  _ = sitting.follow_rounds([:breaker(2), :nothing])
+  record = sitting.state.project.survey
+  expect record.rounds.size == 1 and sitting.state.screen == :plan
+  expect wording.finding(record, 0) == "Could be 2, which stays on."
+  expect record.verdict(1) == :conflict
+}
+
+test "a mark ends the walk, and a label or a refused mark doesn't" {
+  var sitting = in_cottage()
+  expect sitting.press("2").contains("Switch OFF 1-6.")
+  _ = sitting.press("m d")
+  first = copy sitting.state.project.survey
+  expect sitting.press("5{right}nKitchen\r2").contains("Round 1: 15 stops left")
+  expect sitting.press("5e2").contains("Round 1: 15 stops left")
+
+  expect sitting.press("5{to_number(3)}k{down}t2").contains("my panel matches")
+  expect sitting.press("b").contains("Switch OFF 1, 2, 4, 6.")
+  screen = sitting.press("{to_number(3)} ")
+  expect screen.contains("3 stays on.") and screen.contains("Switch OFF 1, 2, 4, 6.")
+  expect sitting.press("{to_number(7)} ").contains("Switch OFF 1, 2, 4-7.")
+  expect sitting.press("m").contains("Round 2: ")
+
+  record = sitting.state.project.survey
+  expect record.rounds.map(round => round.off) == [[1, 2, 3, 4, 5, 6], [1, 2, 4, 5, 6, 7]]
+  expect record.answers == first.answers and record.answers.size == 1
+  for outlet, _ in record.answers {
+    expect wording.finding(record, outlet) == "Could be 1-4, 5+7, 6."
+  }
+
+  // Clearing one ends it too.
+  expect sitting.press("5t2").contains("my panel matches")
+}
+
+test "a setting that she hasn't confirmed yet follows the marks" {
+  var sitting = in_cottage()
+  expect sitting.press("2 ").contains("Switch OFF 2-6.")
+  expect sitting.press("5{right}e{to_number(3)}k{down}t2").contains("Switch OFF 4, 6.")
+}
+
+test "the tabs close up to keep long counts in sight" {
+  var sitting = in_cottage()
+  expect sitting.press("2m{" dl".repeat(12)}").lines()[0]
+    == " 1 Sketch 2 Test 3 Plan 4 Directory 5 Panel q Quit     12 to retest  0/16 mapped"
+}

@@ -1,0 +1,41 @@
+// What the owner can do while she describes her panel. A change that's refused leaves its reason in
+// the notice.
+part of app
+
+pub fn App.toggle_mark(edit self, mark: Mark, number: Breaker) {
+  require @screen is :panel  // A setting is brought up to date when its screen opens.
+
+  // **A mark ends the walk,** since its round may no longer be one that she can set.
+  claim if @stage is :walking(_) { identical(@project, old @project) }
+
+  @project.toggle_mark(mark, number) catch refusal {
+    @notice = refusal.message
+    return
+  }
+
+  if @stage is :walking(_) { @stage = :idle }
+}
+
+pub fn App.start_labeling(edit self, number: Breaker) {
+  marks = @project.survey.panel
+  if marks.empty.has(number) {
+    @notice = panel.Refusal.is_empty.message
+  } else {
+    @ask(:old_label(number), marks.labels.get(number) else "")
+  }
+}
+
+fn App.set_label(edit self, number: Breaker, typed: Str) -> Bool {
+  require @screen is :panel
+
+  @project.set_label(number, house.label(typed)) catch e {
+    @notice = match e {
+      Refusal(refusal) => refusal.message
+      panel.Refusal(refusal) => refusal.message
+    }
+
+    return false
+  }
+
+  true
+}
