@@ -10,6 +10,13 @@ fn plan_screen(edit state: App) {
     sidebar(() => plan_sidebar(edit state))
   })
 
+  // This isn't left to the notice, which may be needed for a retest, and goes at the next key.
+  blocked = state.project.blocked_outlets().size
+  if blocked > 0 {
+    outlets = blocked.with_noun("outlet is", "outlets are")
+    ui.label("{outlets} unsettled because of breakers that stay on.", style: attention)
+  }
+
   if pressed_move() is some((right, down, floors_up)) { state.move_cursor(right, down, floors_up) }
 }
 

@@ -95,6 +95,17 @@ spec fn Project.has_outlet_that_is(self, outlet: OutletId, verdict: Verdict) -> 
   @sketch.outlets.has(outlet) and @survey.verdict(outlet) == verdict
 }
 
+// Returns the outlets that are unsettled because of breakers that stay on.
+pub fn Project.blocked_outlets(self) -> List<OutletId> {
+  claim every outlet: OutletId {
+    result.has(outlet) == (@sketch.outlets.has(outlet) and @survey.is_blocked(outlet))
+  }
+
+  claim result.all_distinct(outlet => outlet)
+
+  @sketch.outlets.keys().filter(outlet => @survey.is_blocked(outlet))
+}
+
 pub fn Project.assigned_count(self) -> Size {
   @sketch.outlets.count((outlet, _) => @survey.verdict(outlet) is :assigned(_))
 }

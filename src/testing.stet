@@ -171,19 +171,39 @@ fn App.show_results(edit self) {
   if @project.outlets_that_are(:conflict).first() is some(outlet) {
     @cursor = @project.sketch.outlets[outlet].at
     @notice = "Switch your breakers back on. No breaker fits this outlet: press r to retest it."
+  } else if @project.blocked_outlets().first() is some(outlet) {
+    @cursor = @project.sketch.outlets[outlet].at
+    @notice = if @can_check() {
+      "No test can settle more. Press c to double-check, or switch your breakers on."
+    } else {
+      "No test can tell you more. Switch your breakers back on."
+    }
   } else {
     @cursor = @panel_spot()
-    @notice = if @project.double_checked_count() == @project.sketch.outlets.size {
-      "Every outlet is mapped and double-checked. Switch your breakers back on."
-    } else {
+    @notice = if @can_check() {
       "Every outlet is mapped. Press c to double-check, or switch your breakers on."
+    } else if @unchecked_count() > 0 {
+      "Every outlet is mapped. {@unchecked_count()} can't be double-checked. Switch your breakers on."
+    } else {
+      "Every outlet is mapped and double-checked. Switch your breakers back on."
     }
   }
 }
 
+fn App.can_check(self) -> Bool {
+  @project.sketch.outlets.any((id, _) => not planner.doubts_at(@project.survey, id).is_empty())
+}
+
+// Returns how many outlets are mapped, but not double-checked.
+fn App.unchecked_count(self) -> Int { @project.assigned_count() - @project.double_checked_count() }
+
 pub fn App.propose_check(edit self) {
   round = planner.propose_check(@project.survey, @project.sketch.outlets.keys()) else {
-    @notice = "No mapped outlet is waiting for a double-check."
+    @notice = match @unchecked_count() {
+      0 => "No mapped outlet is waiting for a double-check."
+      count => "{count.with_noun("mapped outlet")} can't be double-checked because of breakers that stay on."
+    }
+
     return
   }
 

@@ -1,4 +1,5 @@
 import json
+import ./reading { read_card }
 import ./samples { Fates, at, flat, room_names, tested_house }
 import ./typing { Sitting, down, escape, left, right, up }
 
@@ -576,6 +577,11 @@ test "a panel whose only breaker stays on takes one round" {
   expect record.rounds.size == 1 and sitting.state.screen == :plan
   expect wording.finding(record, 0) == "Could be 2, which stays on."
   expect record.verdict(1) == :conflict
+
+  // The plan opens at the outlet to retest, and still counts the other.
+  screen = sitting.press("")
+  expect sitting.state.cursor == at(3, 3) and screen.contains("press r to retest it.")
+  expect screen.contains("1 outlet is unsettled because of breakers that stay on.")
 }
 
 test "a mark ends the walk, and a label or a refused mark doesn't" {
@@ -614,4 +620,55 @@ test "the tabs close up to keep long counts in sight" {
   var sitting = in_cottage()
   expect sitting.press("2m{" dl".repeat(12)}").lines()[0]
     == " 1 Sketch 2 Test 3 Plan 4 Directory 5 Panel q Quit     12 to retest  0/16 mapped"
+}
+
+test "testing ends at the outlet whose breaker stays on, and goes on once the mark is cleared" {
+  var sitting = in_cottage()
+  _ = sitting.press("5{to_number(4)}knUpstairs bath\r{to_number(11)}e{to_number(6)}t")
+  sitting = Sitting.new(json.decode_saved<Project>(json.encode(sitting.state.project)))
+  _ = sitting.press("2")
+  screen = sitting.follow_rounds(cottage_wiring())
+  record = copy sitting.state.project.survey
+  expect record.rounds.size <= 4
+  for round in record.rounds {
+    expect not round.off.has(4) and not round.off.has(11) and round.off.has(6) == round.off.has(8)
+  }
+
+  expect screen.contains("Kitchen G") and screen.contains("Could be 4, which stays on.")
+  expect screen.contains("15/16 mapped") and not screen.contains("Every outlet")
+  expect screen.contains("1 outlet is unsettled because of breakers that stay on.")
+  expect wording.finding(record, 12) == "Breaker 6+8."
+
+  card = read_card(directory.text(sitting.state.project))
+  expect card[4] == ["Maybe: 1 unsettled outlet", "Stays on", "Old label: Upstairs bath"]
+  expect card[5] == ["no outlet found"] and card[6] == ["Bath: M"]
+  expect card[8] == ["Tied to 6"] and card[11] == ["Empty slot"]
+
+  expect sitting.press("2").contains("Press c to double-check") and sitting.state.screen == :plan
+  var checked = copy sitting
+  double_check(edit checked, cottage_wiring())
+  expect checked.press("2").contains("No test can tell you more.")
+
+  expect sitting.press("5{to_number(4)}k2").contains("Switch OFF 4.")
+  expect sitting.press("m").contains("1 stop left")
+  expect sitting.press(" d").contains("Kitchen G (refrigerator): Breaker 4.")
+  mapped = sitting.press("\r")
+  expect mapped.contains("16/16 mapped") and not mapped.contains("unsettled")
+}
+
+test "a double-check that a breaker which stays on cuts short isn't called done" {
+  var sitting = in_cottage()
+  _ = sitting.press("2")
+  _ = sitting.follow_rounds(cottage_wiring())
+  expect sitting.state.project.survey.rounds.map(round => wording.numbers(round.off))
+    == ["1-6", "1-3, 7-9", "1, 4, 7, 10, 11", "2, 5, 8, 10, 12"]
+
+  _ = sitting.press("5{to_number(12)}k3")
+  double_check(edit sitting, cottage_wiring())
+  record = copy sitting.state.project.survey
+  expect record.rounds.size > 4 and record.rounds[4..].all(round => not round.off.has(12))
+  expect directory.text(sitting.state.project).contains("Double-checked: 15.")
+  expect wording.finding(record, 15) == "Breaker 12."
+  expect sitting.press("c").contains("1 mapped outlet can't be double-checked because of")
+  expect sitting.press("2").contains("Every outlet is mapped. 1 can't be double-checked.")
 }
