@@ -1,7 +1,7 @@
 // Presses keys at random, and checks the rules in NOTES.md after each one.
 import json
 import extra/tui
-import ./reading { check_in_sight, has_dialog }
+import ./reading { can_be_set, check_in_sight, has_dialog }
 import ./samples { at, flat }
 import ./survey { Answer, Survey }
 import ./typing { Sitting, down, escape, left, right, up }
@@ -42,15 +42,55 @@ const moves: List<Text> = [
   down,
   left,
   right,
+  "5",
+  "5e2",
+  "5t2",
+  "5k2",
+]
+
+// These mix marks with testing more often than `moves` do.
+const marking_moves: List<Text> = [
+  "5e2",
+  "5t2",
+  "5k2",
+  "5k3",
+  "5{down}",
+  "5{up}",
+  "5{right}",
+  "5{left}",
+  "5nOven\r2",
+  "1p\x7f3\r2",
+  "1p\x7f6\r2",
+  "2b",
+  "2bm",
+  "2 ",
+  "2{down} ",
+  "2m",
+  "3c",
+  " d",
+  " l",
+  " d l l\r",
+  "m l l l\r",
+  "m l d l\r",
+  "ry",
+  escape,
 ]
 
 // Returns how many answers that count would be wrong, for each thing that might feed the outlet:
-// the breakers in order, then nothing, then another panel.
+// the numbers in order, then nothing, then another panel. Either half of a pair has the count of
+// the better one, and an empty slot has too many ever to be in question.
 fn wrong_answers(record: Survey, outlet: OutletId) -> List<Int> {
   answers = record.answers_at(outlet).filter(answer => not answer.is_set_aside)
-  List.filled_by(record.breaker_count + 2, feed => answers.count(answer => {
+  var wrong: List<Int> = List.filled_by(record.breaker_count + 2, feed => answers.count(answer => {
     (answer.lamp is :dark) != is_dark(record, feed, record.rounds[answer.round])
   }))
+
+  for number, other in record.panel.partners {
+    wrong[number - 1] = min(wrong[number - 1], wrong[other - 1])
+  }
+
+  for number in record.panel.empty { wrong[number - 1] = Int.max_value() }
+  wrong
 }
 
 fn is_dark(record: Survey, feed: Int, round: Round) -> Bool {
@@ -69,7 +109,9 @@ fn is_due(record: Survey, outlet: OutletId) -> Bool {
 
   // Once a single feed is left, only a double-check goes on, to those that one slip would allow.
   round = record.rounds[latest]
-  allowed = if wrong.count(count => count == 0) == 1 and round.is_check { 1 } else { 0 }
+  fitting_pairs = record.panel.partners.count((number, _) => wrong[number - 1] == 0) / 2
+  is_settled = wrong.count(count => count == 0) - fitting_pairs == 1
+  allowed = if is_settled and round.is_check { 1 } else { 0 }
   var lamps = Set<Bool>()
   for feed, count in wrong {
     if count <= allowed { lamps.add(is_dark(record, feed, round)) }
@@ -102,6 +144,54 @@ fn check_second_press(before: App, sitting: Sitting, key: tui.Event) {
   expect bounced.state.stage is not :walking(_) and bounced.state.project == sitting.state.project
 }
 
+// Works out from the bare answers whether only breakers that stay on keep the outlet unsettled.
+fn is_left_unsettled(record: Survey, outlet: OutletId) -> Bool {
+  wrong = wrong_answers(record, outlet)
+  var fitting = Set<Breaker>()
+  for number in 1..=record.breaker_count {
+    if wrong[number - 1] == 0 { fitting.add(min(number, record.panel.other_half(number))) }
+  }
+
+  (was_lit, was_dark) = (wrong[record.breaker_count] > 0, wrong[record.breaker_count + 1] > 0)
+  was_lit
+    and fitting.size > (if was_dark { 1 } else { 0 })
+    and record.panel.staying_on.has_all(fitting)
+}
+
+fn check_marks(before: App, state: App, screen: Str) {
+  (was, now) = (before.project.survey, state.project.survey)
+  if setting_on_show(state) is some(round) { expect can_be_set(now.panel, round.off) }
+  if state.stage is :walking(_) { expect can_be_set(now.panel, state.current_round().off) }
+
+  if before.screen is :panel {
+    expect now.rounds == was.rounds and now.answers == was.answers
+    is_same_marks = (now.panel.empty, now.panel.partners, now.panel.staying_on)
+      == (was.panel.empty, was.panel.partners, was.panel.staying_on)
+    expect (state.stage is :walking(_)) == (before.stage is :walking(_) and is_same_marks)
+  } else {
+    expect now.panel == was.panel
+  }
+
+  outlets = state.project.sketch.outlets.keys()
+  if screen.contains("Every outlet is mapped") {
+    expect outlets.all(outlet => now.verdict(outlet) is :assigned(_))
+  }
+
+  if screen.contains("mapped and double-checked") or screen.contains("No mapped outlet is") {
+    expect outlets.all(
+      outlet => now.verdict(outlet) is not :assigned(_) or now.is_double_checked(outlet)
+    )
+  }
+
+  if state.screen is :plan and not has_dialog(state) {
+    count = outlets.count(outlet => is_left_unsettled(now, outlet))
+    expect screen.lines()
+        .filter(line => line.contains("unsettled"))
+        .map(line => line.cut(' ').0.to_int())
+      == if count == 0 { [] } else { [some(count)] }
+  }
+}
+
 fn check_key(edit sitting: Sitting, key: tui.Event) {
   before = copy sitting.state
   sitting.session.send_event(key)
@@ -115,6 +205,7 @@ fn check_key(edit sitting: Sitting, key: tui.Event) {
   check_in_sight(sitting.state, screen, sitting.columns)
   check_stops(sitting.state, screen)
   check_second_press(before, sitting, key)
+  check_marks(before, sitting.state, screen)
 
   // A walk is always of the round that she confirmed.
   if sitting.state.stage is :walking(_) {
@@ -211,6 +302,17 @@ test "the rules hold whatever keys are pressed" (choices: List<u8>) {
   var sitting = Sitting.new(Project.untested(flat(), 4))
   _ = sitting.press("2m")
   for choice in choices { check_keys(edit sitting, moves[choice % moves.size]) }
+
+  expect json.decode<Project>(json.encode(sitting.state.project)) == sitting.state.project
+}
+
+test "the rules hold whatever is marked in the middle of testing" (choices: List<u8>) {
+  set_time_limit(120s)
+  var sitting = Sitting.new(Project.untested(flat(), 4))
+  _ = sitting.press("2m")
+  for choice in choices {
+    check_keys(edit sitting, marking_moves[choice % marking_moves.size])
+  }
 
   expect json.decode<Project>(json.encode(sitting.state.project)) == sitting.state.project
 }

@@ -304,3 +304,24 @@ test "each breaker's entry accounts for every outlet that it fits" (steps: List<
     expect lines == expected
   }
 }
+
+test "undoing a mark brings back the earlier findings" (steps: List<Step>, mark: Mark, pick: u8) {
+  before = after_steps(steps)
+  chosen: Breaker = 1 + pick % before.survey.breaker_count
+  var current = copy before
+  current.toggle_mark(mark, chosen) catch _ {
+    expect current == before
+    return
+  }
+
+  // A pair is tied again from its lower half.
+  current.toggle_mark(mark, min(chosen, before.survey.panel.other_half(chosen)))
+  for outlet in 0..4 {
+    expect current.survey.verdict(outlet) == before.survey.verdict(outlet)
+  }
+
+  // Untying leaves "stays on" on a half that the tie spread it to.
+  if mark is not :tied or current.survey.panel.staying_on == before.survey.panel.staying_on {
+    expect text(current) == text(before)
+  }
+}

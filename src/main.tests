@@ -47,6 +47,19 @@ test "a new house is saved on quitting, and is there the next time" with scenari
   })
 }
 
+test "marks and labels are there the next time, and on the printed card" with scenarios {
+  scenarios.run(main, autostart: false, () => {
+    save_flat()
+    first = open_house()
+    first.type_text("5tknFreezer\r{right}eq")
+    expect first.wait_for_exit(2s) == 0
+    second = open_house()
+    press(second, "5", `1 Tied to 3, Stays on, "Freezer"`)
+    press(second, "2", "Switch OFF 4.")
+    expect run_command("house.json --print").stdout.contains("Old label: Freezer")
+  })
+}
+
 test "work is kept after Ctrl-C, a hangup, or a kill a moment later" with scenarios {
   scenarios.run(main, autostart: false, () => {
     save_flat()
