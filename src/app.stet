@@ -8,7 +8,7 @@ import ./panel { Mark }
 import ./planner
 import ./project { Project, SketchChange }
 import ./routes { Routes }
-import ./survey { Answer, Breaker, Lamp, OutletId, Round }
+import ./survey { Answer, Breaker, Lamp, OutletId, Round, Survey }
 import ./wording
 
 pub table Screen | key: Char | title: Str {

@@ -95,6 +95,13 @@ pub spec fn Panel.suits(self, size: Breaker) -> Bool {
     and any number in 1..size + 1 { not @empty.has(number) }
 }
 
+pub proof fn other_half_is_on_panel(marks: Panel, size: Breaker, number: Breaker) {
+  require marks.suits(size) and marks.partners.has(number)
+  claim marks.other_half(number) <= size
+
+  prove marks.is_described(marks.other_half(number))
+}
+
 pub fn Panel.check_size(self, size: Breaker) {
   claim succeeds == @suits(size)
 
@@ -199,6 +206,9 @@ fn Panel.toggle_staying_on(edit self, number: Breaker) {
 // A blank label removes the one that's there.
 pub fn Panel.set_label(edit self, number: Breaker, take label: Label) {
   claim fails == (old @empty).has(number)
+  claim identical(@empty, old @empty)
+    and identical(@partners, old @partners)
+    and identical(@staying_on, old @staying_on)
 
   if @empty.has(number) { fail Refusal.is_empty }
   if label.is_empty() { @labels.swap_remove(number) } else { @labels[number] = label }

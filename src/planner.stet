@@ -64,7 +64,12 @@ pub fn propose_check(survey: Survey, outlets: [OutletId]) -> Round? {
   claim (result is none) == every outlet in outlets { doubts_at(survey, outlet).is_empty() }
 
   var doubts = Set<(Feed, Feed)>()
-  for outlet in outlets { doubts.extend(doubts_at(survey, outlet)) }
+  for index, outlet in outlets {
+    invariant doubts.is_empty()
+      == every done in outlets[..index] { doubts_at(survey, done).is_empty() }
+
+    for doubt in doubts_at(survey, outlet) { doubts.add(doubt) }
+  }
 
   if doubts.is_empty() { return none }
   choices = survey.switchable()

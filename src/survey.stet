@@ -99,8 +99,16 @@ pub fn Survey.set_label(edit self, number: Breaker, take label: Label) {
 pub fn Survey.switchable(self) -> List<Breaker> {
   claim every breaker: Breaker { result.has(breaker) == @is_switchable(breaker) }
 
-  numbers = List.filled_by(@breaker_count, index => Breaker(index + 1))
-  numbers.filter(number => @panel.is_breaker(number) and @panel.can_switch(number))
+  var found = List<Breaker>()
+  for number in 1..@breaker_count + 1 {
+    invariant every breaker: Breaker {
+      found.has(breaker) == (breaker < number and @is_switchable(breaker))
+    }
+
+    if @panel.is_breaker(number) and @panel.can_switch(number) { found.push(number) }
+  }
+
+  found
 }
 
 pub spec fn Survey.is_switchable(self, breaker: Breaker) -> Bool {
@@ -136,6 +144,14 @@ pub fn Survey.on_panel(self, round: Round) -> Round {
       and round.off.has(@panel.other_half(number))
   })
 
+  // The other half of a number that's kept is kept too.
+  prove every number, other in @panel.partners {
+    other <= @breaker_count and @panel.can_switch(other) == @panel.can_switch(number)
+  } by {
+    panel.other_half_is_on_panel(@panel, @breaker_count, number)
+  }
+
+  prove every number, other in @panel.partners { off.has(number) == off.has(other) }
   Round { ..round, off }
 }
 
@@ -231,6 +247,8 @@ pub fn Feed.lamp(self, off: [Breaker]) -> Lamp {
 
 // A round from before a tie may have split the pair, so each half is tried against all the answers.
 pub fn Survey.fits(self, outlet: OutletId, feed: Feed) -> Bool {
+  claim if feed is :breaker(breaker) and @is_possible(feed) { result == @explains(outlet, breaker) }
+
   @fits_alone(outlet, feed) or (@partner(feed) is some(other) and @fits_alone(outlet, other))
 }
 
@@ -391,7 +409,14 @@ pub proof fn one_slip_never_misleads(survey: Survey, outlet: OutletId, actual: B
       and (answer.lamp is :dark) != survey.rounds[answer.round].off.has(actual)
   }) <= 1
 
-  claim survey.verdict(outlet) == :assigned(min(actual, survey.panel.other_half(actual)))
+  spec breaker = min(actual, survey.panel.other_half(actual))
+  claim survey.verdict(outlet) == :assigned(breaker)
+
+  // Her breaker is at most one slip away, and isn't a rival, so it fits.
+  prove survey.is_possible(:breaker(breaker))
+  prove survey.misses_alone(outlet, :breaker(actual)) <= 1
+  prove survey.misses(outlet, :breaker(breaker)) == 0
+  prove survey.explains(outlet, breaker)
 }
 
 // An outlet gets neither a breaker nor a retest before it has been tested.

@@ -106,7 +106,8 @@ pub fn App.open_testing(edit self) {
 
 // Plans the rest of the round's walk, which ends back at the panel.
 fn App.walk_from(edit self, figure: Spot) {
-  proved require not @project.survey.rounds.is_empty()
+  proved require @project.survey.rounds.last() is some(round)
+    and @project.survey.panel.allows(round.off)
   claim @stage is :walking(walk) and are_stops_of(@project, walk.stops)
 
   stops = @stops()
@@ -227,13 +228,27 @@ pub fn App.flip_selected(edit self) {
   } else if marks.staying_on.has(number) {
     @notice = "{number} stays on. To switch it off, first press 5 and clear its mark."
   } else {
-    proposal.round.off = planner.flipped(proposal.round.off, number)
-    if marks.partners.get(number) is some(other) {
-      proposal.round.off = planner.flipped(proposal.round.off, other)
-    }
-
+    proposal.round.off = with_breaker_flipped(@project.survey, proposal.round.off, number)
     proposal.is_her_own = true
   }
+}
+
+// Returns the setting with this number switched the other way, and its other half too.
+fn with_breaker_flipped(record: Survey, off: [Breaker], number: Breaker) -> List<Breaker> {
+  proved require number <= record.breaker_count and record.panel.can_switch(number)
+  claim if record.has_breakers(off) and record.panel.allows(off) {
+    record.has_breakers(result) and record.panel.allows(result)
+  }
+
+  claim every other: Breaker {
+    (result.has(other) != off.has(other))
+      == (other == number or record.panel.partners.get(number) == other)
+  }
+
+  half_flipped = planner.flipped(off, number)
+  other = record.panel.partners.get(number) else return half_flipped
+  proof panel.other_half_is_on_panel(record.panel, record.breaker_count, number)
+  planner.flipped(half_flipped, other)
 }
 
 // For when the breakers are still as they were at the end of the last sitting.
