@@ -169,6 +169,11 @@ pub proof fn either_answer_tells(was: Survey, now: Survey, outlet: OutletId, lam
       == was.misses(outlet, feed) + if feed.lamp(off) == lamp { 0 } else { 1 }
   }
 
+  // The round splits no pair, so the answer rules out both halves or neither.
+  prove every feed: Feed {
+    if feed.lamp(off) != lamp { not now.fits(outlet, feed) }
+  }
+
   prove every breaker: Breaker {
     now.explains(outlet, breaker)
       == (was.explains(outlet, breaker) and (lamp is :dark) == off.has(breaker))

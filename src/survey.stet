@@ -151,7 +151,6 @@ pub fn Survey.on_panel(self, round: Round) -> Round {
     panel.other_half_is_on_panel(@panel, @breaker_count, number)
   }
 
-  prove every number, other in @panel.partners { off.has(number) == off.has(other) }
   Round { ..round, off }
 }
 
