@@ -35,9 +35,16 @@ Your work is saved in that file as you go. Each screen lists its keys, and `q` q
 4. **Directory.** "Maybe" counts the unsettled outlets that could be on a breaker. `p` saves the
    page as panel-directory.txt, to print. If that file differs or can't be read, it asks first: `y`
    replaces it, and Esc keeps it.
+5. **Panel.** Describe your real panel, before testing or at any time. Choose a number with the
+   arrows. `e` marks an empty slot, `t` ties it to the number below, as 5+7, and `k` says that it
+   stays on. The same key clears the mark. `n` types its old label, for the card. An outlet on a
+   breaker that stays on may be left unsettled, and clearing the mark lets testing go on.
 
 ## Limits
 
+- Tandem breakers, two to a slot, are left out. Each number is one breaker, or half of a pair.
+- A file from before the Panel screen opens with no marks. Once it's saved again, that older
+  program can't open it.
 - On a floor with many circuits the plan's legend is cut short. The map and the directory have them
   all.
 - On paper, the letters of outlets in neighboring cells can run together, as AK and AW do in "AKAW".
@@ -50,6 +57,7 @@ screen: which key runs which command, and the text that's drawn or printed, are 
 **Verdicts** (src/survey.stet, src/project.stet)
 - An outlet is assigned to a breaker exactly when that's the only one that fits all of its answers
   that count, and they include both lit and dark. It's marked for a retest exactly when none fits.
+  An empty slot never fits, and a pair is one breaker, which fits if either of its numbers does.
 - If an outlet is on one of the panel's breakers and its answers are right, it's never assigned to
   another or marked for a retest. If such an outlet is double-checked, its breaker is right even if
   one answer was wrong.
@@ -57,8 +65,21 @@ screen: which key runs which command, and the text that's drawn or printed, are 
   exactly when it's assigned to it. The legend's has just the outlets on its floor.
 - Beside each breaker, the card's list also has just the unsettled outlets that it fits, once each.
   It has a breaker as unused exactly when that fits no outlet at all. Printing these as "Maybe" and
-  "no outlet found" is only tested.
+  "no outlet found", with a pair's beside its lower number, is only tested.
 - A newly sketched outlet has no answers, and an outlet can't be erased while one of its own counts.
+
+**Your panel** (src/panel.stet, src/survey.stet, src/app.stet, src/planner.stet)
+- No setting that's proposed, shown for confirming or walked switches off an empty slot or a breaker
+  that stays on, or splits a pair. Bringing an earlier setting up to date leaves on just those, and
+  any numbers that the panel has lost.
+- A mark is set or cleared on the whole breaker and nowhere else, except that a tie spreads "stays
+  on". Clearing one is never refused. Setting one is refused, with no change, just when it would
+  break the rules for a file below.
+- Marks and labels change no round or answer, and a verdict doesn't depend on the labels or on what
+  stays on. A mark that's set or cleared ends any walk.
+- The planner has no round to propose exactly when each unsettled outlet has been lit, and fits only
+  breakers that stay on. No allowed setting could then tell you more about an unsettled outlet. When
+  it has no double-check to propose, none could tell you more about a mapped one.
 
 **Answers** (src/survey.stet, src/app.stet, src/testing.stet)
 - Only confirming the panel starts a round or a walk, and the walk is of the group that was
@@ -99,10 +120,14 @@ screen: which key runs which command, and the text that's drawn or printed, are 
   room has a name and some floor, and overlaps no other. Doors are on walls, stairs don't go up from
   the top floor, and no two outlets, stairs or panel share a cell. An outlet's answers are in order,
   and belong to rounds that the file has. They're for an outlet that the house has, or else for an
-  erased one and all set aside.
-- The sketch and the panel's size change only on the sketch screen. The proof about stops relies on
-  this.
-- The breaker that you flip is one of the panel's. The proof about the group relies on this.
+  erased one and all set aside. Marks and labels are on numbers that the panel has, and it has at
+  least one breaker. An empty slot has no other mark or label, and no label is blank. A number is in
+  one pair at most, whose halves are one above the other, and both stay on or neither does.
+- The sketch and the panel's size change only on the sketch screen, marks and labels only on the
+  Panel screen, and a setting is confirmed only on the test screen. The proofs about stops and
+  settings rely on this.
+- The number that you flip, mark or label is one of the panel's. The proofs about the group and the
+  marks rely on this.
 
 ## What's only tested
 
@@ -113,7 +138,13 @@ screen: which key runs which command, and the text that's drawn or printed, are 
 - That the card, the plan and the counts show what's in the proved lists. The tests read them back.
 - That at 80 by 24 or more, the whole list of breakers to switch off is in sight unless a dialog is
   open, and the warning, NOT SAVED and the count to retest always are.
-- That every size of panel is mapped in the fewest rounds, and double-checked in three more at most.
+- That every size of plain panel is mapped in the fewest rounds, and double-checked in three more at
+  most.
+- That following the proposals always ends, whatever was answered before the marks. From the start,
+  a marked panel takes the same walks as a plain one of just the breakers that can be switched.
+- That undoing a mark brings back the earlier page, unless a tie has spread "stays on".
+- That the plan counts the outlets that are unsettled because of breakers that stay on, and never
+  calls them mapped, or an unfinished double-check done.
 - The rest of sketching, the routes between stops, and that a walk is short.
 - Saving, through kills, power cuts and a full disk, and that a file which an editor or a second
   copy of the program has changed is left alone.
@@ -126,10 +157,11 @@ screen: which key runs which command, and the text that's drawn or printed, are 
 | In src/ | What it has |
 |-|-|
 | survey | The rounds and answers, and each outlet's verdict |
+| panel | The marks and old labels on the panel's numbers |
 | planner | The choice of breakers for a round |
 | house, routes | The sketch, and the ways through it |
 | project, storage | The two together, and their file |
-| app, sketching, testing | The state of the interface, and what the owner can do |
+| app, sketching, testing, describing | The state of the interface, and what the owner can do |
 | view and its parts, drawing, wording | The screens and their keys |
 | directory | The printout |
 | main | The command line, the terminal and saving |
