@@ -53,8 +53,9 @@ None.
   worked out again.
 - At the panel, Space flips both halves of a pair, and refuses on an empty slot or a breaker that
   stays on. The list to switch off names both halves.
-- Setting or clearing a mark ends any walk, and testing then opens as in a new sitting. So a
-  double-check has to be asked for again. A label, or a mark that's refused, doesn't end the walk.
+- Setting or clearing a mark ends any walk, and testing reopens at the panel with a fresh proposal,
+  if there's anything left to test. That's a double-check if one was under way and no outlet can
+  still be settled. A label, or a mark that's refused, doesn't end the walk.
 - The fewest trips come before the shortest walks. An outlet leaves the walk once it's settled, so
   the early walks are as long as each other, and the last ones are shorter.
 - An outlet needs both a lit and a dark answer to be assigned, so a broken one, or one on another

@@ -8,12 +8,28 @@ pub fn App.toggle_mark(edit self, mark: Mark, number: Breaker) {
   // **A mark ends the walk,** since its round may no longer be one that she can set.
   claim if @stage is :walking(_) { identical(@project, old @project) }
 
+  is_checking = @stage is :walking(_) and @current_round().is_check
   @project.toggle_mark(mark, number) catch refusal {
     @notice = refusal.message
     return
   }
 
-  if @stage is :walking(_) { @stage = :idle }
+  if @stage is :walking(_) { @stage = stage_after_mark(@project, is_checking) }
+}
+
+// An ordinary round is proposed when testing reopens, but a double-check only if she has asked for
+// it. So one that was under way is asked for again, unless there's now an outlet to settle.
+fn stage_after_mark(current: Project, was_checking: Bool) -> Stage {
+  claim result is not :walking(_)
+
+  outlets = current.sketch.outlets.keys()
+  if was_checking
+      and planner.propose(current.survey, outlets) is none
+      and planner.propose_check(current.survey, outlets) is some(round) {
+    return :at_panel(Proposal { round, is_her_own: true })
+  }
+
+  :idle
 }
 
 pub fn App.start_labeling(edit self, number: Breaker) {

@@ -610,6 +610,16 @@ test "a mark ends the walk, and a label or a refused mark doesn't" {
   expect sitting.press("5t2").contains("my panel matches")
 }
 
+test "a mark during a double-check reopens it at the panel, unless there's an outlet to settle" {
+  var sitting = in_cottage()
+  _ = sitting.press("5{to_number(4)}k2")
+  _ = sitting.follow_rounds(cottage_wiring())
+  screen = sitting.press("cm5{to_number(12)}k2")
+  expect screen.contains("a double-check") and screen.contains("my panel matches")
+  expect screen.contains("12 ──■ on")
+  expect sitting.press("m5{to_number(4)}k2").contains("Switch OFF 4.")
+}
+
 test "a setting that she hasn't confirmed yet follows the marks" {
   var sitting = in_cottage()
   expect sitting.press("2 ").contains("Switch OFF 2-6.")
