@@ -1,7 +1,10 @@
 # Notes
 
 ## Open questions about the spec
-None.
+- Should `o` send you to an outlet where the answer can't tell you anything, such as one that's
+  already double-checked? The ticket's walk has all of the breaker's outlets, but rule 4 forbids
+  such a stop, and the ticket doesn't lift it. So the walk skips those, though you can still answer
+  them, and `o` refuses if no stop is left. Once `c` has checked the whole house, it always refuses.
 
 ## Rules that must always hold
 1. An outlet is given a breaker only when that breaker, and no other, fits all my answers there.
@@ -22,6 +25,9 @@ None.
     findings.
 12. Following the proposals always ends. From the start, it takes no more rounds than a plain panel
     of just the breakers that can be switched.
+13. `o` never proposes switching off any breaker but the one that the outlet is mapped to.
+14. Unless I've flipped a breaker, its walk never sends me to an outlet that isn't mapped to that
+    breaker.
 
 ## Other rules
 - A panel is numbered from 1 to at most 99, and each outlet is taken to be on just one breaker. The
@@ -50,17 +56,25 @@ None.
   that only a removed one fitted needs a retest.
 - A setting that she goes back to, or has changed or asked for and not yet confirmed, leaves on
   whatever is by then removed, empty, staying on or half of a split pair. Any other proposal is
-  worked out again.
+  worked out again. So is one from `o`, for the same outlet, and it's dropped if `o` would refuse.
 - At the panel, Space flips both halves of a pair, and refuses on an empty slot or a breaker that
   stays on. The list to switch off names both halves.
 - Setting or clearing a mark ends any walk, and testing reopens at the panel with a fresh proposal,
   if there's anything left to test. That's a double-check if one was under way and no outlet can
-  still be settled. A label, or a mark that's refused, doesn't end the walk.
+  still be settled. After `o`, it's what `o` would offer at the walk's next stop, and never a
+  double-check of the whole house. A label, or a mark that's refused, doesn't end the walk.
 - The fewest trips come before the shortest walks. An outlet leaves the walk once it's settled, so
   the early walks are as long as each other, and the last ones are shorter.
 - An outlet needs both a lit and a dark answer to be assigned, so a broken one, or one on another
   panel, gets no breaker. For a few sizes of panel, such as 16 or 32, this costs one more round.
 - The double-check is optional. The directory says how many outlets have had it.
+- `o` switches off both halves of a pair, and refuses if the breaker stays on. Otherwise it's like
+  `c`: it can be had before the house is mapped, it ends any walk, and Esc drops it.
+- A flip makes the round from `o` an ordinary double-check, even if it's flipped back. A flip that's
+  refused doesn't.
+- If the last round came from `o` and has stops left, `b` resumes its short walk, and so does `o` at
+  any outlet that's mapped to that breaker, even in a later sitting. The count at the panel is then
+  the stops that are left.
 - Testing ends when no allowed setting could tell her more, and so does the double-check. If that
   leaves outlets unsettled, the plan opens at the first of them, unless one needs a retest. Their
   finding is "Could be 4, which stays on." or "Could be 1, 4, which stay on."
