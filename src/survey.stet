@@ -17,8 +17,9 @@ pub type Feed =
   | elsewhere         // It's lit whatever the panel does.
 
 // The breakers in `off` are switched off together, and all the others are on. A check round
-// revisits outlets that are already assigned, to catch a wrong answer.
-pub data Round { off: List<Breaker>, is_check: Bool = false }
+// revisits outlets that are already assigned, to catch a wrong answer. If it checks one breaker by
+// itself, that's its `lone_breaker`, and its walk skips every outlet that isn't assigned to that.
+pub data Round { off: List<Breaker>, is_check: Bool = false, lone_breaker: Breaker? = none }
 
 // `round` is a position in the survey's rounds.
 pub data Answer { round: Size, lamp: Lamp, is_set_aside: Bool = false }
@@ -127,7 +128,7 @@ pub fn Survey.is_always_lit(self, feed: Feed) -> Bool {
 // Returns the round as it can be set now. Since it was chosen, the panel may have lost some of its
 // numbers or gained marks.
 pub fn Survey.on_panel(self, round: Round) -> Round {
-  claim result.is_check == round.is_check
+  claim result.is_check == round.is_check and result.lone_breaker == round.lone_breaker
   claim @panel.allows(result.off)
   claim every number: Breaker {
     result.off.has(number)

@@ -12,14 +12,22 @@ pub data Proposal { round: Round, selected: Size = 0, is_her_own: Bool = false }
 // `stops` has the outlets that are still to be visited, in the order that's suggested.
 pub data Walk { figure: Spot, stops: List<OutletId>, is_confirming_end: Bool = false }
 
-// Returns the outlets where an answer in this round would tell her something.
-pub fn App.useful_outlets(self, round: Round) -> List<OutletId> {
-  outlets = @project.sketch.outlets.keys()
-  outlets.filter(outlet => planner.is_worth_visiting(@project.survey, outlet, round))
+// Returns the outlets in this round's scope where an answer would tell her something.
+fn useful_outlets(current: Project, round: Round) -> List<OutletId> {
+  current.sketch.outlets.keys().filter(outlet => {
+    planner.is_in_scope(current.survey, outlet, round)
+      and planner.is_worth_visiting(current.survey, outlet, round)
+  })
 }
 
-// The stops are just the outlets that have no answer in this round, and where one would tell her
-// something.
+// Returns how many outlets she's told that she'll visit, before she confirms this round.
+pub fn App.visit_count(self, round: Round) -> Size {
+  if round.lone_breaker is not none and @would_resume(round) { return @stops().size }
+  useful_outlets(@project, round).size
+}
+
+// The stops are just the outlets in this round's scope that have no answer in it, and where one
+// would tell her something.
 spec fn are_stops_of(current: Project, stops: [OutletId]) -> Bool {
   every outlet: OutletId { stops.has(outlet) == needs_visit(current, outlet) }
 }
@@ -30,6 +38,9 @@ spec fn needs_visit(current: Project, outlet: OutletId) -> Bool {
     and current.survey.rounds.last() is some(round)
     and current.survey.latest_lamp(outlet) is none
     and planner.would_tell(current.survey, outlet, round)
+    and if round.lone_breaker is some(breaker) {
+      current.survey.verdict(outlet) == :assigned(breaker)
+    }
 }
 
 // Changing one outlet's answers doesn't add or remove a stop at any other.
@@ -55,6 +66,7 @@ fn is_stop(current: Project, outlet: OutletId) -> Bool {
   current.sketch.outlets.has(outlet)
     and current.survey.latest_lamp(outlet) is none
     and current.survey.rounds.last() is some(round)
+    and planner.is_in_scope(current.survey, outlet, round)
     and planner.is_worth_visiting(current.survey, outlet, round)
 }
 
@@ -216,7 +228,8 @@ pub fn App.select_breaker(edit self, position: Size) {
   if edit @stage is :at_panel(proposal) { proposal.selected = position }
 }
 
-// She has the last word on the group, within what her panel allows.
+// She has the last word on the group, within what her panel allows. A flip turns a check of one
+// breaker into an ordinary double-check.
 pub fn App.flip_selected(edit self) {
   require if @stage is :at_panel(proposal) { proposal.selected < @project.survey.breaker_count }
 
@@ -229,6 +242,7 @@ pub fn App.flip_selected(edit self) {
     @notice = "{number} stays on. To switch it off, first press 5 and clear its mark."
   } else {
     proposal.round.off = with_breaker_flipped(@project.survey, proposal.round.off, number)
+    proposal.round.lone_breaker = none
     proposal.is_her_own = true
   }
 }

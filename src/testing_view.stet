@@ -40,7 +40,7 @@ fn panel_sidebar(edit state: App, proposal: Proposal) {
   (round, rounds) = (proposal.round, state.project.survey.rounds)
   number = if state.would_resume(round) { rounds.size } else { rounds.size + 1 }
   ui.label("Round {number}{if round.is_check { ", a double-check" } else { "" }}", style: strong)
-  ui.text("Then visit {state.useful_outlets(round).size.with_noun("outlet", "outlets")}.")
+  ui.text("Then visit {state.visit_count(round).with_noun("outlet", "outlets")}.")
   blank_line()
   ui.text(
     "If a slot is empty, or a breaker has to stay on or moves with another, mark it on screen 5 Panel."

@@ -682,3 +682,44 @@ test "a double-check that a breaker which stays on cuts short isn't called done"
   expect sitting.press("c").contains("1 mapped outlet can't be double-checked because of")
   expect sitting.press("2").contains("Every outlet is mapped. 1 can't be double-checked.")
 }
+
+fn in_mapped_cottage() -> Sitting {
+  var sitting = in_cottage()
+  _ = sitting.press("2")
+  _ = sitting.follow_rounds(cottage_wiring())
+  sitting
+}
+
+// Quits, and opens what was saved.
+fn reopened(sitting: Sitting) -> Sitting {
+  Sitting.new(json.decode_saved<Project>(json.encode(sitting.state.project)))
+}
+
+// Returns the letters of the stops that are left, in alphabetical order.
+fn stop_letters(sitting: Sitting) -> Text {
+  :walking(walk) = sitting.state.stage else panic("she isn't walking")
+  walk.stops.sorted().map(outlet => house.tag(outlet)).join("")
+}
+
+test "a saved check of one breaker resumes with just its outlets, until a breaker is flipped" {
+  var current = in_mapped_cottage().state.project
+  current.start_round(Round { off: [9], is_check: true, lone_breaker: 9 })
+  var sitting = reopened(Sitting.new(current))
+  screen = sitting.press("3cb")
+  expect screen.contains("Round 5, a double-check") and screen.contains("Then visit 2 outlets.")
+  _ = sitting.press("m")
+  expect stop_letters(sitting) == "JK"
+
+  flipped_back = sitting.press("3cb  ")
+  expect flipped_back.contains("Switch OFF 9.") and flipped_back.contains("Then visit 12 outlets.")
+  expect sitting.press("m").contains("Round 6: 12 stops left")
+}
+
+test "a double-check in an older file keeps its whole walk, even with just one breaker off" {
+  var current = in_mapped_cottage().state.project
+  current.start_round(Round { off: [9], is_check: true })
+  older = json.encode(current)
+  expect not older.contains("lone_breaker")
+  var sitting = Sitting.new(json.decode_saved<Project>(older))
+  expect sitting.press("3cbm").contains("Round 5: 12 stops left")
+}
