@@ -74,6 +74,7 @@ fn plan_sidebar(edit state: App) {
   hint("+ -", "go up or down a floor")
   if offer(:char(' '), "go to the next outlet") { state.select_next_outlet() }
   if offer(:char('c'), "double-check the map") { state.propose_check() }
+  if offer(:char('o'), "check just its breaker") { state.propose_lone_check(state.cursor) }
   if offer(:char('r'), "review, and retest") { state.ask_to_retest(state.cursor) }
 }
 

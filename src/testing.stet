@@ -224,6 +224,47 @@ pub fn App.propose_check(edit self) {
   @open_testing()
 }
 
+// Why an outlet's breaker can't be checked by itself.
+table NoLoneCheck | message: Str {
+  unsettled       | "That outlet isn't mapped yet, so it has no breaker to check."
+  conflict        | "No breaker fits that outlet, so it needs a retest first."
+  stays_on        | "That outlet's breaker stays on. To check it, first press 5 and clear its mark."
+  all_checked     | "Every outlet that's mapped to that breaker is already double-checked."
+  nothing_to_tell | "Switching off just that breaker can't tell you more, but a double-check could."
+}
+
+// Returns a double-check with just this outlet's breaker off. It fails if that would have no stops.
+fn lone_check(current: Project, outlet: OutletId) -> Round {
+  record = current.survey
+  breaker = match record.verdict(outlet) {
+    :assigned(found) => found
+    :open => fail NoLoneCheck.unsettled
+    :conflict => fail NoLoneCheck.conflict
+  }
+
+  if not record.panel.can_switch(breaker) { fail NoLoneCheck.stays_on }
+  round = Round { off: record.panel.numbers_of([breaker]), is_check: true, lone_breaker: breaker }
+  if not useful_outlets(current, round).is_empty() { return round }
+
+  is_done = current.outlets_that_are(:assigned(breaker)).all(id => record.is_double_checked(id))
+  fail if is_done { NoLoneCheck.all_checked } else { NoLoneCheck.nothing_to_tell }
+}
+
+pub fn App.propose_lone_check(edit self, spot: Spot) {
+  outlet = @project.sketch.outlet_at(spot) else {
+    @notice = "Put the cursor on the outlet to check."
+    return
+  }
+
+  round = lone_check(@project, outlet) catch refusal {
+    @notice = refusal.message
+    return
+  }
+
+  @stage = :at_panel(Proposal { round, is_her_own: true })
+  @open_testing()
+}
+
 pub fn App.select_breaker(edit self, position: Size) {
   if edit @stage is :at_panel(proposal) { proposal.selected = position }
 }

@@ -723,3 +723,182 @@ test "a double-check in an older file keeps its whole walk, even with just one b
   var sitting = Sitting.new(json.decode_saved<Project>(older))
   expect sitting.press("3cbm").contains("Round 5: 12 stops left")
 }
+
+// Opens the plan, and presses Space until the cursor is at the outlet with this letter.
+fn look_at(edit sitting: Sitting, letter: Str) {
+  _ = sitting.press("3")
+  while sitting.state.project.sketch.outlet_at(sitting.state.cursor).map(house.tag) != letter {
+    _ = sitting.press(" ")
+  }
+}
+
+fn press_at(edit sitting: Sitting, letter: Str, keys: Str) -> Text {
+  look_at(edit sitting, letter)
+  sitting.press(keys)
+}
+
+// Presses Space until the figure is at this stop, and returns the screen after the answer.
+fn answer_at(edit sitting: Sitting, letter: Str, key: Str) -> Text {
+  expect stop_letters(sitting).contains(letter)
+  while sitting.state.outlet_underfoot().map(house.tag) != letter { _ = sitting.press(" ") }
+  sitting.press(key)
+}
+
+// Confirms the round that's on show, answers its stops truly, and ends it.
+fn follow_round(edit sitting: Sitting) -> Text {
+  _ = sitting.press("m")
+  sitting.answer_stops(cottage_wiring(), copy sitting.state.current_round().off)
+  sitting.press("\r")
+}
+
+// The plan stays on show with the reason, and nothing else changes.
+fn expect_no_lone_check(edit sitting: Sitting, reason: Str) {
+  before = copy sitting.state
+  expect_refused(edit sitting, "o", reason)
+  expect sitting.state.screen == :plan and sitting.state.stage == before.stage
+  expect sitting.state.cursor == before.cursor
+}
+
+test "o switches off just the outlet's breaker, and visits just that breaker's outlets" {
+  var sitting = in_mapped_cottage()
+  expect sitting.press("").contains("o      check just its breaker")
+  screen = press_at(edit sitting, "J", "o")
+  expect screen.contains("Switch OFF 9. Switch all the others on.")
+  expect screen.contains("Round 5, a double-check") and screen.contains("Then visit 2 outlets.")
+
+  expect sitting.press("m").contains("Round 5: 2 stops left") and stop_letters(sitting) == "JK"
+  for letter in ["J", "K"] {
+    expect answer_at(edit sitting, letter, "d").contains("{letter}: Breaker 9, double-checked.")
+  }
+
+  expect sitting.press("\r").contains("Every outlet is mapped.")
+  expect sitting.press("4").contains("Double-checked: 2.")
+}
+
+test "o catches a slip, and the plan opens at that outlet with all of its answers" {
+  var sitting = in_cottage()
+  _ = sitting.press("2")
+  for _ in 0..2 { _ = follow_round(edit sitting) }
+  _ = sitting.press("m")
+  expect answer_at(edit sitting, "K", "d").contains("Bedroom K: Breaker 7.")
+  sitting.answer_stops(cottage_wiring(), [1, 4, 7, 10, 11])
+  _ = sitting.press("\r")
+  _ = sitting.follow_rounds(cottage_wiring())
+
+  expect press_at(edit sitting, "K", "o").contains("Switch OFF 7. Switch all the others on.")
+  _ = sitting.press("m")
+  expect stop_letters(sitting) == "CIKL"
+  sitting.answer_stops(cottage_wiring(), [7])
+  screen = sitting.press("\r")
+  expect sitting.state.screen == :plan and screen.contains("Bedroom K")
+  expect screen.contains("press r to retest it.")
+  for answer in ["1: lit with 1-6", "2: dark with 1-3", "3: dark with 1, 4", "5: lit with 7 off"] {
+    expect screen.contains("Round {answer}")
+  }
+
+  expect_no_lone_check(edit sitting, "it needs a retest first.")
+  for letter in ["C", "I", "L"] {
+    expect press_at(edit sitting, letter, "").contains("Breaker 7.")
+  }
+}
+
+test "o can be had before the house is mapped, and the proposals then go on" {
+  var sitting = in_cottage()
+  _ = sitting.press("2")
+  for _ in 0..3 { _ = follow_round(edit sitting) }
+  screen = press_at(edit sitting, "G", "o")
+  expect screen.contains("Round 4, a double-check") and screen.contains("Switch OFF 4. Switch")
+  _ = sitting.press("m")
+  expect stop_letters(sitting) == "G"
+
+  next = sitting.press(" d\r")
+  expect next.contains("Round 5") and not next.contains("double-check")
+  expect next.contains("Switch OFF 2, 5, 8, 10, 12.") and next.contains("Then visit 12 outlets.")
+}
+
+test "o says why it has nothing to offer on bare floor, or at an outlet that isn't mapped" {
+  var sitting = in_cottage()
+  _ = sitting.press(each("3{right}", "2m d3{right}"))
+  expect_no_lone_check(edit sitting, "Put the cursor on the outlet to check.")
+  look_at(edit sitting, "A")
+  expect_no_lone_check(edit sitting, "That outlet isn't mapped yet")
+}
+
+test "o pressed twice doesn't confirm its setting, and Esc drops it" {
+  var sitting = in_mapped_cottage()
+  before = copy sitting.state.project
+  screen = press_at(edit sitting, "J", "oo\r")
+  expect screen.contains("Switch OFF 9.") and screen.contains("my panel matches")
+  _ = sitting.press(escape)
+  expect sitting.state.screen == :plan and sitting.state.project == before
+  expect before.survey.rounds.size == 4
+}
+
+test "o or b resumes the short walk, in this sitting or the next" {
+  var sitting = in_mapped_cottage()
+  _ = press_at(edit sitting, "J", "om")
+  _ = answer_at(edit sitting, "J", "d")
+  if each(false, true) { sitting = reopened(sitting) }
+  screen = press_at(edit sitting, each("J", "K"), each("o", "cb"))
+  expect screen.contains("Round 5, a double-check") and screen.contains("Switch OFF 9. Switch")
+  expect screen.contains("Then visit 1 outlet.")
+  expect sitting.press("m").contains("Round 5: 1 stop left") and stop_letters(sitting) == "K"
+}
+
+test "a flip makes the round from o an ordinary double-check" {
+  var sitting = in_mapped_cottage()
+  screen = press_at(edit sitting, "J", "o{to_number(8)} ")
+  expect screen.contains("Switch OFF 8, 9.") and screen.contains("Then visit 13 outlets.")
+  expect sitting.press("32").contains("Switch OFF 8, 9.")
+  _ = sitting.press("m")
+  expect stop_letters(sitting) == "ABCDEFGHIJKLP"
+}
+
+test "o switches off both halves of a pair, and no breaker that stays on" {
+  var sitting = in_mapped_cottage()
+  _ = sitting.press("5{to_number(5)}t{to_number(4)}k")
+  look_at(edit sitting, "G")
+  expect_no_lone_check(edit sitting, "That outlet's breaker stays on.")
+  expect press_at(edit sitting, "C", "o").contains("Switch OFF 5, 7. Switch")
+
+  // A flip that's refused leaves the walk short.
+  expect sitting.press("{to_number(4)} ").contains("4 stays on.")
+  _ = sitting.press("m")
+  expect stop_letters(sitting) == "CIL"
+}
+
+test "o ends a walk, and makes no stop where there's nothing left to tell" {
+  var sitting = in_mapped_cottage()
+  _ = sitting.press("cm")
+  is_dark = sitting.state.current_round().off.has(9)
+  expect answer_at(edit sitting, "J", if is_dark { "d" } else { "l" }).contains("double-checked")
+  expect press_at(edit sitting, "J", "o").contains("Then visit 1 outlet.")
+  expect sitting.press("m").contains("Round 6: 1 stop left") and stop_letters(sitting) == "K"
+
+  _ = sitting.press(" d\r")
+  look_at(edit sitting, "K")
+  expect_no_lone_check(edit sitting, "is already double-checked.")
+}
+
+test "o doesn't send her to an outlet that only a lit answer could double-check" {
+  var sitting = Sitting.new(Project.untested(flat(), 1))
+  _ = sitting.press("2")
+  _ = sitting.follow_rounds([:breaker(1), :breaker(1), :breaker(1)])
+  expect press_at(edit sitting, "A", "om d d d\r").contains("Press c to double-check")
+  look_at(edit sitting, "A")
+  expect_no_lone_check(edit sitting, "can't tell you more, but a double-check could.")
+}
+
+test "an outlet that she passes can be answered, and isn't counted when the walk resumes" {
+  var current = Project.untested(flat(), 4)
+  current.start_round(Round { off: [1, 2] })
+  current.record(1, :dark)
+  current.start_round(Round { off: [1, 3] })
+  for outlet in 0..2 { current.record(outlet, :lit) }
+
+  // B is mapped to 2, and this answer maps A to it as well.
+  var sitting = Sitting.new(current)
+  expect press_at(edit sitting, "B", "om{up}d").contains("Kitchen A: Breaker 2.")
+  expect sitting.press("3o").contains("Then visit 1 outlet.")
+  expect sitting.press("m").contains("Round 3: 1 stop left") and stop_letters(sitting) == "B"
+}
