@@ -8,28 +8,30 @@ pub fn App.toggle_mark(edit self, mark: Mark, number: Breaker) {
   // **A mark ends the walk,** since its round may no longer be one that she can set.
   claim if @stage is :walking(_) { identical(@project, old @project) }
 
-  is_checking = @stage is :walking(_) and @current_round().is_check
   @project.toggle_mark(mark, number) catch refusal {
     @notice = refusal.message
     return
   }
 
-  if @stage is :walking(_) { @stage = stage_after_mark(@project, is_checking) }
+  if @stage is :walking(walk) { @stage = stage_after_mark(@project, @current_round(), walk) }
 }
 
 // An ordinary round is proposed when testing reopens, but a double-check only if she has asked for
 // it. So one that was under way is asked for again, unless there's now an outlet to settle.
-fn stage_after_mark(current: Project, was_checking: Bool) -> Stage {
+fn stage_after_mark(current: Project, walked: Round, walk: Walk) -> Stage {
   claim result is not :walking(_)
 
   outlets = current.sketch.outlets.keys()
-  if was_checking
-      and planner.propose(current.survey, outlets) is none
-      and planner.propose_check(current.survey, outlets) is some(round) {
-    return :at_panel(Proposal { round, is_her_own: true })
+  if not walked.is_check or planner.propose(current.survey, outlets) is not none { return :idle }
+
+  // She asked about one breaker, and not the whole house. Its setting is worked out on reopening.
+  if walked.lone_breaker is not none {
+    next_stop = walk.stops.first() else return :idle
+    return :at_panel(Proposal { round: walked, is_her_own: true, lone_outlet: next_stop })
   }
 
-  :idle
+  round = planner.propose_check(current.survey, outlets) else return :idle
+  :at_panel(Proposal { round, is_her_own: true })
 }
 
 pub fn App.start_labeling(edit self, number: Breaker) {

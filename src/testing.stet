@@ -6,8 +6,14 @@ part of app
 pub type Stage = idle | at_panel(Proposal) | walking(Walk)
 
 // `selected` is the position of a breaker, counted from 0. A proposal that she changed or asked
-// for is kept while she looks at other screens, and any other is worked out again.
-pub data Proposal { round: Round, selected: Size = 0, is_her_own: Bool = false }
+// for is kept while she looks at other screens, and any other is worked out again. So is a check of
+// one outlet's breaker, from its `lone_outlet`, since a mark or a retest can change that breaker.
+pub data Proposal {
+  round: Round,
+  selected: Size = 0,
+  is_her_own: Bool = false,
+  lone_outlet: OutletId? = none,
+}
 
 // `stops` has the outlets that are still to be visited, in the order that's suggested.
 pub data Walk { figure: Spot, stops: List<OutletId>, is_confirming_end: Bool = false }
@@ -98,12 +104,10 @@ pub fn App.open_testing(edit self) {
 
   match @stage {
     :at_panel(proposal) if proposal.is_her_own => {
-      (record, selected) = (@project.survey, proposal.selected)
-      @stage = :at_panel(Proposal {
-        round: record.on_panel(proposal.round),
-        selected: min(selected, record.breaker_count - 1),
-        is_her_own: true,
-      })
+      @stage = :at_panel(brought_up_to_date(@project, proposal))
+    } catch refusal {
+      @notice = refusal.message
+      @go_to_panel()
     }
     :idle | :at_panel(_) => @go_to_panel()
     :walking(walk) => {
@@ -114,6 +118,16 @@ pub fn App.open_testing(edit self) {
   }
 
   if @stage is not :idle { @screen = :test }
+}
+
+// Fails if it's a check of one outlet's breaker, and that's no longer on offer.
+fn brought_up_to_date(current: Project, proposal: Proposal) -> Proposal {
+  round = match proposal.lone_outlet {
+    some(outlet) => lone_check(current, outlet)
+    none => current.survey.on_panel(proposal.round)
+  }
+
+  Proposal { ..proposal, round, selected: min(proposal.selected, current.survey.breaker_count - 1) }
 }
 
 // Plans the rest of the round's walk, which ends back at the panel.
@@ -261,7 +275,7 @@ pub fn App.propose_lone_check(edit self, spot: Spot) {
     return
   }
 
-  @stage = :at_panel(Proposal { round, is_her_own: true })
+  @stage = :at_panel(Proposal { round, is_her_own: true, lone_outlet: outlet })
   @open_testing()
 }
 
@@ -284,6 +298,7 @@ pub fn App.flip_selected(edit self) {
   } else {
     proposal.round.off = with_breaker_flipped(@project.survey, proposal.round.off, number)
     proposal.round.lone_breaker = none
+    proposal.lone_outlet = none
     proposal.is_her_own = true
   }
 }

@@ -902,3 +902,36 @@ test "an outlet that she passes can be answered, and isn't counted when the walk
   expect sitting.press("3o").contains("Then visit 1 outlet.")
   expect sitting.press("m").contains("Round 3: 1 stop left") and stop_letters(sitting) == "B"
 }
+
+test "a setting from o follows its outlet's breaker through a tie, and back" {
+  var sitting = in_mapped_cottage()
+  _ = press_at(edit sitting, "C", "o")
+  expect sitting.press("5{to_number(5)}t2").contains("Switch OFF 5, 7. Switch")
+  expect sitting.press("5t2").contains("Switch OFF 7. Switch")
+  _ = sitting.press("m")
+  expect stop_letters(sitting) == "CIL"
+}
+
+test "a setting from o is dropped once o would refuse it" {
+  var sitting = in_mapped_cottage()
+  _ = press_at(edit sitting, "J", "o")
+  var retested = copy sitting
+  screen = press_at(edit retested, "J", "ry2")
+  expect screen.contains("That outlet isn't mapped yet") and not screen.contains("double-check")
+
+  expect sitting.press("5{to_number(9)}k2").contains("switch your breakers on.")
+  expect sitting.state.screen == :plan and sitting.state.project.survey.rounds.size == 4
+}
+
+test "a mark during a short walk reopens at the panel with just that breaker, or else ends it" {
+  var sitting = in_mapped_cottage()
+  _ = press_at(edit sitting, "J", "om")
+  _ = answer_at(edit sitting, "J", "d")
+  screen = sitting.press("5{to_number(4)}k2")
+  expect screen.contains("Switch OFF 9. Switch") and screen.contains("Round 5, a double-check")
+  expect sitting.press("m5{to_number(9)}t2").contains("Switch OFF 9, 11. Switch")
+  expect sitting.press("m").contains("Round 6: 1 stop left") and stop_letters(sitting) == "K"
+
+  expect sitting.press(each("5k2", " d5t2")).contains("switch your breakers on.")
+  expect sitting.state.screen == :plan
+}
