@@ -2,7 +2,7 @@
 import json
 import extra/tui
 import ./reading { can_be_set, check_in_sight, has_dialog }
-import ./samples { at, flat }
+import ./samples { SmallBreaker, at, flat }
 import ./survey { Answer, Survey }
 import ./typing { Sitting, down, escape, left, right, up }
 
@@ -76,6 +76,35 @@ const marking_moves: List<Text> = [
   escape,
 ]
 
+// These mix checks of one breaker with all that can interrupt them.
+const lone_check_moves: List<Text> = [
+  "3o",
+  "3 o",
+  "3  o",
+  "3 om",
+  "3c",
+  "2",
+  "2b",
+  "2m",
+  "2 ",
+  "2{down} ",
+  " d",
+  " l",
+  "2m{up}d",
+  "u",
+  "ry",
+  "3 ry",
+  "\ry",
+  "5e2",
+  "5t2",
+  "5k2",
+  "5{down}",
+  "5{right}",
+  "1p\x7f3\r2",
+  "1p\x7f6\r2",
+  escape,
+]
+
 // Returns how many answers that count would be wrong, for each thing that might feed the outlet:
 // the numbers in order, then nothing, then another panel. Either half of a pair has the count of
 // the better one, and an empty slot has too many ever to be in question.
@@ -98,17 +127,40 @@ fn is_dark(record: Survey, feed: Int, round: Round) -> Bool {
   round.off.any(breaker => breaker == feed + 1)
 }
 
+// Works out from the bare answers the numbers of the outlet's breaker. It has none if it isn't
+// mapped.
+fn mapped_numbers(record: Survey, outlet: OutletId) -> List<Breaker> {
+  var numbers = List<Breaker>()
+  for feed, count in wrong_answers(record, outlet) {
+    if count > 0 { continue }
+    if feed >= record.breaker_count { return [] }
+    numbers.push(feed + 1)
+  }
+
+  match numbers {
+    [_] => numbers
+    [lower, higher] if record.panel.partners.get(lower) == higher => numbers
+    else => []
+  }
+}
+
 // Works out from the bare answers whether a visit in the latest round would tell her something.
 fn is_due(record: Survey, outlet: OutletId) -> Bool {
   latest = record.rounds.size - 1
-  wrong = wrong_answers(record, outlet)
   is_answered =
     record.answers_at(outlet).any(answer => { answer.round == latest and not answer.is_set_aside })
 
-  if is_answered or not wrong[..record.breaker_count].has(0) { return false }
+  not is_answered and is_due_in(record, outlet, record.rounds[latest])
+}
+
+fn is_due_in(record: Survey, outlet: OutletId, round: Round) -> Bool {
+  wrong = wrong_answers(record, outlet)
+  if not wrong[..record.breaker_count].has(0) { return false }
+  if round.lone_breaker is some(breaker) and mapped_numbers(record, outlet).first() != breaker {
+    return false
+  }
 
   // Once a single feed is left, only a double-check goes on, to those that one slip would allow.
-  round = record.rounds[latest]
   fitting_pairs = record.panel.partners.count((number, _) => wrong[number - 1] == 0) / 2
   is_settled = wrong.count(count => count == 0) - fitting_pairs == 1
   allowed = if is_settled and round.is_check { 1 } else { 0 }
@@ -192,6 +244,52 @@ fn check_marks(before: App, state: App, screen: Str) {
   }
 }
 
+// Works out from the bare answers the round that o should offer at this outlet, if any.
+fn expected_lone_check(current: Project, outlet: OutletId) -> Round? {
+  off = mapped_numbers(current.survey, outlet)
+  round = Round { lone_breaker: try off.first(), is_check: true, off }
+  has_stop = current.sketch.outlets.any((id, _) => is_due_in(current.survey, id, round))
+  if has_stop and can_be_set(current.survey.panel, round.off) { round } else { none }
+}
+
+fn check_lone_check(before: App, sitting: Sitting, key: tui.Event) {
+  if sitting.session.has_quit() { return }  // No key does anything then.
+  state = sitting.state
+  if before.screen is :plan and not has_dialog(before) and key == :key(:char('o'), :plain) {
+    expect state.project == before.project
+    if before.project.sketch.outlet_at(before.cursor) is some(outlet)
+        and expected_lone_check(before.project, outlet) is some(round) {
+      expect state.stage is :at_panel(asked)
+        and asked.round == round
+        and asked.lone_outlet == outlet
+    } else {
+      expect state.screen == :plan and state.stage == before.stage and not state.notice.is_empty()
+    }
+  }
+
+  // Only a flip lengthens the walk, though she can also leave it for another setting.
+  if setting_on_show(before) is some(was)
+      and setting_on_show(state) is some(now)
+      and key != :key(:char('b'), :plain)
+      and key != :key(:escape, :plain) {
+    expect now.lone_breaker == if now.off == was.off { was.lone_breaker } else { none }
+  }
+
+  if state.screen is not :test { return }
+  :at_panel(proposal) = state.stage else return
+  if proposal.lone_outlet is some(outlet) {
+    expect proposal.round == expected_lone_check(state.project, outlet)
+  }
+
+  if proposal.round.lone_breaker is not none {
+    var confirmed = copy sitting
+    screen = confirmed.press("")
+    _ = confirmed.press("m")
+    expect confirmed.state.stage is :walking(walk)
+      and screen.contains("Then visit {walk.stops.size.with_noun("outlet")}.")
+  }
+}
+
 fn check_key(edit sitting: Sitting, key: tui.Event) {
   before = copy sitting.state
   sitting.session.send_event(key)
@@ -206,6 +304,7 @@ fn check_key(edit sitting: Sitting, key: tui.Event) {
   check_stops(sitting.state, screen)
   check_second_press(before, sitting, key)
   check_marks(before, sitting.state, screen)
+  check_lone_check(before, sitting, key)
 
   // A walk is always of the round that she confirmed.
   if sitting.state.stage is :walking(_) {
@@ -282,7 +381,7 @@ test "no key on any screen both brings up a setting and confirms it" {
     else => {
       _ = sitting.press("2")
       _ = sitting.follow_rounds([:breaker(1), :breaker(2), :breaker(4)])
-      _ = sitting.press(each("", " ry"))
+      _ = sitting.press(each("", " ry", " ", " om3"))
     }
   }
 
@@ -312,6 +411,22 @@ test "the rules hold whatever is marked in the middle of testing" (choices: List
   _ = sitting.press("2m")
   for choice in choices {
     check_keys(edit sitting, marking_moves[choice % marking_moves.size])
+  }
+
+  expect json.decode<Project>(json.encode(sitting.state.project)) == sitting.state.project
+}
+
+test "the rules hold whatever interrupts a check of one breaker" (
+  wiring: [SmallBreaker; 3],
+  choices: List<u8>,
+) {
+  set_time_limit(120s)
+  var sitting = Sitting.new(Project.untested(flat(), 7))
+  _ = sitting.press("2")
+  _ = sitting.follow_rounds(wiring.map(breaker => survey.Feed.breaker(breaker)))
+  check_keys(edit sitting, " o")
+  for choice in choices {
+    check_keys(edit sitting, lone_check_moves[choice % lone_check_moves.size])
   }
 
   expect json.decode<Project>(json.encode(sitting.state.project)) == sitting.state.project

@@ -60,6 +60,22 @@ test "marks and labels are there the next time, and on the printed card" with sc
   })
 }
 
+test "a check of one breaker is resumed the next time, with its short walk" with scenarios {
+  scenarios.run(main, autostart: false, () => {
+    save_flat()
+    first = open_house()
+
+    // A and B are on breaker 2, and C is on 3.
+    press(first, "2m d d l\rm l l d\r", "Every outlet is mapped.")
+    press(first, " o", "Then visit 2 outlets.")
+    first.type_text("m dq")
+    expect first.wait_for_exit(2s) == 0
+    second = open_house()
+    press(second, "3 o", "Then visit 1 outlet.")
+    press(second, "m", "Round 3: 1 stop left")
+  })
+}
+
 test "work is kept after Ctrl-C, a hangup, or a kill a moment later" with scenarios {
   scenarios.run(main, autostart: false, () => {
     save_flat()
