@@ -65,6 +65,12 @@ pub type App {
   claim if @stage is :walking(_) and @project.survey.rounds.last() is some(round) {
     @project.survey.panel.allows(round.off)
   }
+  // **Only its own breaker.** A check of one outlet switches off no other.
+  claim if @screen is :test
+      and @stage is :at_panel(proposal)
+      and proposal.lone_outlet is some(outlet) {
+        is_lone_check_of(@project.survey, outlet, proposal.round)
+      }
   // **No wasted stop, and no missed one.** On other screens the stops may be out of date, since the
   // sketch can change there.
   claim if @screen is :test and @stage is :walking(walk) { are_stops_of(@project, walk.stops) }

@@ -13,14 +13,15 @@ pub fn App.toggle_mark(edit self, mark: Mark, number: Breaker) {
     return
   }
 
-  if @stage is :walking(walk) { @stage = stage_after_mark(@project, @current_round(), walk) }
+  if @stage is :walking(walk) { @stage = stage_after_mark(@project, walk) }
 }
 
 // An ordinary round is proposed when testing reopens, but a double-check only if she has asked for
 // it. So one that was under way is asked for again, unless there's now an outlet to settle.
-fn stage_after_mark(current: Project, walked: Round, walk: Walk) -> Stage {
+fn stage_after_mark(current: Project, walk: Walk) -> Stage {
   claim result is not :walking(_)
 
+  walked = current.survey.rounds.last() else panic("a walk comes after a round has started")
   outlets = current.sketch.outlets.keys()
   if not walked.is_check or planner.propose(current.survey, outlets) is not none { return :idle }
 

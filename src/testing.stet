@@ -20,10 +20,20 @@ pub data Walk { figure: Spot, stops: List<OutletId>, is_confirming_end: Bool = f
 
 // Returns the outlets in this round's scope where an answer would tell her something.
 fn useful_outlets(current: Project, round: Round) -> List<OutletId> {
+  claim every outlet: OutletId {
+    result.has(outlet)
+      == (current.sketch.outlets.has(outlet) and is_useful(current.survey, outlet, round))
+  }
+
   current.sketch.outlets.keys().filter(outlet => {
     planner.is_in_scope(current.survey, outlet, round)
       and planner.is_worth_visiting(current.survey, outlet, round)
   })
+}
+
+spec fn is_useful(record: Survey, outlet: OutletId, round: Round) -> Bool {
+  planner.would_tell(record, outlet, round)
+    and if round.lone_breaker is some(breaker) { record.verdict(outlet) == :assigned(breaker) }
 }
 
 // Returns how many outlets she's told that she'll visit, before she confirms this round.
@@ -43,10 +53,15 @@ spec fn needs_visit(current: Project, outlet: OutletId) -> Bool {
   current.sketch.outlets.has(outlet)
     and current.survey.rounds.last() is some(round)
     and current.survey.latest_lamp(outlet) is none
-    and planner.would_tell(current.survey, outlet, round)
-    and if round.lone_breaker is some(breaker) {
-      current.survey.verdict(outlet) == :assigned(breaker)
-    }
+    and is_useful(current.survey, outlet, round)
+}
+
+// **No stray stop.** A check of one breaker never sends her to an outlet that isn't mapped to it.
+pub proof fn lone_walk_keeps_to_its_breaker(state: App, walk: Walk, breaker: Breaker) {
+  require state.screen is :test and state.stage == :walking(walk)
+  require state.project.survey.rounds.last() is some(round) and round.lone_breaker == breaker
+
+  claim every outlet in walk.stops { state.project.survey.verdict(outlet) == :assigned(breaker) }
 }
 
 // Changing one outlet's answers doesn't add or remove a stop at any other.
@@ -247,8 +262,29 @@ table NoLoneCheck | message: Str {
   nothing_to_tell | "Switching off just that breaker can't tell you more, but a double-check could."
 }
 
+// The round is a double-check of the outlet's breaker, with all of that off and nothing else.
+spec fn is_lone_check_of(record: Survey, outlet: OutletId, round: Round) -> Bool {
+  record.verdict(outlet) is :assigned(breaker)
+    and round.is_check
+    and round.lone_breaker == breaker
+    and every number: Breaker {
+      round.off.has(number) == (number == breaker or record.panel.partners.get(breaker) == number)
+    }
+}
+
 // Returns a double-check with just this outlet's breaker off. It fails if that would have no stops.
 fn lone_check(current: Project, outlet: OutletId) -> Round {
+  claim if succeeds {
+    is_lone_check_of(current.survey, outlet, result)
+      and current.survey.has_breakers(result.off)
+      and current.survey.panel.allows(result.off)
+  }
+
+  // **No trip for nothing.**
+  claim if succeeds {
+    any id, _ in current.sketch.outlets { is_useful(current.survey, id, result) }
+  }
+
   record = current.survey
   breaker = match record.verdict(outlet) {
     :assigned(found) => found
@@ -265,6 +301,12 @@ fn lone_check(current: Project, outlet: OutletId) -> Round {
 }
 
 pub fn App.propose_lone_check(edit self, spot: Spot) {
+  // **It's a check of the outlet that she's at,** or else a refusal that changes just the notice.
+  claim identical(self, App { ..old self, notice: @notice })
+    or (@stage is :at_panel(proposal)
+      and proposal.lone_outlet is some(id)
+      and @project.sketch.outlets.get(id)?.at == spot)
+
   outlet = @project.sketch.outlet_at(spot) else {
     @notice = "Put the cursor on the outlet to check."
     return
@@ -444,6 +486,9 @@ pub fn App.ask_to_retest(edit self, spot: Spot) {
 pub fn App.cancel_retest(edit self) { @retesting = none }
 
 pub fn App.confirm_retest(edit self) {
+  // A setting on show may rest on these answers.
+  require @screen is not :test or @stage is :walking(_)
+
   spec was = (old @project).survey
   claim every id: OutletId {
     if old @retesting == id {
