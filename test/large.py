@@ -50,6 +50,7 @@ while b"Ground floor" not in screen:
 def type_keys():
     # Every outlet is dark in the first round and lit in the rest, which takes seven rounds.
     keys = b"2" + b"".join(b"m" + (b" " + lamp) * OUTLETS + b"\r" for lamp in [b"d"] + [b"l"] * 6)
+    keys += b" om" + b" d" * OUTLETS + b"\r"  # Their breaker is then checked by itself.
     with open(keyboard, "wb", closefd=False) as typist:
         typist.write(keys + b"q")
 
@@ -63,8 +64,11 @@ except OSError:
 assert program.wait() == 0
 
 with open("house.json") as file:
-    rounds = [set(each["off"]) for each in json.load(file)["survey"]["rounds"]]
+    survey = json.load(file)["survey"]
+*rounds, lone_check = [set(each["off"]) for each in survey["rounds"]]
 (breaker,) = rounds[0].difference(*rounds[1:])
+assert lone_check == {breaker}, lone_check
+assert all(answers[-1]["round"] == len(rounds) for _, answers in survey["answers"])
 page = subprocess.check_output([os.environ["PROGRAM"], "house.json", "--print"], text=True)
 assert f"Mapped: {OUTLETS} of {OUTLETS} outlets." in page, page[:500]
 first_row = next(line for line in page.splitlines() if "Room: A," in line)
