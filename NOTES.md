@@ -74,7 +74,8 @@
   refused doesn't.
 - If the last round came from `o` and has stops left, `b` resumes its short walk, and so does `o` at
   any outlet that's mapped to that breaker, even in a later sitting. The count at the panel is then
-  the stops that are left.
+  the stops that are left. `b` keeps to that breaker's outlets even if a mark has changed the
+  setting.
 - Testing ends when no allowed setting could tell her more, and so does the double-check. If that
   leaves outlets unsettled, the plan opens at the first of them, unless one needs a retest. Their
   finding is "Could be 4, which stays on." or "Could be 1, 4, which stay on."

@@ -31,7 +31,9 @@ Your work is saved in that file as you go. Each screen lists its keys, and `q` q
    or jump to the next stop with Space, and press `l` for lit or `d` for dark. Enter ends the round.
 3. **Plan.** Each outlet has its breaker's number and color. `!!` means that no breaker fits its
    answers, and `r` shows them and offers a retest. Press `c` for a double-check round, since one
-   wrong answer can otherwise lead to the wrong breaker.
+   wrong answer can otherwise lead to the wrong breaker. Press `o` at a mapped outlet to check its
+   breaker by itself: only that one goes off, and the walk has just its outlets. It skips those
+   where an answer couldn't tell you more, such as ones that are already double-checked.
 4. **Directory.** "Maybe" counts the unsettled outlets that could be on a breaker. `p` saves the
    page as panel-directory.txt, to print. If that file differs or can't be read, it asks first: `y`
    replaces it, and Esc keeps it.
@@ -44,7 +46,7 @@ Your work is saved in that file as you go. Each screen lists its keys, and `q` q
 
 - Tandem breakers, two to a slot, are left out. Each number is one breaker, or half of a pair.
 - A file from before the Panel screen opens with no marks. Once it's saved again, that older
-  program can't open it.
+  program can't open it. Nor can a program from before `o` open a file that has a round from `o`.
 - On a floor with many circuits the plan's legend is cut short. The map and the directory have them
   all.
 - On paper, the letters of outlets in neighboring cells can run together, as AK and AW do in "AKAW".
@@ -99,7 +101,11 @@ screen: which key runs which command, and the text that's drawn or printed, are 
 - While a walk is on show, its stops are exactly the outlets that have no answer yet in this round,
   and where one would tell you something. Either answer there rules out something that might feed
   the outlet. In a double-check, it rules out something that one slip would have allowed, or else
-  marks the outlet for a retest.
+  marks the outlet for a retest. A check of one breaker has just those of them that are mapped to
+  that breaker.
+- `o` proposes a check of the outlet that you're at, or else changes nothing but the message. While
+  that proposal is on show, it switches off all of the outlet's breaker and no other. When it's
+  made, an answer would tell you something at one of that breaker's outlets at least.
 
 **Files** (src/house.stet, src/project.stet, src/storage.stet, src/main.stet)
 - No edit makes a house that breaks the rules for a file, which are listed below.
@@ -126,6 +132,7 @@ screen: which key runs which command, and the text that's drawn or printed, are 
 - The sketch and the panel's size change only on the sketch screen, marks and labels only on the
   Panel screen, and a setting is confirmed only on the test screen. The proofs about stops and
   settings rely on this.
+- No retest is confirmed while a setting is on show. The proof about `o`'s setting relies on this.
 - The number that you flip, mark or label is one of the panel's. The proofs about the group and the
   marks rely on this.
 
@@ -135,6 +142,8 @@ screen: which key runs which command, and the text that's drawn or printed, are 
   small panels and on one of 99 breakers, and the stops are compared with a separate model.
 - That only `m` confirms the panel, and that no key pressed twice confirms a setting that its first
   press brought up.
+- That `o` refuses only when it has nothing to offer, that only a flip makes its round an ordinary
+  double-check, that it can be resumed, and that its count at the panel agrees with its walk.
 - That the card, the plan and the counts show what's in the proved lists. The tests read them back.
 - That at 80 by 24 or more, the whole list of breakers to switch off is in sight unless a dialog is
   open, and the warning, NOT SAVED and the count to retest always are.
