@@ -104,8 +104,8 @@ screen: which key runs which command, and the text that's drawn or printed, are 
   marks the outlet for a retest. A check of one breaker has just those of them that are mapped to
   that breaker.
 - `o` proposes a check of the outlet that you're at, or else changes nothing but the message. While
-  that proposal is on show, it switches off all of the outlet's breaker and no other. When it's
-  made, an answer would tell you something at one of that breaker's outlets at least.
+  that proposal is on show with no flip, it switches off all of the outlet's breaker and no other.
+  When it's made, an answer would tell you something at one of that breaker's outlets at least.
 
 **Files** (src/house.stet, src/project.stet, src/storage.stet, src/main.stet)
 - No edit makes a house that breaks the rules for a file, which are listed below.
