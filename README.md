@@ -56,32 +56,39 @@ Your work is saved in that file as you go. Each screen lists its keys, and `q` q
 The proofs cover the record, the sketch and the commands that change them. They stop short of the
 screen: which key runs which command, and the text that's drawn or printed, are only tested.
 
+They take your word for how the breakers were set. If a breaker moved with its neighbor and you
+didn't notice, true answers can lead to the wrong breaker, even after you've marked the pair.
+
 **Verdicts** (src/survey.stet, src/project.stet)
 - An outlet is assigned to a breaker exactly when that's the only one that fits all of its answers
   that count, and they include both lit and dark. It's marked for a retest exactly when none fits.
   An empty slot never fits, and a pair is one breaker, which fits if either of its numbers does.
-- If an outlet is on one of the panel's breakers and its answers are right, it's never assigned to
-  another or marked for a retest. If such an outlet is double-checked, its breaker is right even if
+- Take an outlet that's on one of the panel's breakers. If its answers are right, it's never
+  assigned to another or marked for a retest. If it's double-checked, its breaker is right even if
   one answer was wrong.
 - The lists that the printed card and the plan's legend are made from have an outlet under a breaker
   exactly when it's assigned to it. The legend's has just the outlets on its floor.
 - Beside each breaker, the card's list also has just the unsettled outlets that it fits, once each.
-  It has a breaker as unused exactly when that fits no outlet at all. Printing these as "Maybe" and
-  "no outlet found", with a pair's beside its lower number, is only tested.
+  It has a breaker as unused exactly when that fits no outlet at all. An outlet that needs a retest
+  fits none, so its real breaker can show as unused. Printing these as "Maybe" and "no outlet
+  found", with a pair's beside its lower number, is only tested.
 - A newly sketched outlet has no answers, and an outlet can't be erased while one of its own counts.
 
 **Your panel** (src/panel.stet, src/survey.stet, src/app.stet, src/planner.stet)
 - No setting that's proposed, shown for confirming or walked switches off an empty slot or a breaker
-  that stays on, or splits a pair. Bringing an earlier setting up to date leaves on just those, and
-  any numbers that the panel has lost.
+  that stays on, or splits a pair. When an earlier setting is reused, it loses just the numbers that
+  would break this rule, and any that the panel no longer has.
 - A mark is set or cleared on the whole breaker and nowhere else, except that a tie spreads "stays
   on". Clearing one is never refused. Setting one is refused, with no change, just when it would
   break the rules for a file below.
 - Marks and labels change no round or answer, and a verdict doesn't depend on the labels or on what
   stays on. A mark that's set or cleared ends any walk.
-- The planner has no round to propose exactly when each unsettled outlet has been lit, and fits only
-  breakers that stay on. No allowed setting could then tell you more about an unsettled outlet. When
-  it has no double-check to propose, none could tell you more about a mapped one.
+- The planner runs out of rounds exactly when each outlet that's still unsettled has been lit, and
+  fits only breakers that stay on. No allowed setting could then tell you more about those. When it
+  runs out of double-checks, none could tell you more about a mapped outlet.
+- It's only tested that a mark goes to the number that you chose, that a proposal is a good one, and
+  that it's worked out again when it should be. After several marks during a double-check, it isn't
+  (see REVIEWS.md).
 
 **Answers** (src/survey.stet, src/app.stet, src/testing.stet)
 - Only confirming the panel starts a round or a walk, and the walk is of the group that was
@@ -98,14 +105,16 @@ screen: which key runs which command, and the text that's drawn or printed, are 
 - The ranges in a list of breakers, such as 1-6, cover just the breakers that were meant.
 
 **Walks** (src/app.stet, src/planner.stet)
-- While a walk is on show, its stops are exactly the outlets that have no answer yet in this round,
-  and where one would tell you something. Either answer there rules out something that might feed
-  the outlet. In a double-check, it rules out something that one slip would have allowed, or else
-  marks the outlet for a retest. A check of one breaker has just those of them that are mapped to
-  that breaker.
-- `o` proposes a check of the outlet that you're at, or else changes nothing but the message. While
-  that proposal is on show with no flip, it switches off all of the outlet's breaker and no other.
-  When it's made, an answer would tell you something at one of that breaker's outlets at least.
+- A walk's stops are exactly the outlets that have no answer yet in this round, and where one would
+  tell you something. At an unsettled outlet, that means that either answer narrows down what feeds
+  it. At a mapped one, it means that the round is a double-check, and could catch a single wrong
+  answer. An outlet that needs a retest is never a stop.
+- A check of one breaker has just those stops that are mapped to that breaker.
+- `o` proposes a check of the breaker that your outlet is mapped to, or else changes nothing but the
+  message. Unless you flip a breaker, that proposal has the outlet's breaker off, and no other. This
+  doesn't cover a setting that you bring back with `b`.
+- `o` offers a check only if it has a stop, though the outlet that you're at may not be one. That it
+  offers one whenever it can is only tested.
 
 **Files** (src/house.stet, src/project.stet, src/storage.stet, src/main.stet)
 - No edit makes a house that breaks the rules for a file, which are listed below.
@@ -117,8 +126,8 @@ screen: which key runs which command, and the text that's drawn or printed, are 
   just after panel-directory.txt was found to be missing or the same. That only `y` at the question
   says so is only tested.
 - When you quit after making a change, your work is found in the file, or saved again, or else
-  printed. What a save writes, and that the house reads back from the file or from the print, is
-  only tested.
+  printed in the terminal, where it's lost if that closes. What a save writes, and that the house
+  reads back from the file or from the print, is only tested.
 
 ## What's checked as it runs
 
