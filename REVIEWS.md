@@ -74,3 +74,64 @@ All of it was in the built program, through a terminal.
 - Labels that are wide, joined, right to left, pasted, very long or "no outlet found".
 - 400 runs of 600 random keys at three screen sizes. None panicked, and every file opened again.
 - 288 outlets on 99 breakers, at about 7 ms a key, and test/large.py, which fills the sheet.
+
+## 2027-01-09, a second look, at c6fc771
+
+One new bug, which costs a trip. It loses no data, and gives no outlet a wrong breaker. The code is
+as it was for the review above, so its bugs and gaps still stand. The cottage's wiring is the same.
+
+### Bug 3: after a half-done double-check, or after `o`, `c` takes an extra trip
+
+**Input.** Map the cottage. Press `c` and `m`, give true answers at every stop but the last, M, and
+quit. Open it again, and press `2`. It says "Press c to double-check". Follow `c` until it's done.
+
+**Right answer.** Two more rounds. The whole double-check takes just two from the start, with 1, 2,
+6, 9, 11 and 12 off and then 4 and 7, and true answers can't make those do less. Pressing `b` after
+the first `c` does finish in two. SPEC.md has each round "chosen to save trips", and rule 4 in
+NOTES.md says that no trip is wasted.
+
+**What it did.** Three more rounds: "Switch OFF 3, 4, 7", then "Switch OFF 5" and "Switch OFF 6",
+each of the last two for M alone. With the first, that's four rounds, where README.md gives three
+at most for a double-check. The plan doesn't say that a round was left unfinished.
+
+Three more inputs:
+- Stop after 8 of the 16 stops, by quitting or by Enter and `y`. It also takes three more rounds.
+- Map the cottage, and do the checks that `o` gives at A and at J. `c` then takes three rounds, the
+  last for F alone. Flipping its proposals to the two settings above finishes in two.
+- Make the panel 30 breakers, and map the cottage. The double-check takes one round. But press `c`
+  and `m` and quit with no answer given, and it then takes two, though nothing new is known.
+
+### For the owner to decide
+
+None of these breaks a written rule. I saw them all.
+
+7. **An outlet's note is cut off just when you stand at it.** Give A and D the notes "behind the
+   sofa, upper socket" and "behind the sofa, lower socket". At both stops the note reads "(behind
+   the so…", and in round 1 `r` has nothing to show. The whole name is under "Next:" only until
+   you get there. Even the cottage's own note at D is cut, on the plan too.
+8. **"Up the stairs" can point the wrong way.** Sketch a loft over a garage that's reached only
+   through the cellar. In the hall, standing on stairs that go down, it says "Next: Loft A, up the
+   stairs", and `+` is refused. The figure hides the ▼. Space still gets you there.
+9. **Different breakers can have the same color.** With TERM=xterm or linux, the cottage's 1 and 7
+   do, as do 2 and 6, and 4 and 10, all on one floor. The numbers still tell them apart, but color
+   may not part the neighbors in gap 6 at all.
+
+### Tried, with nothing else found
+
+In the built program, through a terminal:
+- Sketching from an empty file, odd panel sizes, and room names that are wide, invisible, joined,
+  unprintable or 5,000 letters long. Command keys typed into a dialog.
+- An outlet that's added after two rounds, a dead one, and one on a breaker beyond the panel's size,
+  which is then enlarged.
+- Ctrl keys, capitals, function keys, mouse reports and a paste during a walk. None gave an answer.
+- SIGTERM, SIGINT, SIGQUIT and closing the terminal straight after an answer. Each kept it.
+- Files with a byte order mark, CRLF, UTF-16, the house twice, or a repeated or unknown entry. A
+  private file stays private. A printout that's a folder, a pipe, or a link to the house.
+- That the plan's colors match its legend, on five kinds of terminal and with NO_COLOR.
+- 200 runs of 800 random keys, resizing between 1 by 1 and 300 by 70. None panicked, and every file
+  opened again.
+
+I also ran a few thousand random houses through a copy of the planner in Python, which gives the
+same rounds for the cottage. Outlets added late, and quitting during an ordinary round, never cost a
+round more than the halving needs. That search found bug 3's inputs, which I then ran in the
+program.
