@@ -935,3 +935,75 @@ test "a mark during a short walk reopens at the panel with just that breaker, or
   expect sitting.press(each("5k2", " d5t2")).contains("switch your breakers on.")
   expect sitting.state.screen == :plan
 }
+
+// Maps the cottage before she has noticed that this number shares a handle with the one below it.
+// Both go off whenever either is listed.
+fn mapped_with_unmarked_pair(lower: Breaker) -> Sitting {
+  var sitting = in_cottage()
+  _ = sitting.press("2")
+  while sitting.state.stage is :at_panel(proposal) {
+    var off = copy proposal.round.off
+    if off.has(lower) or off.has(lower + 2) { off.extend([lower, lower + 2]) }
+    _ = sitting.press("m")
+    sitting.answer_stops(cottage_wiring(), off)
+    _ = sitting.press("\r")
+  }
+
+  sitting
+}
+
+// Returns the letters of the outlets that have this finding.
+fn letters_with(sitting: Sitting, finding: Str) -> Text {
+  current = sitting.state.project
+  outlets = current.sketch.outlets.keys()
+  outlets.filter(id => wording.finding(current.survey, id) == finding).map(house.tag).join("")
+}
+
+test "a late tie unsettles the outlets that the pair could feed, and one round settles them" {
+  var sitting = mapped_with_unmarked_pair(9)
+  expect letters_with(sitting, "Breaker 7.") == "CIJKL"
+  before = directory.text(sitting.state.project)
+
+  screen = sitting.press("5{to_number(9)}t")
+  expect screen.contains("11/16 mapped")
+  expect screen.contains("5 outlets are now unsettled. Press 2 to go on testing.")
+  expect letters_with(sitting, "Could be 7, 9+11.") == "CIJKL"
+  card = read_card(directory.text(sitting.state.project))
+  expect card[7] == ["Maybe: 5 unsettled outlets"] and card[9] == ["Maybe: 5 unsettled outlets"]
+
+  expect not sitting.press("t").contains("unsettled")
+  expect directory.text(sitting.state.project) == before
+
+  _ = sitting.press("t2m")
+  expect stop_letters(sitting) == "CIJKL"
+  sitting.answer_stops(cottage_wiring(), copy sitting.state.current_round().off)
+  expect sitting.press("\r").contains("Every outlet is mapped.")
+  expect letters_with(sitting, "Breaker 7.") == "CIL"
+  expect letters_with(sitting, "Breaker 9+11.") == "JK"
+}
+
+test "a pair that every round split could feed any outlet, until more rounds say otherwise" {
+  var sitting = mapped_with_unmarked_pair(5)
+  expect sitting.press("").contains("3 to retest")
+  screen = sitting.press("5{to_number(5)}t")
+  expect screen.contains(" 0/16 mapped") and not screen.contains("to retest")
+  expect screen.contains("13 outlets are now unsettled.")
+  expect letters_with(sitting, "Could be 3, 5+7.") == "ABD"
+
+  _ = sitting.press("2")
+  _ = sitting.follow_rounds(cottage_wiring())
+  for outlet, breaker in cottage_breakers {
+    expect sitting.state.project.survey.verdict(outlet)
+      == :assigned(if breaker == 7 { 5 } else { breaker })
+  }
+}
+
+test "both lit and dark in a round that split a pair still needs a retest" {
+  var sitting = in_cottage()
+  expect sitting.press("2").contains("Switch OFF 1-6.")
+  _ = sitting.press("m")
+  _ = answer_at(edit sitting, "P", "ld")
+  screen = sitting.press("5{to_number(5)}t")
+  expect screen.contains("1 to retest") and not screen.contains("unsettled")
+  expect letters_with(sitting, "No breaker fits all of its answers.") == "P"
+}
