@@ -264,3 +264,34 @@ test "whatever was answered before the marks, testing ends just when no setting 
     }
   }
 }
+
+// Each round has the numbers that it lists, and then the handles that went off if it split them.
+test "however late the pairs are tied, true answers lead every outlet to its own breaker" (
+  ties: List<SmallBreaker>,
+  rounds: List<(List<SmallBreaker>, List<SmallBreaker>)>,
+) {
+  var real = Survey.new(7), survey = Survey.new(7)
+  for number in ties {
+    real.toggle_mark(:tied, number) catch _ {}
+  }
+
+  wiring = List
+    .filled_by(7, index => Breaker(index + 1))
+    .map(number => Feed.breaker(min(number, real.panel.other_half(number))))
+
+  for (listed, fallen) in rounds {
+    off: List<Breaker> = listed.map(number => Breaker(number))
+    survey.start_round(Round { off })
+    really_off = off.filter(number => off.has(real.panel.other_half(number)))
+      + fallen
+        .map(number => Breaker(number))
+        .filter(number => off.has(number) != off.has(real.panel.other_half(number)))
+    for outlet, feed in wiring { survey.record(outlet, lamp_at(feed, really_off)) }
+  }
+
+  for number, other in real.panel.partners {
+    if number < other { survey.toggle_mark(:tied, number) }
+  }
+
+  _ = finish(edit survey, wiring)
+}

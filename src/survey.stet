@@ -389,11 +389,32 @@ spec fn Survey.has_seen(self, outlet: OutletId, lamp: Lamp) -> Bool {
   any answer in @answers_at(outlet) { not answer.is_set_aside and answer.lamp == lamp }
 }
 
+// The handle at this number was really off in just the rounds in `was_off`. A pair's halves move
+// together, so if a round lists just one of them, the handle may have stood either way.
+spec fn Survey.could_have_stood(self, number: Breaker, was_off: Set<Size>) -> Bool {
+  every index, round in @rounds {
+    if round.off.has(number) == round.off.has(@panel.other_half(number)) {
+      was_off.has(index) == round.off.has(number)
+    }
+  }
+}
+
+// The answer counts, but isn't what the lamp showed on a breaker that was off in just these rounds.
+spec fn is_slip(answer: Answer, was_off: Set<Size>) -> Bool {
+  not answer.is_set_aside and (answer.lamp is :dark) != was_off.has(answer.round)
+}
+
 // **No false label.** If the owner reports what she sees at an outlet that's really on `actual`,
 // which may be either half of a pair, it's never given another breaker or sent for a retest.
-pub proof fn true_answers_never_mislead(survey: Survey, outlet: OutletId, actual: Breaker) {
+pub proof fn true_answers_never_mislead(
+  survey: Survey,
+  outlet: OutletId,
+  actual: Breaker,
+  was_off: Set<Size>,
+) {
   require actual <= survey.breaker_count and not survey.panel.empty.has(actual)
-  require survey.follows(outlet, actual)
+  require survey.could_have_stood(actual, was_off)
+  require every answer in survey.answers_at(outlet) { not is_slip(answer, was_off) }
 
   spec breaker = min(actual, survey.panel.other_half(actual))
   claim survey.verdict(outlet) == :open or survey.verdict(outlet) == :assigned(breaker)
@@ -401,13 +422,16 @@ pub proof fn true_answers_never_mislead(survey: Survey, outlet: OutletId, actual
 
 // **One slip can't hide.** A double-checked outlet has the right breaker, even if she got one of
 // her answers there wrong.
-pub proof fn one_slip_never_misleads(survey: Survey, outlet: OutletId, actual: Breaker) {
+pub proof fn one_slip_never_misleads(
+  survey: Survey,
+  outlet: OutletId,
+  actual: Breaker,
+  was_off: Set<Size>,
+) {
   require actual <= survey.breaker_count and not survey.panel.empty.has(actual)
+  require survey.could_have_stood(actual, was_off)
   require survey.is_double_checked(outlet)
-  require survey.answers_at(outlet).count(answer => {
-    not answer.is_set_aside
-      and (answer.lamp is :dark) != survey.rounds[answer.round].off.has(actual)
-  }) <= 1
+  require survey.answers_at(outlet).count(answer => is_slip(answer, was_off)) <= 1
 
   spec breaker = min(actual, survey.panel.other_half(actual))
   claim survey.verdict(outlet) == :assigned(breaker)
