@@ -1,10 +1,7 @@
 # Notes
 
 ## Open questions about the spec
-- Should `o` send you to an outlet where the answer can't tell you anything, such as one that's
-  already double-checked? The ticket's walk has all of the breaker's outlets, but rule 4 forbids
-  such a stop, and the ticket doesn't lift it. So the walk skips those, though you can still answer
-  them, and `o` refuses if no stop is left. Once `c` has checked the whole house, it always refuses.
+None.
 
 ## Rules that must always hold
 1. An outlet is given a breaker only when that breaker, and no other, fits all my answers there.
@@ -28,6 +25,8 @@
 13. `o` never proposes switching off any breaker but the one that the outlet is mapped to.
 14. Unless I've flipped a breaker, its walk never sends me to an outlet that isn't mapped to that
     breaker.
+15. With true answers, and every pair marked, however late, no outlet is given a wrong breaker,
+    whichever way its pair stood in a round that split it.
 
 ## Other rules
 - A panel is numbered from 1 to at most 99, and each outlet is taken to be on just one breaker. The
@@ -36,9 +35,12 @@
   comes second is refused, and so is marking the last breaker as empty.
 - A number can be tied to the one below it, which is two higher, if that's on the panel and is
   neither empty nor tied. `t` on either half unties them.
-- A pair is one breaker. It fits an outlet if either of its numbers fits all the answers that count
-  there, even from before the tie. Findings and the legend call it "5+7", and the map shows 5. In a
-  list it comes at its lower number, and never inside a range: "1-4, 5+7, 6, 8".
+- A pair is one breaker. Findings and the legend call it "5+7", and the map shows 5. In a list it
+  comes at its lower number, and never inside a range: "1-4, 5+7, 6, 8".
+- In a round that lists just one of a pair's numbers as off, either answer fits the pair, at any
+  outlet. Both lit and dark at one outlet in one round still needs a retest.
+- If a tie leaves outlets unsettled that were mapped, it says how many, and that `2` goes on
+  testing. If breakers that stay on keep them all unsettled, it says to clear that mark first.
 - A breaker that stays on fits outlets as any other does. On a pair, `k` marks or clears both
   halves. Tying spreads the mark to both, and untying leaves it on both.
 - Each number has its own old label, and a blank one removes it.
@@ -70,6 +72,7 @@
 - The double-check is optional. The directory says how many outlets have had it.
 - `o` switches off both halves of a pair, and refuses if the breaker stays on. Otherwise it's like
   `c`: it can be had before the house is mapped, it ends any walk, and Esc drops it.
+- `o` skips an outlet where the answer could tell her nothing, and refuses if no stop is left.
 - A flip makes the round from `o` an ordinary double-check, even if it's flipped back. A flip that's
   refused doesn't.
 - If the last round came from `o` and has stops left, `b` resumes its short walk, and so does `o` at

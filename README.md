@@ -44,6 +44,8 @@ Your work is saved in that file as you go. Each screen lists its keys, and `q` q
 
 ## Limits
 
+- Until a pair is marked, the card can be wrong, even if every answer was true. Once you tie it,
+  the outlets that it could feed are unsettled again, and `2` goes on testing.
 - Tandem breakers, two to a slot, are left out. Each number is one breaker, or half of a pair.
 - A file from before the Panel screen opens with no marks. Once it's saved again, that older
   program can't open it. Nor can a program from before `o` open a file that has a round from `o`.
@@ -56,16 +58,17 @@ Your work is saved in that file as you go. Each screen lists its keys, and `q` q
 The proofs cover the record, the sketch and the commands that change them. They stop short of the
 screen: which key runs which command, and the text that's drawn or printed, are only tested.
 
-They take your word for how the breakers were set. If a breaker moved with its neighbor and you
-didn't notice, true answers can lead to the wrong breaker, even after you've marked the pair.
+They take your word for how the breakers were set, and for which of them are pairs. If a round lists
+just one number of a pair as off, they hold whichever way the pair really stood.
 
 **Verdicts** (src/survey.stet, src/project.stet)
 - An outlet is assigned to a breaker exactly when that's the only one that fits all of its answers
   that count, and they include both lit and dark. It's marked for a retest exactly when none fits.
-  An empty slot never fits, and a pair is one breaker, which fits if either of its numbers does.
+  An empty slot never fits. A pair is one breaker, and in a round that split it, either answer fits
+  it, but not both.
 - Take an outlet that's on one of the panel's breakers. If its answers are right, it's never
-  assigned to another or marked for a retest. If it's double-checked, its breaker is right even if
-  one answer was wrong.
+  assigned to another or marked for a retest, however late its pair was tied. If it's
+  double-checked, its breaker is right even if one answer was wrong.
 - The lists that the printed card and the plan's legend are made from have an outlet under a breaker
   exactly when it's assigned to it. The legend's has just the outlets on its floor.
 - Beside each breaker, the card's list also has just the unsettled outlets that it fits, once each.

@@ -106,16 +106,21 @@ const lone_check_moves: List<Text> = [
 ]
 
 // Returns how many answers that count would be wrong, for each thing that might feed the outlet:
-// the numbers in order, then nothing, then another panel. Either half of a pair has the count of
-// the better one, and an empty slot has too many ever to be in question.
+// the numbers in order, then nothing, then another panel. In each round a pair stands as whichever
+// half does better there, and an empty slot has too many ever to be in question.
 fn wrong_answers(record: Survey, outlet: OutletId) -> List<Int> {
-  answers = record.answers_at(outlet).filter(answer => not answer.is_set_aside)
-  var wrong: List<Int> = List.filled_by(record.breaker_count + 2, feed => answers.count(answer => {
-    (answer.lamp is :dark) != is_dark(record, feed, record.rounds[answer.round])
-  }))
+  counted = record.answers_at(outlet).filter(answer => not answer.is_set_aside)
+  var wrong: List<Int> = List.filled(record.breaker_count + 2, 0)
+  for round, answers in counted.group_by(answer => answer.round) {
+    var in_round: List<Int> = List.filled_by(wrong.size, feed => answers.count(answer => {
+      (answer.lamp is :dark) != is_dark(record, feed, record.rounds[round])
+    }))
 
-  for number, other in record.panel.partners {
-    wrong[number - 1] = min(wrong[number - 1], wrong[other - 1])
+    for number, other in record.panel.partners {
+      in_round[number - 1] = min(in_round[number - 1], in_round[other - 1])
+    }
+
+    for feed, count in in_round { wrong[feed] += count }
   }
 
   for number in record.panel.empty { wrong[number - 1] = Int.max_value() }

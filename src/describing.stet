@@ -8,12 +8,30 @@ pub fn App.toggle_mark(edit self, mark: Mark, number: Breaker) {
   // **A mark ends the walk,** since its round may no longer be one that she can set.
   claim if @stage is :walking(_) { identical(@project, old @project) }
 
+  mapped = @project.sketch.outlets.keys().filter(id => @project.survey.verdict(id) is :assigned(_))
   @project.toggle_mark(mark, number) catch refusal {
     @notice = refusal.message
     return
   }
 
+  if mark is :tied and @project.survey.panel.has_mark(:tied, number) {
+    @notice = notice_of_tie(@project.survey, mapped)
+  }
+
   if @stage is :walking(walk) { @stage = stage_after_mark(@project, walk) }
+}
+
+// Says how many of the outlets that were mapped the new pair could feed as well, if any.
+fn notice_of_tie(record: Survey, were_mapped: [OutletId]) -> Text {
+  unsettled = were_mapped.filter(outlet => record.verdict(outlet) is :open)
+  if unsettled.is_empty() { return "" }
+  remedy = if unsettled.all(outlet => record.is_blocked(outlet)) {
+    "Clear \"Stays on\", and press 2 to go on testing."
+  } else {
+    "Press 2 to go on testing."
+  }
+
+  "{unsettled.size.with_noun("outlet is", "outlets are")} now unsettled. {remedy}"
 }
 
 // An ordinary round is proposed when testing reopens, but a double-check only if she has asked for

@@ -273,12 +273,14 @@ test "each breaker's entry accounts for every outlet that it fits" (steps: List<
     answers = record.answers_at(outlet).filter(answer => not answer.is_set_aside)
     var fitting = List<Breaker>()
     for number in 1..=record.breaker_count {
-      if not record.panel.empty.has(number)
-          and answers.all(
-            answer => (answer.lamp is :dark) == record.rounds[answer.round].off.has(number)
-          ) {
-        fitting.push_unique(min(number, record.panel.partners.get(number) else number))
-      }
+      other = record.panel.partners.get(number) else number
+      fits = answers.all(answer => {
+        off = record.rounds[answer.round].off
+        if off.has(number) == off.has(other) { return (answer.lamp is :dark) == off.has(number) }
+        answers.all(again => again.round != answer.round or again.lamp == answer.lamp)
+      })
+
+      if fits and not record.panel.empty.has(number) { fitting.push_unique(min(number, other)) }
     }
 
     if fitting is [only] and Set.of(answers.map(answer => answer.lamp)).size == 2 {

@@ -175,7 +175,7 @@ pub proof fn either_answer_tells(was: Survey, now: Survey, outlet: OutletId, lam
       == was.misses(outlet, feed) + if feed.lamp(off) == lamp { 0 } else { 1 }
   }
 
-  // The round splits no pair, so the answer rules out both halves or neither.
+  // The round splits no pair, so the answer counts against a pair as against any other feed.
   prove every feed: Feed {
     if feed.lamp(off) != lamp { not now.fits(outlet, feed) }
   }

@@ -245,21 +245,31 @@ pub fn Feed.lamp(self, off: [Breaker]) -> Lamp {
   }
 }
 
-// A round from before a tie may have split the pair, so each half is tried against all the answers.
 pub fn Survey.fits(self, outlet: OutletId, feed: Feed) -> Bool {
   claim if feed is :breaker(breaker) and @is_possible(feed) { result == @explains(outlet, breaker) }
 
-  @fits_alone(outlet, feed) or (@partner(feed) is some(other) and @fits_alone(outlet, other))
+  other_half = @other_half(feed)
+  not @answers_at(outlet).any(answer => @rules_out(answer, feed, other_half))
+    and not @has_both_in_a_round(outlet)
 }
 
-fn Survey.partner(self, feed: Feed) -> Feed? {
-  :breaker(breaker) = feed else return none
-  :breaker(try @panel.partners.get(breaker))
+// Returns the feed itself unless it's half of a pair.
+fn Survey.other_half(self, feed: Feed) -> Feed {
+  if feed is :breaker(breaker) { :breaker(@panel.other_half(breaker)) } else { feed }
 }
 
-fn Survey.fits_alone(self, outlet: OutletId, feed: Feed) -> Bool {
-  @answers_at(outlet).all(answer => {
-    answer.is_set_aside or answer.lamp == feed.lamp(@rounds[answer.round].off)
+// A round from before a tie may list just one half as off. The pair may then have been off or on,
+// so neither answer rules it out.
+fn Survey.rules_out(self, answer: Answer, feed: Feed, other_half: Feed) -> Bool {
+  off = @rounds[answer.round].off
+  not answer.is_set_aside and answer.lamp != feed.lamp(off) and answer.lamp != other_half.lamp(off)
+}
+
+// Returns whether the lamp was both lit and dark there in one round, which not even a pair can fit.
+fn Survey.has_both_in_a_round(self, outlet: OutletId) -> Bool {
+  given = @answers_at(outlet)
+  given.any(answer => {
+    answer.lamp is :lit and not answer.is_set_aside and given.has(Answer { ..answer, lamp: :dark })
   })
 }
 
@@ -343,16 +353,10 @@ pub fn Survey.rivals(self, outlet: OutletId) -> List<Feed> {
   feeds.filter(feed => @misses(outlet, feed) == 1)
 }
 
-// Returns how many of the answers that count would be wrong, going by the better half of a pair.
+// Returns how many of the outlet's answers rule this feed out.
 pub fn Survey.misses(self, outlet: OutletId, feed: Feed) -> Size {
-  alone = @misses_alone(outlet, feed)
-  if @partner(feed) is some(other) { min(alone, @misses_alone(outlet, other)) } else { alone }
-}
-
-fn Survey.misses_alone(self, outlet: OutletId, feed: Feed) -> Size {
-  @answers_at(outlet).count(answer => {
-    not answer.is_set_aside and answer.lamp != feed.lamp(@rounds[answer.round].off)
-  })
+  other_half = @other_half(feed)
+  @answers_at(outlet).count(answer => @rules_out(answer, feed, other_half))
 }
 
 pub fn Survey.is_double_checked(self, outlet: OutletId) -> Bool {
@@ -367,17 +371,23 @@ pub spec fn Survey.has_breakers(self, group: [Breaker]) -> Bool {
   every breaker in group { breaker <= @breaker_count }
 }
 
-// The panel has this breaker, and one of its numbers fits all the answers that count.
+// The panel has this breaker, and all the answers that count fit it. In each round they agree, and
+// the lamp was dark only if one of its numbers was off, and lit only if one of them was on.
 pub spec fn Survey.explains(self, outlet: OutletId, breaker: Breaker) -> Bool {
   @is_possible(:breaker(breaker))
-    and (@follows(outlet, breaker)
-      or (@panel.partners.get(breaker) is some(other) and @follows(outlet, other)))
+    and @is_consistent(outlet)
+    and every answer in @answers_at(outlet) {
+      answer.is_set_aside
+        or (answer.lamp is :dark) == @rounds[answer.round].off.has(breaker)
+        or (answer.lamp is :dark) == @rounds[answer.round].off.has(@panel.other_half(breaker))
+    }
 }
 
-// The lamp was dark just when this number was off.
-pub spec fn Survey.follows(self, outlet: OutletId, number: Breaker) -> Bool {
-  every answer in @answers_at(outlet) {
-    answer.is_set_aside or (answer.lamp is :dark) == @rounds[answer.round].off.has(number)
+spec fn Survey.is_consistent(self, outlet: OutletId) -> Bool {
+  every one in @answers_at(outlet) {
+    every other in @answers_at(outlet) {
+      one.is_set_aside or other.is_set_aside or one.round != other.round or one.lamp == other.lamp
+    }
   }
 }
 
@@ -438,7 +448,7 @@ pub proof fn one_slip_never_misleads(
 
   // Her breaker is at most one slip away, and isn't a rival, so it fits.
   prove survey.is_possible(:breaker(breaker))
-  prove survey.misses_alone(outlet, :breaker(actual)) <= 1
+  prove survey.misses(outlet, :breaker(breaker)) <= 1
   prove survey.misses(outlet, :breaker(breaker)) == 0
   prove survey.explains(outlet, breaker)
 }

@@ -74,14 +74,25 @@ test "an empty slot fits no outlet" {
   expect survey.verdict(0) == :conflict
 }
 
-test "a pair fits if either number fits all the answers, even from before the tie" {
+test "a pair takes the outlets of both its numbers, even from before the tie" {
   var survey = surveyed(4, [([each(1, 3)], :dark), ([], :lit)])
   survey.toggle_mark(:tied, 1)
   expect survey.verdict(0) == :assigned(1) and survey.candidates(1) == [1, 2, 4]
 }
 
-test "a pair doesn't fit by taking some answers from each of its numbers" {
-  var survey = surveyed(4, [([1], :dark), ([3], :dark), ([], :lit)])
+test "either answer fits a pair in a round that split it, but not both" {
+  var survey = surveyed(4, [([1], each(Lamp.lit, Lamp.dark)), ([3], each(Lamp.lit, Lamp.dark))])
+  survey.toggle_mark(:tied, 1)
+  expect survey.candidates(0).has(1)
+
+  survey.record(0, if survey.latest_lamp(0) == :lit { :dark } else { :lit })
+  expect survey.verdict(0) == :conflict
+  survey.take_back(0)
+  expect survey.candidates(0).has(1)
+}
+
+test "a round that lists both halves of a pair, or neither, can still rule it out" {
+  var survey = surveyed(4, [([1], :dark), each(([1, 3], Lamp.lit), ([2], Lamp.dark))])
   survey.toggle_mark(:tied, 1)
   expect survey.verdict(0) == :conflict
 }
@@ -96,6 +107,13 @@ test "a pair is a rival if either number is one slip away, but isn't its own" {
   survey = surveyed(4, [([1, 4], :dark), ([1], :dark), ([], :lit), ([], :lit)])
   survey.toggle_mark(:tied, 2)
   expect survey.rivals(0) == [:breaker(2)]
+}
+
+test "a round that split a pair doesn't help to double-check an outlet against it" {
+  var survey = surveyed(4, [([1], :dark), ([1, 2], :dark), ([4], :lit), ([2], :lit), ([3], :lit)])
+  expect survey.is_double_checked(0)
+  survey.toggle_mark(:tied, 2)
+  expect survey.verdict(0) == :assigned(1) and survey.rivals(0) == [:breaker(2)]
 }
 
 test "a breaker that stays on fits outlets as any other does" {

@@ -856,9 +856,10 @@ test "a flip makes the round from o an ordinary double-check" {
 
 test "o switches off both halves of a pair, and no breaker that stays on" {
   var sitting = in_mapped_cottage()
-  _ = sitting.press("5{to_number(5)}t{to_number(4)}k")
+  _ = sitting.press("5{to_number(4)}k")
   look_at(edit sitting, "G")
   expect_no_lone_check(edit sitting, "That outlet's breaker stays on.")
+  _ = sitting.press("5{to_number(5)}t")
   expect press_at(edit sitting, "C", "o").contains("Switch OFF 5, 7. Switch")
 
   // A flip that's refused leaves the walk short.
@@ -924,15 +925,16 @@ test "a setting from o is dropped once o would refuse it" {
 }
 
 test "a mark during a short walk reopens at the panel with just that breaker, or else ends it" {
+  // Tying 1 to 3 leaves every outlet mapped.
   var sitting = in_mapped_cottage()
-  _ = press_at(edit sitting, "J", "om")
-  _ = answer_at(edit sitting, "J", "d")
+  _ = press_at(edit sitting, "E", "om")
+  _ = answer_at(edit sitting, "E", "d")
   screen = sitting.press("5{to_number(4)}k2")
-  expect screen.contains("Switch OFF 9. Switch") and screen.contains("Round 5, a double-check")
-  expect sitting.press("m5{to_number(9)}t2").contains("Switch OFF 9, 11. Switch")
-  expect sitting.press("m").contains("Round 6: 1 stop left") and stop_letters(sitting) == "K"
+  expect screen.contains("Switch OFF 1. Switch") and screen.contains("Round 5, a double-check")
+  expect sitting.press("m5{to_number(1)}t2").contains("Switch OFF 1, 3. Switch")
+  expect sitting.press("m").contains("Round 6: 4 stops left") and stop_letters(sitting) == "ABDH"
 
-  expect sitting.press(each("5k2", " d5t2")).contains("switch your breakers on.")
+  expect sitting.press(each("5k2", " d d d d5t2")).contains("switch your breakers on.")
   expect sitting.state.screen == :plan
 }
 
@@ -1006,4 +1008,12 @@ test "both lit and dark in a round that split a pair still needs a retest" {
   screen = sitting.press("5{to_number(5)}t")
   expect screen.contains("1 to retest") and not screen.contains("unsettled")
   expect letters_with(sitting, "No breaker fits all of its answers.") == "P"
+}
+
+test "a tie says nothing unless it unsettles an outlet, and says if 2 alone can't settle it" {
+  var sitting = in_mapped_cottage()
+  expect not sitting.press("5t").contains("unsettled")
+  screen = sitting.press("{to_number(7)}k{to_number(9)}kt")
+  expect screen.contains(`3 outlets are now unsettled. Clear "Stays on", and press 2 to go on`)
+  expect sitting.press("k2").contains("Then visit 3 outlets.")
 }
