@@ -1017,3 +1017,17 @@ test "a tie says nothing unless it unsettles an outlet, and says if 2 alone can'
   expect screen.contains(`3 outlets are now unsettled. Clear "Stays on", and press 2 to go on`)
   expect sitting.press("k2").contains("Then visit 3 outlets.")
 }
+
+test "a resumed double-check promises just the stops that are left" {
+  var sitting = in_cottage()
+  _ = sitting.press("2")
+  for _ in 0..3 { _ = follow_round(edit sitting) }
+  _ = press_at(edit sitting, "G", "o{to_number(2)} m")
+  for (letter, key) in [("H", "l"), ("G", "d"), ("F", "d")] {
+    _ = answer_at(edit sitting, letter, key)
+  }
+
+  sitting = reopened(sitting)
+  expect sitting.press("2b").contains("Then visit 7 outlets.")
+  expect sitting.press("m").contains("Round 4: 7 stops left")
+}
