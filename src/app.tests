@@ -1,5 +1,6 @@
 // Presses keys at random, and checks the rules in NOTES.md after each one.
 import json
+import random
 import extra/tui
 import ./reading { can_be_set, check_in_sight, has_dialog }
 import ./samples { SmallBreaker, at, flat }
@@ -285,14 +286,15 @@ fn check_lone_check(before: App, sitting: Sitting, key: tui.Event) {
   if proposal.lone_outlet is some(outlet) {
     expect proposal.round == expected_lone_check(state.project, outlet)
   }
+}
 
-  if proposal.round.lone_breaker is not none {
-    var confirmed = copy sitting
-    screen = confirmed.press("")
-    _ = confirmed.press("m")
-    expect confirmed.state.stage is :walking(walk)
-      and screen.contains("Then visit {walk.stops.size.with_noun("outlet")}.")
-  }
+// The count at the panel is the number of stops that m then gives her.
+fn check_visit_count(sitting: Sitting, screen: Str) {
+  if setting_on_show(sitting.state) is none or sitting.session.has_quit() { return }
+  var confirmed = copy sitting
+  _ = confirmed.press("m")
+  expect confirmed.state.stage is :walking(walk)
+    and screen.contains("Then visit {walk.stops.size.with_noun("outlet")}.")
 }
 
 fn check_key(edit sitting: Sitting, key: tui.Event) {
@@ -307,6 +309,7 @@ fn check_key(edit sitting: Sitting, key: tui.Event) {
 
   check_in_sight(sitting.state, screen, sitting.columns)
   check_stops(sitting.state, screen)
+  check_visit_count(sitting, screen)
   check_second_press(before, sitting, key)
   check_marks(before, sitting.state, screen)
   check_lone_check(before, sitting, key)
@@ -435,6 +438,30 @@ test "the rules hold whatever interrupts a check of one breaker" (
   }
 
   expect json.decode<Project>(json.encode(sitting.state.project)) == sitting.state.project
+}
+
+// Random keys seldom leave a round in which an answer has settled an outlet, so these are drawn.
+test "the count at the panel is the walk's, for any round that's new or resumed" (seed: u64) {
+  set_time_limit(120s)
+  var current = Project.untested(flat(), 4), rng = random.new(seed)
+  for _ in 0..4 {
+    var off = List<Breaker>()
+    for number in 1..=4 {
+      if rng.below(2) == 0 { off.push(number) }
+    }
+
+    current.start_round(Round { off, is_check: rng.below(2) == 0 })
+    for outlet in 0..3 {
+      if rng.below(3) == 0 { continue }
+      current.record(outlet, if off.has(outlet + 1) { :dark } else { :lit })
+    }
+
+    var sitting = Sitting.new(current)
+    for keys in ["2", "b", "3c", "b", "3 o"] {
+      screen = sitting.press(keys)
+      check_visit_count(sitting, screen)
+    }
+  }
 }
 
 // Returns the flat on the largest panel, with stairs, a long note and a contradiction at outlet B.

@@ -386,6 +386,11 @@ pub fn App.confirm_panel(edit self) {
     identical(self, old self)
   }
 
+  // **It has as many stops as she was promised.**
+  claim if old @stage is :at_panel(proposal) and @stage is :walking(walk) {
+    walk.stops.size == (old self).visit_count(proposal.round)
+  }
+
   :at_panel(proposal) = @stage else return
   if not @would_resume(proposal.round) { @project.start_round(proposal.round) }
   @walk_from(@panel_spot())
