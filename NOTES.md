@@ -27,6 +27,7 @@ None.
     breaker.
 15. With true answers, and every pair marked, however late, no outlet is given a wrong breaker,
     whichever way its pair stood in a round that split it.
+16. The count at the panel is the number of stops on the walk.
 
 ## Other rules
 - A panel is numbered from 1 to at most 99, and each outlet is taken to be on just one breaker. The
@@ -76,9 +77,8 @@ None.
 - A flip makes the round from `o` an ordinary double-check, even if it's flipped back. A flip that's
   refused doesn't.
 - If the last round came from `o` and has stops left, `b` resumes its short walk, and so does `o` at
-  any outlet that's mapped to that breaker, even in a later sitting. The count at the panel is then
-  the stops that are left. `b` keeps to that breaker's outlets even if a mark has changed the
-  setting.
+  any outlet that's mapped to that breaker, even in a later sitting. `b` keeps to that breaker's
+  outlets even if a mark has changed the setting.
 - Testing ends when no allowed setting could tell her more, and so does the double-check. If that
   leaves outlets unsettled, the plan opens at the first of them, unless one needs a retest. Their
   finding is "Could be 4, which stays on." or "Could be 1, 4, which stay on."

@@ -112,6 +112,8 @@ just one number of a pair as off, they hold whichever way the pair really stood.
   tell you something. At an unsettled outlet, that means that either answer narrows down what feeds
   it. At a mapped one, it means that the round is a double-check, and could catch a single wrong
   answer. An outlet that needs a retest is never a stop.
+- The count of outlets to visit at the panel is the number of stops that confirming it gives you,
+  whether the round is new or resumed.
 - A check of one breaker has just those stops that are mapped to that breaker.
 - `o` proposes a check of the breaker that your outlet is mapped to, or else changes nothing but the
   message. Unless you flip a breaker, that proposal has the outlet's breaker off, and no other. This
@@ -155,7 +157,7 @@ just one number of a pair as off, they hold whichever way the pair really stood.
 - That only `m` confirms the panel, and that no key pressed twice confirms a setting that its first
   press brought up.
 - That `o` refuses only when it has nothing to offer, that only a flip makes its round an ordinary
-  double-check, that it can be resumed, and that its count at the panel agrees with its walk.
+  double-check, and that it can be resumed.
 - That the card, the plan and the counts show what's in the proved lists. The tests read them back.
 - That at 80 by 24 or more, the whole list of breakers to switch off is in sight unless a dialog is
   open, and the warning, NOT SAVED and the count to retest always are.

@@ -38,8 +38,9 @@ spec fn is_useful(record: Survey, outlet: OutletId, round: Round) -> Bool {
 
 // Returns how many outlets she's told that she'll visit, before she confirms this round.
 pub fn App.visit_count(self, round: Round) -> Size {
-  if round.lone_breaker is not none and @would_resume(round) { return @stops().size }
-  useful_outlets(@project, round).size
+  var confirmed = copy @project
+  if not @would_resume(round) { confirmed.start_round(round) }
+  stops_in(confirmed).size
 }
 
 // The stops are just the outlets in this round's scope that have no answer in it, and where one
@@ -91,15 +92,15 @@ fn is_stop(current: Project, outlet: OutletId) -> Bool {
     and planner.is_worth_visiting(current.survey, outlet, round)
 }
 
-fn App.stops(self) -> List<OutletId> {
-  claim are_stops_of(@project, result)
+fn stops_in(current: Project) -> List<OutletId> {
+  claim are_stops_of(current, result)
 
-  @project.sketch.outlets.keys().filter(outlet => is_stop(@project, outlet))
+  current.sketch.outlets.keys().filter(outlet => is_stop(current, outlet))
 }
 
 // Returns whether this is just the current round, with stops left to visit.
 pub fn App.would_resume(self, round: Round) -> Bool {
-  @project.survey.rounds.last() == round and not @stops().is_empty()
+  @project.survey.rounds.last() == round and not stops_in(@project).is_empty()
 }
 
 pub fn App.current_round(self) -> Round {
@@ -151,7 +152,7 @@ fn App.walk_from(edit self, figure: Spot) {
     and @project.survey.panel.allows(round.off)
   claim @stage is :walking(walk) and are_stops_of(@project, walk.stops)
 
-  stops = @stops()
+  stops = stops_in(@project)
   order = @routes.tour(figure, stops.map(id => @project.sketch.outlets[id].at), @panel_spot())
   @stage = :walking(Walk { figure, stops: order.map(position => stops[position]) })
 }
@@ -525,7 +526,7 @@ fn App.announce(edit self, outlet: OutletId) {
 
 // Asks first if there are stops that she hasn't answered.
 pub fn App.end_round(edit self) {
-  if @stops().is_empty() { return @go_to_panel() }
+  if stops_in(@project).is_empty() { return @go_to_panel() }
   @set_confirming_end(true)
 }
 
