@@ -1031,3 +1031,55 @@ test "a resumed double-check promises just the stops that are left" {
   expect sitting.press("2b").contains("Then visit 7 outlets.")
   expect sitting.press("m").contains("Round 4: 7 stops left")
 }
+
+// Follows c until all of the cottage is double-checked, and returns the setting for each trip.
+fn trips_to_check(edit sitting: Sitting) -> List<Text> {
+  var trips = List<Text>()
+  while not sitting.press("3c").contains("No mapped outlet is waiting") {
+    _ = follow_round(edit sitting)
+    trips.push(wording.numbers(sitting.state.current_round().off))
+  }
+
+  expect sitting.state.project.double_checked_count() == 16
+  trips
+}
+
+test "the cottage is double-checked in two rounds" {
+  var sitting = in_mapped_cottage()
+  expect trips_to_check(edit sitting) == ["1, 2, 6, 9, 11, 12", "4, 7"]
+}
+
+test "a double-check that she quit, or ended early, takes two more trips at most" {
+  var sitting = in_mapped_cottage()
+  (answered, is_quit) = (each(0, 8, 15), each(true, false))
+  _ = sitting.press("cm")
+  for _ in 0..answered {
+    _ = sitting.press(" ")
+    outlet = sitting.state.outlet_underfoot() else panic("Space leads to an outlet")
+    is_dark = sitting.state.current_round().off.has(cottage_breakers[outlet])
+    _ = sitting.press(if is_dark { "d" } else { "l" })
+  }
+
+  expect stop_letters(sitting).contains("M") and stop_letters(sitting).size == 16 - answered
+  if is_quit { sitting = reopened(sitting) } else { _ = sitting.press("\ry") }
+  expect trips_to_check(edit sitting).size <= 2
+}
+
+test "a double-check takes two trips at most after two checks by o" {
+  var sitting = in_mapped_cottage()
+  for letter in ["A", "J"] {
+    _ = press_at(edit sitting, letter, "o")
+    _ = follow_round(edit sitting)
+  }
+
+  expect trips_to_check(edit sitting).size <= 2
+}
+
+test "a double-check with no answers doesn't cost a trip" {
+  var sitting = in_cottage()
+  _ = sitting.press("p\x7f\x7f30\r2")
+  _ = sitting.follow_rounds(cottage_wiring())
+  _ = sitting.press("cm")
+  sitting = reopened(sitting)
+  expect trips_to_check(edit sitting).size == 1
+}
