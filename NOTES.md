@@ -28,6 +28,8 @@ None.
 15. With true answers, and every pair marked, however late, no outlet is given a wrong breaker,
     whichever way its pair stood in a round that split it.
 16. The count at the panel is the number of stops on the walk.
+17. Once the house is mapped, true answers and unfinished rounds never make `c` take more rounds
+    than it would have straight after mapping.
 
 ## Other rules
 - A panel is numbered from 1 to at most 99, and each outlet is taken to be on just one breaker. The
@@ -71,6 +73,8 @@ None.
 - An outlet needs both a lit and a dark answer to be assigned, so a broken one, or one on another
   panel, gets no breaker. For a few sizes of panel, such as 16 or 32, this costs one more round.
 - The double-check is optional. The directory says how many outlets have had it.
+- `c` goes back to a round from an earlier plan only if that saves a trip. If its proposal is the
+  round that she left unfinished, `m` resumes it.
 - `o` switches off both halves of a pair, and refuses if the breaker stays on. Otherwise it's like
   `c`: it can be had before the house is mapped, it ends any walk, and Esc drops it.
 - `o` skips an outlet where the answer could tell her nothing, and refuses if no stop is left.

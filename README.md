@@ -163,6 +163,9 @@ just one number of a pair as off, they hold whichever way the pair really stood.
   open, and the warning, NOT SAVED and the count to retest always are.
 - That every size of plain panel is mapped in the fewest rounds, and double-checked in three more at
   most.
+- That true answers and unfinished rounds never make `c` take more trips than it would have straight
+  after mapping. If the house was mapped partway through a double-check, that counts from the last
+  answer in that round.
 - That following the proposals always ends, whatever was answered before the marks. From the start,
   a marked panel takes the same walks as a plain one of just the breakers that can be switched.
 - That undoing a mark brings back the earlier page, unless a tie has spread "stays on".

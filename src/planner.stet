@@ -11,6 +11,9 @@ import ./survey { Answer, Breaker, Feed, Lamp, OutletId, Round, Survey }
 // How many open outlets have each list of suspects.
 type Unknowns = Map<List<Feed>, Int>
 
+// An outlet's breaker, and a rival that would fit if one of its answers were wrong.
+type Doubt = (Feed, Feed)
+
 // Returns the next round for these outlets, or none if no allowed setting could tell her more.
 pub fn propose(survey: Survey, outlets: [OutletId]) -> Round? {
   claim if result is some(round) {
@@ -53,9 +56,8 @@ fn distinct_suspects(survey: Survey, outlet: OutletId) -> List<Feed> {
 
 // Returns a round that tells assigned breakers from their rivals, or none if no allowed one could.
 //
-// Halving leaves no answer to spare, so a wrong one leads to a wrong breaker and not to a
-// contradiction. Rivals differ in one round, so most are told apart by switching off the breakers
-// that have been off an odd number of times, as a parity bit would.
+// A plan that's made afresh can be longer than an earlier one, though there's less left to check.
+// So the earlier plans are made again, and it follows whichever has the fewest rounds to go.
 pub fn propose_check(survey: Survey, outlets: [OutletId]) -> Round? {
   claim if result is some(round) {
     survey.has_breakers(round.off) and survey.panel.allows(round.off)
@@ -63,7 +65,91 @@ pub fn propose_check(survey: Survey, outlets: [OutletId]) -> Round? {
 
   claim (result is none) == every outlet in outlets { doubts_at(survey, outlet).is_empty() }
 
-  var doubts = Set<(Feed, Feed)>()
+  doubts = doubts_in(survey, outlets)
+  if doubts.is_empty() { return none }
+
+  var best = plan_checks(survey, doubts)
+  for earlier in since_mapping(survey, outlets) {
+    if best.size == 1 { break }
+    rest = still_needed(plan_checks(earlier, doubts_in(earlier, outlets)), doubts)
+    if rest.size < best.size { best = rest }
+  }
+
+  best[0]
+}
+
+// Returns the survey as it stood before each of the latest rounds that changed no outlet's
+// suspects, newest first. Last comes the moment when the last ordinary round had done its job,
+// without any extra answers that she gave on that walk.
+fn since_mapping(survey: Survey, outlets: [OutletId]) -> List<Survey> {
+  var states = List<Survey>(), later = copy survey
+  while later.before_latest_round() is some(before) {
+    var earlier = before
+    narrowed = outlets.filter(outlet => earlier.suspects(outlet) != later.suspects(outlet))
+    if narrowed.is_empty() {
+      states.push(earlier)
+      later = earlier
+      continue
+    }
+
+    if later.rounds.last() is some(round) and not round.is_check {
+      earlier.start_round(round)
+      for outlet in narrowed {
+        if later.latest_lamp(outlet) is some(lamp) { earlier.record(outlet, lamp) }
+      }
+
+      states.push(earlier)
+    }
+
+    break
+  }
+
+  states
+}
+
+// Returns the rounds that clear all of these doubts, if she finishes each and no answer was wrong.
+//
+// Halving leaves no answer to spare, so a wrong one leads to a wrong breaker and not to a
+// contradiction. Rivals differ in one round, so most are told apart by switching off the breakers
+// that have been off an odd number of times, as a parity bit would.
+fn plan_checks(survey: Survey, doubts: Set<Doubt>) -> List<Round> {
+  choices = survey.switchable()
+  var plan = List<Round>(), left = copy doubts, history = copy survey.rounds
+  while not left.is_empty() {
+    parity = choices.filter(breaker => history.count(round => round.off.has(breaker)) % 2 == 1)
+
+    // The second part of the cost leaves a breaker on if switching it off would add nothing.
+    off = improve(parity, choices, group => {
+      (left.count(doubt => not clears(group, doubt)), group.size)
+    })
+
+    next = Round { off: survey.panel.numbers_of(off), is_check: true }
+    left.retain(doubt => not clears(next.off, doubt))
+    if history.last() != next { history.push(next) }  // Otherwise she'd resume the last round.
+    plan.push(next)
+  }
+
+  plan
+}
+
+// Returns the plan's rounds that it takes to clear these doubts, which are among its own.
+fn still_needed(plan: [Round], doubts: Set<Doubt>) -> List<Round> {
+  var needed = List<Round>(), left = copy doubts
+  for round in plan {
+    if left.any(doubt => clears(round.off, doubt)) { needed.push(round) }
+    left.retain(doubt => not clears(round.off, doubt))
+  }
+
+  if not left.is_empty() { panic("answers that change no suspects add no doubts") }
+  needed
+}
+
+fn clears(off: [Breaker], doubt: Doubt) -> Bool { doubt.0.lamp(off) != doubt.1.lamp(off) }
+
+fn doubts_in(survey: Survey, outlets: [OutletId]) -> Set<Doubt> {
+  claim result.is_empty() == every outlet in outlets { doubts_at(survey, outlet).is_empty() }
+
+  var doubts = Set<Doubt>()
   for index, outlet in outlets {
     invariant doubts.is_empty()
       == every done in outlets[..index] { doubts_at(survey, done).is_empty() }
@@ -71,21 +157,12 @@ pub fn propose_check(survey: Survey, outlets: [OutletId]) -> Round? {
     for doubt in doubts_at(survey, outlet) { doubts.add(doubt) }
   }
 
-  if doubts.is_empty() { return none }
-  choices = survey.switchable()
-  parity = choices.filter(breaker => survey.rounds.count(round => round.off.has(breaker)) % 2 == 1)
-
-  // The second part of the cost leaves a breaker on if switching it off would add nothing.
-  off = improve(parity, choices, group => {
-    (doubts.count(((assigned, rival)) => assigned.lamp(group) == rival.lamp(group)), group.size)
-  })
-
-  Round { off: survey.panel.numbers_of(off), is_check: true }
+  doubts
 }
 
 // Pairs the outlet's breaker, if it has one, with each rival that an allowed setting can tell from
 // it.
-pub fn doubts_at(survey: Survey, outlet: OutletId) -> List<(Feed, Feed)> {
+pub fn doubts_at(survey: Survey, outlet: OutletId) -> List<Doubt> {
   :assigned(breaker) = survey.verdict(outlet) else return []
   assigned = Feed.breaker(breaker)
   rivals = survey.rivals(outlet).filter(rival => {

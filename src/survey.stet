@@ -162,6 +162,18 @@ pub fn Survey.start_round(edit self, take round: Round) {
   @rounds.push(round)
 }
 
+// Returns a copy without the latest round and its answers, or none if there are no rounds.
+pub fn Survey.before_latest_round(self) -> Survey? {
+  if @rounds.is_empty() { return none }
+  latest = @rounds.size - 1
+  var answers = Map<OutletId, List<Answer>>()
+  for outlet, given in @answers {
+    answers[outlet] = given.filter(answer => answer.round < latest)
+  }
+
+  Survey { ..self, rounds: copy @rounds[..latest], answers }
+}
+
 // Adds an answer to the latest round, whether or not it agrees with the earlier ones.
 pub fn Survey.record(edit self, outlet: OutletId, lamp: Lamp) {
   require not @rounds.is_empty()
