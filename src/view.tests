@@ -1083,3 +1083,41 @@ test "a double-check with no answers doesn't cost a trip" {
   sitting = reopened(sitting)
   expect trips_to_check(edit sitting).size == 1
 }
+
+// Returns the cottage as she starts to double-check it, with G unsettled because 4 stays on.
+fn checking_while_4_stays_on() -> Sitting {
+  var sitting = in_cottage()
+  _ = sitting.press("5{to_number(4)}k2")
+  _ = sitting.follow_rounds(cottage_wiring())
+  _ = sitting.press("cm")
+  sitting
+}
+
+test "two marks during a double-check reopen an ordinary round, if an outlet can now be settled" {
+  var sitting = checking_while_4_stays_on()
+  (empty, clear) = ("{to_number(11)}e", "{to_number(4)}k")
+  screen = sitting.press("5{each(clear + empty, empty + clear, "{empty}25{clear}")}2")
+  expect screen.contains("Round 6") and not screen.contains("double-check")
+  expect screen.contains("Switch OFF 4.")
+  _ = sitting.press("m")
+  expect stop_letters(sitting) == "G"
+}
+
+test "a mark that's cleared and set again reopens the double-check" {
+  var sitting = checking_while_4_stays_on()
+  _ = sitting.press("5{to_number(4)}{each("kk", "k25k")}")
+  var asked = copy sitting
+  screen = sitting.press("2")
+  expect screen.contains("a double-check") and screen == asked.press("3c")
+}
+
+test "three marks during a double-check leave it one round to go" {
+  var sitting = in_mapped_cottage()
+  _ = sitting.press("c")
+  _ = follow_round(edit sitting)
+  _ = sitting.press("cm5{to_number(11)}e{to_number(4)}k{to_number(7)}k")
+  var asked = copy sitting
+  expect sitting.press("2") == asked.press("3c")
+  _ = follow_round(edit sitting)
+  expect sitting.press("c").contains("can't be double-checked") and sitting.state.screen == :plan
+}
