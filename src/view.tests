@@ -1,4 +1,5 @@
 import json
+import ./panel { Mark }
 import ./reading { read_card }
 import ./samples { Fates, at, flat, room_names, tested_house }
 import ./typing { Sitting, down, escape, left, right, up }
@@ -1120,4 +1121,43 @@ test "three marks during a double-check leave it one round to go" {
   expect sitting.press("2") == asked.press("3c")
   _ = follow_round(edit sitting)
   expect sitting.press("c").contains("can't be double-checked") and sitting.state.screen == :plan
+}
+
+fn setting_after(edit sitting: Sitting, keys: Str) -> Round? {
+  _ = sitting.press(keys)
+  if sitting.state.stage is :at_panel(proposal) { proposal.round } else { none }
+}
+
+// There are few, so that a mark is often cleared again. The cottage's J and K are on 9.
+type Marked = Int where it is 4 | 7 | 9 | 11
+
+// She may look at the test screen after any of the marks.
+test "whatever marks interrupt a double-check, it reopens as a new sitting would offer it" (
+  is_lone: Bool,
+  is_4_on: Bool,
+  changes: List<(Mark, Marked, Bool)>,
+) {
+  set_time_limit(120s)
+  var sitting = if is_4_on { checking_while_4_stays_on() } else { in_mapped_cottage() }
+  key = if is_lone { "o" } else { "c" }
+  _ = press_at(edit sitting, "J", "{key}m")
+  for (mark, number, looks) in changes.first_items(6) {
+    mark_key = match mark {
+      :empty => "e"
+      :tied => "t"
+      :stays_on => "k"
+    }
+
+    _ = sitting.press("5{to_number(number)}{mark_key}")
+    if sitting.state.stage is :walking(_) { continue }  // Every mark so far was refused.
+
+    var fresh = reopened(sitting), seen = copy sitting
+    expected = setting_after(edit fresh, "2") else {
+      look_at(edit fresh, "J")
+      setting_after(edit fresh, key)
+    }
+
+    expect setting_after(edit seen, "2") == expected
+    if looks and expected is not none { sitting = seen }
+  }
 }
