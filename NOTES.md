@@ -1,7 +1,9 @@
 # Notes
 
 ## Open questions about the spec
-None.
+- Should a setting from `c` be worked out again if you change a mark before you confirm it? You said
+  earlier that a setting you haven't confirmed just leaves on what the marks rule out, so that's
+  what it does, even after a tie that unsettles outlets. Esc, or `c` again, gives a fresh one.
 
 ## Rules that must always hold
 1. An outlet is given a breaker only when that breaker, and no other, fits all my answers there.
@@ -64,10 +66,12 @@ None.
   worked out again. So is one from `o`, for the same outlet, and it's dropped if `o` would refuse.
 - At the panel, Space flips both halves of a pair, and refuses on an empty slot or a breaker that
   stays on. The list to switch off names both halves.
-- Setting or clearing a mark ends any walk, and testing reopens at the panel with a fresh proposal,
-  if there's anything left to test. That's a double-check if one was under way and no outlet can
-  still be settled. After `o`, it's what `o` would offer at the walk's next stop, and never a
-  double-check of the whole house. A label, or a mark that's refused, doesn't end the walk.
+- Setting or clearing a mark ends any walk, and testing reopens at the panel with what suits the
+  marks as she has left them. That's an ordinary round if an outlet can be settled. Otherwise, if a
+  double-check was under way, it's what `c` would offer, or after `o`, what `o` would offer at the
+  walk's next stop. A label, or a mark that's refused, doesn't end the walk.
+- That offer follows any later marks, until she confirms it, flips a breaker, drops it or asks for
+  another. If there's nothing to offer, `2` shows the plan, and that double-check is over.
 - The fewest trips come before the shortest walks. An outlet leaves the walk once it's settled, so
   the early walks are as long as each other, and the last ones are shorter.
 - An outlet needs both a lit and a dark answer to be assigned, so a broken one, or one on another

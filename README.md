@@ -90,8 +90,7 @@ just one number of a pair as off, they hold whichever way the pair really stood.
   fits only breakers that stay on. No allowed setting could then tell you more about those. When it
   runs out of double-checks, none could tell you more about a mapped outlet.
 - It's only tested that a mark goes to the number that you chose, that a proposal is a good one, and
-  that it's worked out again when it should be. After several marks during a double-check, it isn't
-  (see REVIEWS.md).
+  that it's worked out again when it should be.
 
 **Answers** (src/survey.stet, src/app.stet, src/testing.stet)
 - Only confirming the panel starts a round or a walk, and the walk is of the group that was

@@ -52,7 +52,7 @@ pub type App {
   routes: Frozen<Routes>,
 }
   claim if @stage is :walking(_) { not @project.survey.rounds.is_empty() }
-  claim if @screen is :test { @stage is not :idle }
+  claim if @screen is :test { @stage is :at_panel(_) | :walking(_) }
   // **Only breakers that she has.** The setting that she's asked to confirm names no others.
   claim if @screen is :test and @stage is :at_panel(proposal) {
     @project.survey.has_breakers(proposal.round.off)

@@ -320,7 +320,7 @@ fn check_key(edit sitting: Sitting, key: tui.Event) {
       :at_panel(proposal) =>
         expect now.rounds.last() == proposal.round and key == :key(:char('m'), :plain)
       :walking(_) => expect now.rounds == was.rounds
-      :idle => expect false
+      :idle | :interrupted(_) => expect false
     }
   }
 

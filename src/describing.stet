@@ -18,7 +18,7 @@ pub fn App.toggle_mark(edit self, mark: Mark, number: Breaker) {
     @notice = notice_of_tie(@project.survey, mapped)
   }
 
-  if @stage is :walking(walk) { @stage = stage_after_mark(@project, walk) }
+  if @stage is :walking(walk) { @stage = stage_after_mark(@current_round(), walk) }
 }
 
 // Says how many of the outlets that were mapped the new pair could feed as well, if any.
@@ -35,22 +35,14 @@ fn notice_of_tie(record: Survey, were_mapped: [OutletId]) -> Text {
 }
 
 // An ordinary round is proposed when testing reopens, but a double-check only if she has asked for
-// it. So one that was under way is asked for again, unless there's now an outlet to settle.
-fn stage_after_mark(current: Project, walk: Walk) -> Stage {
-  claim result is not :walking(_)
+// it, so one that was under way is remembered. No setting is chosen yet, since more marks may come.
+fn stage_after_mark(walked: Round, walk: Walk) -> Stage {
+  claim result is :idle | :interrupted(_)
 
-  walked = current.survey.rounds.last() else panic("a walk comes after a round has started")
-  outlets = current.sketch.outlets.keys()
-  if not walked.is_check or planner.propose(current.survey, outlets) is not none { return :idle }
-
-  // She asked about one breaker, and not the whole house. Its setting is worked out on reopening.
-  if walked.lone_breaker is not none {
-    next_stop = walk.stops.first() else return :idle
-    return :at_panel(Proposal { round: walked, is_her_own: true, lone_outlet: next_stop })
-  }
-
-  round = planner.propose_check(current.survey, outlets) else return :idle
-  :at_panel(Proposal { round, is_her_own: true })
+  if not walked.is_check { return :idle }
+  if walked.lone_breaker is none { return :interrupted(:whole_house) }
+  next_stop = walk.stops.first() else return :idle
+  :interrupted(:breaker_of(next_stop))
 }
 
 pub fn App.start_labeling(edit self, number: Breaker) {

@@ -93,7 +93,7 @@ pub fn check_in_sight(state: App, screen: Str, columns: Size) {
   if state.screen is not :test or has_dialog(state) { return }
   words = main_words(screen, columns)
   match state.stage {
-    :idle => expect false
+    :idle | :interrupted(_) => expect false
     :at_panel(proposal) => {
       off = proposal.round.off.map(breaker => Int(breaker))
       if off.is_empty() {

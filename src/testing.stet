@@ -3,16 +3,21 @@ part of app
 
 // Answers can be given only while walking, and the only way there is to confirm a round at the
 // panel. A stage isn't saved, since the breakers may have been switched back on between sittings.
-pub type Stage = idle | at_panel(Proposal) | walking(Walk)
+pub type Stage = idle | interrupted(Check) | at_panel(Proposal) | walking(Walk)
+
+// What she was double-checking when a mark ended her walk.
+pub type Check = whole_house | breaker_of(OutletId)
 
 // `selected` is the position of a breaker, counted from 0. A proposal that she changed or asked
 // for is kept while she looks at other screens, and any other is worked out again. So is a check of
 // one outlet's breaker, from its `lone_outlet`, since a mark or a retest can change that breaker.
+// And so is what's offered in place of an `interrupted` check, until she flips a breaker.
 pub data Proposal {
   round: Round,
   selected: Size = 0,
   is_her_own: Bool = false,
   lone_outlet: OutletId? = none,
+  interrupted: Check? = none,
 }
 
 // `stops` has the outlets that are still to be visited, in the order that's suggested.
@@ -119,6 +124,12 @@ pub fn App.open_testing(edit self) {
   }
 
   match @stage {
+    :interrupted(check) | :at_panel(Proposal { interrupted: some(check), .. }) => {
+      match proposal_after(@project, check) {
+        some(proposal) => @stage = :at_panel(proposal)
+        none => @show_results()
+      }
+    }
     :at_panel(proposal) if proposal.is_her_own => {
       @stage = :at_panel(brought_up_to_date(@project, proposal))
     } catch refusal {
@@ -134,6 +145,25 @@ pub fn App.open_testing(edit self) {
   }
 
   if @stage is not :idle { @screen = :test }
+}
+
+// Returns an ordinary round if an outlet can be settled, and otherwise what `c` or `o` would offer.
+fn proposal_after(current: Project, interrupted: Check) -> Proposal? {
+  outlets = current.sketch.outlets.keys()
+  if planner.propose(current.survey, outlets) is some(round) {
+    return Proposal { round, interrupted }
+  }
+
+  match interrupted {
+    :whole_house => {
+      round = try planner.propose_check(current.survey, outlets)
+      Proposal { round, is_her_own: true, interrupted }
+    }
+    :breaker_of(outlet) => {
+      round = lone_check(current, outlet) catch _ { return none }
+      Proposal { round, is_her_own: true, lone_outlet: outlet, interrupted }
+    }
+  }
 }
 
 // Fails if it's a check of one outlet's breaker, and that's no longer on offer.
@@ -342,6 +372,7 @@ pub fn App.flip_selected(edit self) {
     proposal.round.off = with_breaker_flipped(@project.survey, proposal.round.off, number)
     proposal.round.lone_breaker = none
     proposal.lone_outlet = none
+    proposal.interrupted = none
     proposal.is_her_own = true
   }
 }

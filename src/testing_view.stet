@@ -3,7 +3,7 @@ part of view
 
 fn test_screen(edit state: App) {
   match state.stage {
-    :idle => panic("the test screen is left when there's nothing to test")
+    :idle | :interrupted(_) => panic("the test screen is left when there's nothing to test")
     :at_panel(proposal) => panel_screen(edit state, proposal)
     :walking(walk) => walk_screen(edit state, walk)
   }

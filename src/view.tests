@@ -1120,7 +1120,7 @@ test "three marks during a double-check leave it one round to go" {
   var asked = copy sitting
   expect sitting.press("2") == asked.press("3c")
   _ = follow_round(edit sitting)
-  expect sitting.press("c").contains("can't be double-checked") and sitting.state.screen == :plan
+  expect sitting.press("c").contains("No mapped outlet is waiting for a double-check.")
 }
 
 fn setting_after(edit sitting: Sitting, keys: Str) -> Round? {
@@ -1160,4 +1160,14 @@ test "whatever marks interrupt a double-check, it reopens as a new sitting would
     expect setting_after(edit seen, "2") == expected
     if looks and expected is not none { sitting = seen }
   }
+}
+
+test "a double-check that reopens after a mark can be dropped, or kept by flipping a breaker" {
+  var sitting = in_mapped_cottage()
+  _ = sitting.press("cm5{to_number(8)}e2")
+  var dropped = copy sitting
+  expect dropped.press("{escape}2").contains("Every outlet is mapped.")
+
+  flipped = setting_after(edit sitting, "{to_number(5)} ")
+  expect setting_after(edit sitting, "5e2") == flipped
 }
