@@ -20,6 +20,20 @@ fn main_words(screen: Str, columns: Size) -> Text {
   words.words().list().join(" ")
 }
 
+// Returns the sidebar's words, as if they were on one line.
+pub fn sidebar_words(screen: Str, columns: Size) -> Text {
+  var words = ""
+  for line in screen.lines()[1..] {
+    for index, char in line.char_list() {
+      if index >= columns - sidebar_columns { words.push_char(char) }
+    }
+
+    words.push(' ')
+  }
+
+  words.words().list().join(" ")
+}
+
 // Returns the breakers in a list such as "1-3, 5" or "none".
 pub fn read_numbers(list: Str) -> List<Int> {
   var numbers = List<Int>()

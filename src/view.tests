@@ -1,6 +1,6 @@
 import json
 import ./panel { Mark }
-import ./reading { read_card }
+import ./reading { read_card, sidebar_words }
 import ./samples { Fates, at, flat, room_names, tested_house }
 import ./typing { Sitting, down, escape, left, right, up }
 
@@ -1170,4 +1170,41 @@ test "a double-check that reopens after a mark can be dropped, or kept by flippi
 
   flipped = setting_after(edit sitting, "{to_number(5)} ")
   expect setting_after(edit sitting, "5e2") == flipped
+}
+
+// Opens the cottage's first walk, with these notes at A and D.
+fn walking_with_notes(at_a: Str, at_d: Str, columns: Size = 80) -> Sitting {
+  var current = in_cottage().state.project
+  current.change_sketch(:rename(at(1, 1), at_a))
+  current.change_sketch(:rename(at(1, 7), at_d))
+  var sitting = Sitting.new(current, columns)
+  _ = sitting.press("2m")
+  sitting
+}
+
+test "a note can be read whole at its stop, and on the plan" {
+  (upper, lower) = ("behind the sofa, upper socket", "behind the sofa, lower socket")
+  columns: Size = each(80, 132)
+  var sitting = walking_with_notes(upper, lower, columns)
+  for (letter, note) in [("A", upper), ("D", lower)] {
+    name = "Living room {letter} ({note})"
+    _ = sitting.press("2")
+    expect sidebar_words(answer_at(edit sitting, letter, ""), columns).contains(name)
+    expect sidebar_words(press_at(edit sitting, letter, ""), columns).contains(name)
+  }
+}
+
+test "a note of 500 letters leaves the finding, the question and the keys in sight" {
+  var sitting = walking_with_notes("x".repeat(500), "")
+  while sitting.state.outlet_underfoot() != 0 {
+    expect sitting.press(" ").contains("end the round")
+  }
+
+  words = sidebar_words(sitting.press(""), 80)
+  expect words.contains("Could be 1-12.") and words.contains("Is it lit or dark?")
+  expect words.contains("Arrows walk") and words.contains("Enter end the round")
+
+  // It's also the next stop, once she steps away.
+  words_beside = sidebar_words(sitting.press(right), 80)
+  expect words_beside.contains("Next: Living room A (x") and words_beside.contains("end the round")
 }
