@@ -520,6 +520,39 @@ test "the longest list of breakers, the warnings and the count to retest all sta
   }
 }
 
+fn check_names(room: Str, note: Str, pattern: u8) {
+  var current = crowded_flat(pattern)
+  for spot in [at(2, 1), at(6, 2)] { current.change_sketch(:rename(spot, room)) }
+  for spot in [at(1, 1), at(3, 3), at(7, 1)] { current.change_sketch(:rename(spot, note)) }
+  var sitting = Sitting.new(current)
+  sitting.state.save_problem = "the disk is full"
+
+  // These stop at A on the sketch, on the walk with each kind of finding, and on the plan.
+  check_keys(edit sitting, "{up}2bm dlu l3   ")
+}
+
+type WordLength = Int where 1 <= it <= 35
+
+test "any name is whole up to 60 columns, and none hides a finding, the question or a key" (
+  room: WordLength,
+  note: List<WordLength>,
+  is_wide: Bool,
+  pattern: u8,
+) {
+  set_time_limit(120s)
+  words = note.map(length => if is_wide { "台".repeat(length / 2) } else { "n".repeat(length) })
+  check_names("R".repeat(room), words.join(" "), pattern)
+}
+
+test "so are the names that take the most rows, or are far too long" {
+  (room, note) = each(
+    ("R " + "R".repeat(28), "{"n".repeat(27)} n"),
+    ("R".repeat(14), "{"n".repeat(14)} {"n".repeat(15)} {"n".repeat(14)}"),
+    ("R".repeat(500), "n ".repeat(500)),
+  )
+  check_names(room, note, each(0, longest_pattern))
+}
+
 test "the question about the printout leaves the warnings in sight" {
   var sitting = Sitting.new(crowded_flat(longest_pattern))
   _ = sitting.press("4")

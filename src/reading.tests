@@ -1,7 +1,10 @@
 // Reads a screen as the owner would, to check that what she relies on is all in sight.
+import extra/tui
 import ./app { App }
+import ./house
 import ./panel { Panel }
-import ./survey { Breaker }
+import ./survey { Breaker, OutletId }
+import ./wording
 
 // The sidebar has the rest of the screen's width.
 const sidebar_columns = 31
@@ -90,6 +93,47 @@ pub fn has_dialog(state: App) -> Bool {
     or (state.stage is :walking(walk) and walk.is_confirming_end)
 }
 
+// A row may end anywhere in a long word, so this ignores the spaces.
+fn reads(words: Str, text: Str) -> Bool { words.replace(" ", "").contains(text.replace(" ", "")) }
+
+// A name may be cut only if its room, letter and note come to more than 60 columns.
+fn check_name(state: App, words: Str, outlet: OutletId) {
+  sketch = state.project.sketch
+  parts = "{sketch.room_name_of(outlet)}{house.tag(outlet)}{sketch.outlets[outlet].note}"
+  if tui.display_width(parts) <= 60 { expect reads(words, sketch.outlet_name(outlet)) }
+}
+
+// Only a long list of candidates may be cut short.
+fn check_outlet(state: App, words: Str, outlet: OutletId) {
+  check_name(state, words, outlet)
+  expect reads(words, wording.finding(state.project.survey, outlet).first_bytes(80))
+}
+
+fn check_sidebar(state: App, words: Str) {
+  match state.screen {
+    :sketch => expect words.contains("Arrows move")
+      and (state.tool is not :free or words.contains("erase what's here"))
+    :plan => {
+      expect words.contains("Arrows look around") and words.contains("review, and retest")
+      if state.project.sketch.outlet_at(state.cursor) is some(id) { check_outlet(state, words, id) }
+    }
+    :test => {
+      :walking(walk) = state.stage else return
+      expect words.contains("Arrows walk") and words.contains("Enter end the round")
+      if state.outlet_underfoot() is some(id) { check_outlet(state, words, id) }
+      next = walk.stops.first() else return
+      if state.outlet_underfoot() == next {
+        expect words.contains("Plug in the lamp. Is it lit or dark?")
+      } else if state.outlet_underfoot() is none {
+        check_name(state, words, next)
+      } else {
+        expect words.contains("Next:")
+      }
+    }
+    :directory | :panel => {}
+  }
+}
+
 // The screen has to be 80 by 24 or more.
 pub fn check_in_sight(state: App, screen: Str, columns: Size) {
   lines = screen.lines()
@@ -104,7 +148,9 @@ pub fn check_in_sight(state: App, screen: Str, columns: Size) {
   mapped = state.project.sketch.outlets.count((id, _) => record.verdict(id) is :assigned(_))
   expect lines[0].ends_with(" {mapped}/{total} mapped") == (total > 0)
 
-  if state.screen is not :test or has_dialog(state) { return }
+  if has_dialog(state) { return }
+  check_sidebar(state, sidebar_words(screen, columns))
+  if state.screen is not :test { return }
   words = main_words(screen, columns)
   match state.stage {
     :idle | :interrupted(_) => expect false
