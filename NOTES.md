@@ -100,6 +100,9 @@
   there changes nothing, and says to set the breakers and then press `m`.
 - Each sitting's testing begins at the panel, since the breakers may have been switched meanwhile.
 - The walk is short but not always the shortest. A flight of stairs counts as 12 paces.
+- On the walk and the plan, an outlet's room, letter and note are shown whole, unless they come to
+  more than 60 columns. No name pushes the finding, the question about the lamp or the keys out of
+  sight, so the name after "Next:" is cut short if the outlet underfoot needs its rows.
 - A long list of candidates or answers is cut short in the sidebar, and `r` shows all of it.
 - If a breaker fits any unsettled outlets, going by their answers that count, its entry on the card
   has a line such as "Maybe: 2 unsettled outlets". An outlet with no such answers fits every

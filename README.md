@@ -159,7 +159,8 @@ just one number of a pair as off, they hold whichever way the pair really stood.
   double-check, and that it can be resumed.
 - That the card, the plan and the counts show what's in the proved lists. The tests read them back.
 - That at 80 by 24 or more, the whole list of breakers to switch off is in sight unless a dialog is
-  open, and the warning, NOT SAVED and the count to retest always are.
+  open, and the warning, NOT SAVED and the count to retest always are. An outlet's name is whole
+  up to 60 columns, and no name hides its finding, the question about the lamp or the keys.
 - That every size of plain panel is mapped in the fewest rounds, and double-checked in three more at
   most.
 - That true answers and unfinished rounds never make `c` take more trips than it would have straight

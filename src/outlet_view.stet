@@ -32,9 +32,20 @@ fn lamp_mark(lamp: Lamp) -> Run {
   }
 }
 
+// This has room for 60 columns of room, letter and note, and the spaces and brackets between them.
+const name_columns = 64
+
+// Returns the outlet's name, cut short if it's so long that it would crowd the sidebar.
+fn shown_name(state: App, id: OutletId) -> Text {
+  tui.truncate(state.project.sketch.outlet_name(id), name_columns)
+}
+
 fn outlet_summary(state: App, id: OutletId) {
   survey = state.project.survey
-  ui.label(state.project.sketch.outlet_name(id), style: strong)
+  name = shown_name(state, id)
+
+  // A fixed height keeps the name whole when the sidebar is short of rows.
+  ui.column(height: :fixed(sidebar_rows(name)), () => ui.text(name, style: strong))
   ui.text(
     wording.finding(survey, id),
     style: if survey.verdict(id) is :conflict { alarm } else { Style {} },
@@ -50,9 +61,10 @@ fn answer_list(record: Survey, id: OutletId) {
 
 fn retest_dialog(edit state: App, id: OutletId) {
   survey = copy state.project.survey
-  name = state.project.sketch.outlet_name(id)
+  name = shown_name(state, id)
   can_retest = survey.counted(id) > 0
-  ui.dialog("retest", if can_retest { "Retest {name}?" } else { name }, width: :fixed(64), () => {
+  title = if can_retest { "Retest {name}?" } else { name }
+  ui.dialog("retest", title, width: :fixed(max(64, tui.display_width(title) + 4)), () => {
     // A long record scrolls, so that the dialog doesn't lose its keys or cover the warnings.
     ui.scroll("answers", height: :at_most(13), () => {
       ui.text(wording.finding(survey, id), style: strong)

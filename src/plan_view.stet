@@ -80,8 +80,12 @@ fn plan_sidebar(edit state: App) {
 
 fn outlet_record(state: App, id: OutletId) {
   outlet_summary(state, id)
-  blank_line()
-  answer_list(state.project.survey, id)
+
+  // The answers get only the rows that are left.
+  ui.column(height: :fill, () => {
+    blank_line()
+    answer_list(state.project.survey, id)
+  })
 }
 
 // Lists the breakers that have outlets on this floor.

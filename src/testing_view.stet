@@ -1,6 +1,12 @@
 // The screens for a round of tests: the panel, and then the walk.
 part of view
 
+// On the walk, a longer list of candidates is cut short.
+const finding_rows = 6
+
+// What the question about the lamp takes in the sidebar.
+const question_rows = 2
+
 fn test_screen(edit state: App) {
   match state.stage {
     :idle | :interrupted(_) => panic("the test screen is left when there's nothing to test")
@@ -121,14 +127,7 @@ fn walk_mark(state: App, walk: Walk, id: OutletId) -> Run {
 fn walk_sidebar(edit state: App, walk: Walk) {
   stops_left = walk.stops.size.with_noun("stop", "stops")
   ui.label("Round {state.project.survey.rounds.size}: {stops_left} left", style: strong)
-  blank_line()
-  if state.outlet_underfoot() is some(id) {
-    ui.column(height: :at_most(7), () => outlet_summary(state, id))
-    blank_line()
-  }
-
-  ui.text(directions(state, walk), style: Style { color: :cyan })
-  ui.spacer()
+  ui.with_size((_, rows) => walk_guidance(state, walk, rows))
   hint("Arrows", "walk")
   if not state.project.sketch.stairs.is_empty() { hint("+ -", "go up or down stairs") }
   if offer(:char(' '), "go to the next stop") { state.go_on() }
@@ -137,6 +136,27 @@ fn walk_sidebar(edit state: App, walk: Walk) {
   if offer(:char('u'), "take that answer back") { state.take_back() }
   if offer(:char('r'), "review, and retest") { state.ask_to_retest(walk.figure) }
   if offer(:enter, "end the round") { state.end_round() }
+}
+
+// Shows the outlet underfoot, and what to do next. If there isn't room for it all, the blank lines
+// go first, and then the end of the next stop's name.
+fn walk_guidance(state: App, walk: Walk, rows: Size) {
+  what_next = directions(state, walk)
+  if state.outlet_underfoot() is some(id) {
+    finding = wording.finding(state.project.survey, id)
+    wanted = sidebar_rows(shown_name(state, id)) + min(sidebar_rows(finding), finding_rows)
+    is_roomy = wanted + sidebar_rows(what_next) + 2 <= rows
+    if is_roomy { blank_line() }
+    ui.column(height: :fixed(min(wanted, max(rows - question_rows, 0))), () => {
+      outlet_summary(state, id)
+    })
+
+    if is_roomy { blank_line() }
+  } else {
+    blank_line()
+  }
+
+  ui.text(what_next, style: Style { color: :cyan })
 }
 
 fn directions(state: App, walk: Walk) -> Text {
@@ -150,7 +170,7 @@ fn directions(state: App, walk: Walk) -> Text {
     else => ""
   }
 
-  "Next: {state.project.sketch.outlet_name(id)}{way}"
+  "Next: {shown_name(state, id)}{way}"
 }
 
 fn end_dialog(edit state: App, walk: Walk) {

@@ -119,6 +119,9 @@ fn sidebar(children: fn()) {
   ui.column(width: :fixed(sidebar_columns), height: :fill, padding: (1, 0), children)
 }
 
+// Returns how many rows the text takes, between the sidebar's margins.
+fn sidebar_rows(text: Str) -> Size { tui.wrap([Run { text }], sidebar_columns - 2).size }
+
 fn blank_line() { ui.label(" ") }
 
 // Lists a key in the sidebar.

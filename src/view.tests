@@ -1208,3 +1208,15 @@ test "a note of 500 letters leaves the finding, the question and the keys in sig
   words_beside = sidebar_words(sitting.press(right), 80)
   expect words_beside.contains("Next: Living room A (x") and words_beside.contains("end the round")
 }
+
+test "two names of 60 columns are whole, underfoot and as the next stop, and so is a retest's" {
+  note = "behind the big sofa by the window, upper socket"
+  var current = in_cottage().state.project
+  for spot in [at(1, 1), at(6, 1)] { current.change_sketch(:rename(spot, note)) }
+  var sitting = Sitting.new(current)
+  sitting.state.save_problem = "the disk is full"
+  _ = sitting.press("2m")
+  words = sidebar_words(answer_at(edit sitting, "B", "d"), 80)
+  expect words.contains("Living room B ({note}) Could be 1-6. Next: Living room A ({note})")
+  expect sitting.press("r").contains("Retest Living room B ({note})?")
+}
