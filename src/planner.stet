@@ -14,12 +14,13 @@ type Unknowns = Map<List<Feed>, Int>
 // An outlet's breaker, and a rival that would fit if one of its answers were wrong.
 type Doubt = (Feed, Feed)
 
+pub spec fn can_be_proposed(survey: Survey, round: Round) -> Bool {
+  survey.has_breakers(round.off) and survey.panel.allows(round.off)
+}
+
 // Returns the next round for these outlets, or none if no allowed setting could tell her more.
 pub fn propose(survey: Survey, outlets: [OutletId]) -> Round? {
-  claim if result is some(round) {
-    survey.has_breakers(round.off) and survey.panel.allows(round.off)
-  }
-
+  claim if result is some(round) { can_be_proposed(survey, round) }
   claim (result is none) == every outlet in outlets {
     survey.verdict(outlet) is not :open or survey.is_blocked(outlet)
   }
@@ -59,10 +60,7 @@ fn distinct_suspects(survey: Survey, outlet: OutletId) -> List<Feed> {
 // A plan that's made afresh can be longer than an earlier one, though there's less left to check.
 // So the earlier plans are made again, and it follows whichever has the fewest rounds to go.
 pub fn propose_check(survey: Survey, outlets: [OutletId]) -> Round? {
-  claim if result is some(round) {
-    survey.has_breakers(round.off) and survey.panel.allows(round.off)
-  }
-
+  claim if result is some(round) { can_be_proposed(survey, round) }
   claim (result is none) == every outlet in outlets { doubts_at(survey, outlet).is_empty() }
 
   doubts = doubts_in(survey, outlets)
@@ -70,6 +68,8 @@ pub fn propose_check(survey: Survey, outlets: [OutletId]) -> Round? {
 
   var best = plan_checks(survey, doubts)
   for earlier in since_mapping(survey, outlets) {
+    invariant every round in best { can_be_proposed(survey, round) }
+
     if best.size == 1 { break }
     rest = still_needed(plan_checks(earlier, doubts_in(earlier, outlets)), doubts)
     if rest.size < best.size { best = rest }
@@ -82,6 +82,10 @@ pub fn propose_check(survey: Survey, outlets: [OutletId]) -> Round? {
 // suspects, newest first. Last comes the moment when the last ordinary round had done its job,
 // without any extra answers that she gave on that walk.
 fn since_mapping(survey: Survey, outlets: [OutletId]) -> List<Survey> {
+  claim every state in result {
+    state.breaker_count == survey.breaker_count and identical(state.panel, survey.panel)
+  }
+
   var states = List<Survey>(), later = copy survey
   while later.before_latest_round() is some(before) {
     var earlier = before
@@ -113,9 +117,13 @@ fn since_mapping(survey: Survey, outlets: [OutletId]) -> List<Survey> {
 // contradiction. Rivals differ in one round, so most are told apart by switching off the breakers
 // that have been off an odd number of times, as a parity bit would.
 fn plan_checks(survey: Survey, doubts: Set<Doubt>) -> List<Round> {
+  claim every round in result { can_be_proposed(survey, round) }
+
   choices = survey.switchable()
   var plan = List<Round>(), left = copy doubts, history = copy survey.rounds
   while not left.is_empty() {
+    invariant every round in plan { can_be_proposed(survey, round) }
+
     parity = choices.filter(breaker => history.count(round => round.off.has(breaker)) % 2 == 1)
 
     // The second part of the cost leaves a breaker on if switching it off would add nothing.
@@ -134,6 +142,8 @@ fn plan_checks(survey: Survey, doubts: Set<Doubt>) -> List<Round> {
 
 // Returns the plan's rounds that it takes to clear these doubts, which are among its own.
 fn still_needed(plan: [Round], doubts: Set<Doubt>) -> List<Round> {
+  claim every round in result { plan.has(round) }
+
   var needed = List<Round>(), left = copy doubts
   for round in plan {
     if left.any(doubt => clears(round.off, doubt)) { needed.push(round) }
