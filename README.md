@@ -46,6 +46,8 @@ Your work is saved in that file as you go. Each screen lists its keys, and `q` q
 
 - Until a pair is marked, the card can be wrong, even if every answer was true. Once you tie it,
   the outlets that it could feed are unsettled again, and `2` goes on testing.
+- If you press `c` before the house is mapped, and that round settles the last outlet, the rest of
+  its walk can in rare cases add a trip to the double-check.
 - Tandem breakers, two to a slot, are left out. Each number is one breaker, or half of a pair.
 - A file from before the Panel screen opens with no marks. Once it's saved again, that older
   program can't open it. Nor can a program from before `o` open a file that has a round from `o`.
@@ -164,8 +166,9 @@ just one number of a pair as off, they hold whichever way the pair really stood.
 - That every size of plain panel is mapped in the fewest rounds, and double-checked in three more at
   most.
 - That true answers and unfinished rounds never make `c` take more trips than it would have straight
-  after mapping. If the house was mapped partway through a double-check, that counts from the last
-  answer in that round.
+  after mapping.
+- That a tie says how many outlets it has unsettled, and that after any marks during a double-check,
+  testing reopens with what a new sitting would offer.
 - That following the proposals always ends, whatever was answered before the marks. From the start,
   a marked panel takes the same walks as a plain one of just the breakers that can be switched.
 - That undoing a mark brings back the earlier page, unless a tie has spread "stays on".

@@ -1,5 +1,8 @@
 # Reviews
 
+Bugs 1 to 3 below have since been fixed, as have gap 7 and the late tie in gaps 2 and 3. The owner
+has settled gap 1: `o` stays as built.
+
 ## 2027-01-09, at 019ddc9
 
 Two bugs, of which the first can cost a trip. Neither loses data or gives an outlet a wrong breaker.
