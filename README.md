@@ -44,10 +44,11 @@ Your work is saved in that file as you go. Each screen lists its keys, and `q` q
 
 ## Limits
 
-- Until a pair is marked, the card can be wrong, even if every answer was true. Once you tie it,
-  the outlets that it could feed are unsettled again, and `2` goes on testing.
-- If you press `c` before the house is mapped, and that round settles the last outlet, the rest of
-  its walk can in rare cases add a trip to the double-check.
+- Until a pair is marked, the card can be wrong, even if every answer was true. Once you tie it, an
+  outlet that fits both the pair and another breaker is unsettled, and `2` goes on testing.
+- After the last outlet is settled, more answers on that same walk can in rare cases add a trip to
+  the double-check. That can happen only if the walk is itself a double-check, or you had already
+  answered on it at an outlet that wasn't a stop.
 - Tandem breakers, two to a slot, are left out. Each number is one breaker, or half of a pair.
 - A file from before the Panel screen opens with no marks. Once it's saved again, that older
   program can't open it. Nor can a program from before `o` open a file that has a round from `o`.
