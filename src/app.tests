@@ -3,7 +3,7 @@ import json
 import random
 import extra/tui
 import ./reading { can_be_set, check_in_sight, has_dialog }
-import ./samples { SmallBreaker, at, flat }
+import ./samples { SmallBreaker, at, finish_testing, flat, great_hall, lamp_at }
 import ./survey { Answer, Survey }
 import ./typing { Sitting, down, escape, left, right, up }
 
@@ -453,7 +453,7 @@ test "the count at the panel is the walk's, for any round that's new or resumed"
     current.start_round(Round { off, is_check: rng.below(2) == 0 })
     for outlet in 0..3 {
       if rng.below(3) == 0 { continue }
-      current.record(outlet, if off.has(outlet + 1) { :dark } else { :lit })
+      current.record(outlet, lamp_at(:breaker(outlet + 1), off))
     }
 
     var sitting = Sitting.new(current)
@@ -564,29 +564,16 @@ test "the question about the printout leaves the warnings in sight" {
 }
 
 test "each group that's proposed for the largest panel is all in sight" {
-  var current = Project.untested(house.House.new(), 99)
-  current.change_sketch(:add_room("Hall", Outline.between(at(0, 0), at(11, 11))))
-  current.change_sketch(:place_panel(at(10, 10)))
-  for id in 0..99 {
-    current.change_sketch(:add_outlet(at(1 + id % 10, 1 + id / 10)))
-  }
-
-  outlets = current.sketch.outlets.keys()
-  while (planner.propose(current.survey, outlets)
-        else planner.propose_check(current.survey, outlets))
-      is some(round) {
-    var sitting = Sitting.new(current)
+  var current = great_hall(99, 99)
+  finish_testing(edit current, (before, round) => {
+    var sitting = Sitting.new(before)
     for keys in [if round.is_check { "3c" } else { "2" }, "m d"] {
       screen = sitting.press(keys)
       check_in_sight(sitting.state, screen, sitting.columns)
     }
 
     expect sitting.state.current_round() == round
-    current.start_round(round)
-    for id in outlets {
-      current.record(id, if round.off.has(id + 1) { :dark } else { :lit })
-    }
-  }
+  })
 
   expect current.double_checked_count() == 99
 }

@@ -1,7 +1,7 @@
 import ./house { Outline }
 import ./panel { Mark }
 import ./reading { read_card }
-import ./samples { Fates, SmallBreaker, at, flat, room_names, tested_house }
+import ./samples { Fates, SmallBreaker, at, flat, play_round, room_names, tested_house }
 import ./survey { Breaker, Lamp, Round }
 
 // Breaker 1 is off in the first round and breaker 2 in the second. Each outlet has two answers.
@@ -72,11 +72,6 @@ fn kitchen(outlet_count: Size) -> Project {
   current.change_sketch(:add_room("Kitchen", Outline.between(at(0, 0), at(9, 2))))
   for id in 0..outlet_count { current.change_sketch(:add_outlet(at(1 + id, 1))) }
   current
-}
-
-fn play_round(edit current: Project, take off: List<Breaker>, answers: [(OutletId, Lamp)]) {
-  current.start_round(Round { off })
-  for (outlet, lamp) in answers { current.record(outlet, lamp) }
 }
 
 test "a breaker that an unsettled outlet may be on isn't shown as unused" {

@@ -6,10 +6,8 @@ import server/scenarios {
   CommandResult, HostProcess, becomes_true, main_host, read_file, read_file_bytes, remove_file,
   run_command, start_command, wait, write_file,
 }
-import ./house { House, Outline }
-import ./planner
 import ./project { Project }
-import ./samples { at, flat }
+import ./samples { at, cottage_file, finish_testing, flat, great_hall }
 import ./survey { Breaker }
 import ./typing { right }
 import ./wording
@@ -221,29 +219,6 @@ test "whatever happens to the file, a sitting's work ends up in it or is printed
   })
 }
 
-// Returns a house that has been mapped and double-checked, with its outlets on each breaker in
-// turn.
-fn finished_house(outlet_count: Size, breaker_count: Breaker) -> Project {
-  var current = Project.untested(House.new(), breaker_count)
-  current.change_sketch(:add_room("Great hall", Outline.between(at(0, 0), at(21, 21))))
-  current.change_sketch(:place_panel(at(20, 20)))
-  for id in 0..outlet_count {
-    current.change_sketch(:add_outlet(at(1 + id % 20, 1 + id / 20)))
-  }
-
-  outlets = current.sketch.outlets.keys()
-  while (planner.propose(current.survey, outlets)
-        else planner.propose_check(current.survey, outlets))
-      is some(round) {
-    current.start_round(round)
-    for id in outlets {
-      current.record(id, if round.off.has(id % breaker_count + 1) { :dark } else { :lit })
-    }
-  }
-
-  current
-}
-
 // Returns what she could scroll back to and copy, in a terminal that keeps 2,000 lines as tmux
 // does.
 fn scrollback(program: HostProcess) -> Text {
@@ -256,8 +231,11 @@ fn scrollback(program: HostProcess) -> Text {
   text
 }
 
-// Makes a change that can't be saved, quits, and gets the house back from the terminal.
-fn check_rescue(take work: Project) {
+// Makes a change to a finished house that can't be saved, quits, and gets the house back from the
+// terminal.
+fn check_rescue(outlet_count: Size, breaker_count: Breaker) {
+  var work = great_hall(outlet_count, breaker_count)
+  finish_testing(edit work, (_, _) => {})
   write_file("house.json", storage.encode(work))
   program = open_house()
   write_file("house.json", "shopping list")
@@ -272,7 +250,7 @@ fn check_rescue(take work: Project) {
 }
 
 test "a house of sixty outlets that can't be saved can be copied from the terminal" with scenarios {
-  scenarios.run(main, autostart: false, () => check_rescue(finished_house(60, 30)))
+  scenarios.run(main, autostart: false, () => check_rescue(60, 30))
 }
 
 type OutletCount = Int where 0 <= it <= 200
@@ -282,11 +260,7 @@ test "any house that can't be saved reads back from the terminal" (
   breaker_count: Breaker,
 ) with scenarios {
   set_time_limit(120s)
-  scenarios.run(
-    main,
-    autostart: false,
-    () => check_rescue(finished_house(outlet_count, breaker_count)),
-  )
+  scenarios.run(main, autostart: false, () => check_rescue(outlet_count, breaker_count))
 }
 
 test "answers are saved even while the keys keep coming" with scenarios {
@@ -335,12 +309,10 @@ test "a file that isn't a house is left alone" with scenarios {
   })
 }
 
-const cottage: [u8] = embed "../examples/cottage.json"
-
 // Returns the cottage's file with these answers, in a round with 1 off and then one with 2 off.
 fn cottage_with(answers: Str) -> Text {
   rounds = `"breaker_count": 12, "rounds": [{"off": [1]}, {"off": [2]}], "answers": `
-  cottage.utf8_lossy().replace(`"breaker_count": 12`, rounds + "[{answers}]")
+  cottage_file.utf8_lossy().replace(`"breaker_count": 12`, rounds + "[{answers}]")
 }
 
 test "a file whose parts don't fit together is left alone" with scenarios {

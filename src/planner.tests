@@ -1,14 +1,9 @@
 import random
 import ./panel { Mark }
 import ./reading { can_be_set }
-import ./samples { SmallBreaker }
+import ./samples { SmallBreaker, lamp_at }
 import ./survey { Verdict }
 import ./wording
-
-// The real house, which doesn't use the survey's own idea of what a lamp shows.
-fn lamp_at(feed: Feed, off: [Breaker]) -> Lamp {
-  if feed is :nothing or off.any(breaker => feed == :breaker(breaker)) { :dark } else { :lit }
-}
 
 fn right_verdict(feed: Feed) -> Verdict {
   if feed is :breaker(breaker) { :assigned(breaker) } else { :conflict }

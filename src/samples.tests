@@ -1,9 +1,22 @@
-// Houses that several modules' tests use.
+// Houses that several modules' tests use, and the answers that are given in them.
+import json
 import ./house { Coordinate, Floor, House, Outline, Spot }
+import ./planner
 import ./project { Project }
-import ./survey { Breaker, Lamp, OutletId, Round }
+import ./survey { Breaker, Feed, Lamp, OutletId, Round }
 
 pub fn at(x: Coordinate, y: Coordinate, floor: Floor = 0) -> Spot { Spot { x, y, floor } }
+
+// Returns the true answer at an outlet with this feed. It stands for the real house, so it doesn't
+// use the survey's own idea of what a lamp shows.
+pub fn lamp_at(feed: Feed, off: [Breaker]) -> Lamp {
+  if feed is :nothing or off.any(breaker => feed == :breaker(breaker)) { :dark } else { :lit }
+}
+
+pub fn play_round(edit current: Project, take off: List<Breaker>, answers: [(OutletId, Lamp)]) {
+  current.start_round(Round { off })
+  for (outlet, lamp) in answers { current.record(outlet, lamp) }
+}
 
 // A kitchen and a den that share a wall, with outlets A, B and C, and the panel at P.
 //
@@ -20,6 +33,41 @@ pub fn flat() -> House {
   house.place_panel(at(1, 2))
   for spot in [at(1, 1), at(3, 3), at(7, 1)] { house.add_outlet(spot) }
   house
+}
+
+pub const cottage_file: [u8] = embed "../examples/cottage.json"
+
+pub fn cottage() -> Project { json.decode_saved<Project>(cottage_file) }
+
+// The breakers that the cottage's outlets A to P are really on.
+pub const cottage_breakers: List<Breaker> = [3, 3, 7, 3, 1, 2, 4, 1, 7, 9, 9, 7, 6, 10, 10, 12]
+
+pub const cottage_wiring: List<Feed> = cottage_breakers.map(breaker => Feed.breaker(breaker))
+
+// Returns a house of one large room, with the panel in its far corner.
+pub fn great_hall(outlet_count: Size, breaker_count: Breaker) -> Project {
+  var current = Project.untested(House.new(), breaker_count)
+  current.change_sketch(:add_room("Great hall", Outline.between(at(0, 0), at(21, 21))))
+  current.change_sketch(:place_panel(at(20, 20)))
+  for id in 0..outlet_count {
+    current.change_sketch(:add_outlet(at(1 + id % 20, 1 + id / 20)))
+  }
+
+  current
+}
+
+// Maps and double-checks a house whose outlets are on each breaker in turn.
+pub fn finish_testing(edit current: Project, before_each_round: fn(Project, Round)) {
+  outlets = current.sketch.outlets.keys()
+  while (planner.propose(current.survey, outlets)
+        else planner.propose_check(current.survey, outlets))
+      is some(round) {
+    before_each_round(current, round)
+    current.start_round(round)
+    for id in outlets {
+      current.record(id, lamp_at(:breaker(id % current.survey.breaker_count + 1), round.off))
+    }
+  }
 }
 
 // There are few, so that outlets often share one.
@@ -63,7 +111,7 @@ pub fn tested_house(fates: Fates) -> Project {
       :untested => {}
       :mapped(breaker) => try_alone(edit current, outlet, breaker, :lit)
       :double_checked(breaker) => for _ in 0..2 { try_alone(edit current, outlet, breaker, :lit) }
-      :never_lit(breaker) => answer_round(edit current, outlet, [breaker], :dark)
+      :never_lit(breaker) => play_round(edit current, [breaker], [(outlet, :dark)])
       :contradicted(breaker) => try_alone(edit current, outlet, breaker, :dark)
       :remapped(was, now) => {
         try_alone(edit current, outlet, was, :lit)
@@ -78,11 +126,6 @@ pub fn tested_house(fates: Fates) -> Project {
 
 // The lamp is dark with just this breaker off, and then gives `restored` with them all on.
 fn try_alone(edit current: Project, outlet: OutletId, breaker: Breaker, restored: Lamp) {
-  answer_round(edit current, outlet, [breaker], :dark)
-  answer_round(edit current, outlet, [], restored)
-}
-
-fn answer_round(edit current: Project, outlet: OutletId, take off: List<Breaker>, lamp: Lamp) {
-  current.start_round(Round { off })
-  current.record(outlet, lamp)
+  play_round(edit current, [breaker], [(outlet, :dark)])
+  play_round(edit current, [], [(outlet, restored)])
 }

@@ -3,6 +3,7 @@ import extra/term_ui as ui
 import extra/tui { Frame }
 import ./app { App }
 import ./project { Project }
+import ./samples { lamp_at }
 import ./survey { Breaker, Feed }
 import ./view
 
@@ -29,14 +30,17 @@ pub fn Sitting.press(edit self, keys: Str) -> Text {
   @frame().text()
 }
 
-// Answers each stop of the walk, where the outlets really have these feeds and these breakers are
-// really off.
+// Gives the true answer at the next stop, where the outlets really have these feeds and these
+// breakers are really off.
+pub fn Sitting.answer_next_stop(edit self, wiring: [Feed], off: [Breaker]) {
+  _ = @press(" ")
+  feed = wiring[@state.outlet_underfoot() else panic("Space leads to an outlet")]
+  _ = @press(if lamp_at(feed, off) is :dark { "d" } else { "l" })
+}
+
 pub fn Sitting.answer_stops(edit self, wiring: [Feed], off: [Breaker]) {
   while @state.stage is :walking(walk) and not walk.stops.is_empty() {
-    _ = @press(" ")
-    feed = wiring[@state.outlet_underfoot() else panic("Space leads to an outlet")]
-    is_dark = feed is :nothing or off.any(breaker => feed == :breaker(breaker))
-    _ = @press(if is_dark { "d" } else { "l" })
+    @answer_next_stop(wiring, off)
   }
 }
 

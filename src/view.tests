@@ -1,7 +1,9 @@
 import json
 import ./panel { Mark }
 import ./reading { read_card, sidebar_words }
-import ./samples { Fates, at, flat, room_names, tested_house }
+import ./samples {
+  Fates, at, cottage, cottage_breakers, cottage_wiring, flat, lamp_at, room_names, tested_house,
+}
 import ./typing { Sitting, down, escape, left, right, up }
 
 fn in_flat() -> Sitting { Sitting.new(Project.untested(flat(), 4)) }
@@ -388,20 +390,12 @@ test "a double-check can be dropped at the panel" {
   expect sitting.state.project == before
 }
 
-const cottage: [u8] = embed "../examples/cottage.json"
-
-const cottage_breakers: List<Breaker> = [3, 3, 7, 3, 1, 2, 4, 1, 7, 9, 9, 7, 6, 10, 10, 12]
-
-fn in_cottage() -> Sitting { Sitting.new(json.decode_saved<Project>(cottage)) }
-
-fn cottage_wiring() -> List<survey.Feed> {
-  cottage_breakers.map(breaker => survey.Feed.breaker(breaker))
-}
+fn in_cottage() -> Sitting { Sitting.new(cottage()) }
 
 test "the example cottage is mapped in four rounds" {
   var sitting = in_cottage()
   _ = sitting.press("2")
-  _ = sitting.follow_rounds(cottage_wiring())
+  _ = sitting.follow_rounds(cottage_wiring)
   record = sitting.state.project.survey
   expect record.rounds.size == 4
   for outlet, breaker in cottage_breakers { expect record.verdict(outlet) == :assigned(breaker) }
@@ -414,7 +408,7 @@ test "the directory screen counts the unsettled outlets, and has none once the c
   expect not screen.contains("no outlet found")
 
   _ = sitting.press("2")
-  _ = sitting.follow_rounds(cottage_wiring())
+  _ = sitting.follow_rounds(cottage_wiring)
   expect not sitting.press("4").contains("Maybe")
   expect sitting.state.directory == """
     PANEL DIRECTORY
@@ -487,7 +481,7 @@ test "Enter at the panel changes nothing, and says to press m" {
 test "Enter pressed twice ends the round, and doesn't confirm the next" {
   var sitting = in_cottage()
   _ = sitting.press("2m")
-  sitting.answer_stops(cottage_wiring(), [1, 2, 3, 4, 5, 6])
+  sitting.answer_stops(cottage_wiring, [1, 2, 3, 4, 5, 6])
   screen = sitting.press("\r\r")
   expect sitting.state.project.survey.rounds.size == 1
   expect screen.contains("Round 2") and screen.contains("Switch OFF 1-3, 7-9.")
@@ -614,7 +608,7 @@ test "a mark ends the walk, and a label or a refused mark doesn't" {
 test "a mark during a double-check reopens it at the panel, unless there's an outlet to settle" {
   var sitting = in_cottage()
   _ = sitting.press("5{to_number(4)}k2")
-  _ = sitting.follow_rounds(cottage_wiring())
+  _ = sitting.follow_rounds(cottage_wiring)
   screen = sitting.press("cm5{to_number(12)}k2")
   expect screen.contains("a double-check") and screen.contains("my panel matches")
   expect screen.contains("12 ──■ on")
@@ -638,7 +632,7 @@ test "testing ends at the outlet whose breaker stays on, and goes on once the ma
   _ = sitting.press("5{to_number(4)}knUpstairs bath\r{to_number(11)}e{to_number(6)}t")
   sitting = Sitting.new(json.decode_saved<Project>(json.encode(sitting.state.project)))
   _ = sitting.press("2")
-  screen = sitting.follow_rounds(cottage_wiring())
+  screen = sitting.follow_rounds(cottage_wiring)
   record = copy sitting.state.project.survey
   expect record.rounds.size <= 4
   for round in record.rounds {
@@ -657,7 +651,7 @@ test "testing ends at the outlet whose breaker stays on, and goes on once the ma
 
   expect sitting.press("2").contains("Press c to double-check") and sitting.state.screen == :plan
   var checked = copy sitting
-  double_check(edit checked, cottage_wiring())
+  double_check(edit checked, cottage_wiring)
   expect checked.press("2").contains("No test can tell you more.")
 
   expect sitting.press("5{to_number(4)}k2").contains("Switch OFF 4.")
@@ -670,12 +664,12 @@ test "testing ends at the outlet whose breaker stays on, and goes on once the ma
 test "a double-check that a breaker which stays on cuts short isn't called done" {
   var sitting = in_cottage()
   _ = sitting.press("2")
-  _ = sitting.follow_rounds(cottage_wiring())
+  _ = sitting.follow_rounds(cottage_wiring)
   expect sitting.state.project.survey.rounds.map(round => wording.numbers(round.off))
     == ["1-6", "1-3, 7-9", "1, 4, 7, 10, 11", "2, 5, 8, 10, 12"]
 
   _ = sitting.press("5{to_number(12)}k3")
-  double_check(edit sitting, cottage_wiring())
+  double_check(edit sitting, cottage_wiring)
   record = copy sitting.state.project.survey
   expect record.rounds.size > 4 and record.rounds[4..].all(round => not round.off.has(12))
   expect directory.text(sitting.state.project).contains("Double-checked: 15.")
@@ -687,7 +681,7 @@ test "a double-check that a breaker which stays on cuts short isn't called done"
 fn in_mapped_cottage() -> Sitting {
   var sitting = in_cottage()
   _ = sitting.press("2")
-  _ = sitting.follow_rounds(cottage_wiring())
+  _ = sitting.follow_rounds(cottage_wiring)
   sitting
 }
 
@@ -748,7 +742,7 @@ fn answer_at(edit sitting: Sitting, letter: Str, key: Str) -> Text {
 // Confirms the round that's on show, answers its stops truly, and ends it.
 fn follow_round(edit sitting: Sitting) -> Text {
   _ = sitting.press("m")
-  sitting.answer_stops(cottage_wiring(), copy sitting.state.current_round().off)
+  sitting.answer_stops(cottage_wiring, copy sitting.state.current_round().off)
   sitting.press("\r")
 }
 
@@ -782,14 +776,14 @@ test "o catches a slip, and the plan opens at that outlet with all of its answer
   for _ in 0..2 { _ = follow_round(edit sitting) }
   _ = sitting.press("m")
   expect answer_at(edit sitting, "K", "d").contains("Bedroom K: Breaker 7.")
-  sitting.answer_stops(cottage_wiring(), [1, 4, 7, 10, 11])
+  sitting.answer_stops(cottage_wiring, [1, 4, 7, 10, 11])
   _ = sitting.press("\r")
-  _ = sitting.follow_rounds(cottage_wiring())
+  _ = sitting.follow_rounds(cottage_wiring)
 
   expect press_at(edit sitting, "K", "o").contains("Switch OFF 7. Switch all the others on.")
   _ = sitting.press("m")
   expect stop_letters(sitting) == "CIKL"
-  sitting.answer_stops(cottage_wiring(), [7])
+  sitting.answer_stops(cottage_wiring, [7])
   screen = sitting.press("\r")
   expect sitting.state.screen == :plan and screen.contains("Bedroom K")
   expect screen.contains("press r to retest it.")
@@ -872,7 +866,7 @@ test "o switches off both halves of a pair, and no breaker that stays on" {
 test "o ends a walk, and makes no stop where there's nothing left to tell" {
   var sitting = in_mapped_cottage()
   _ = sitting.press("cm")
-  is_dark = sitting.state.current_round().off.has(9)
+  is_dark = lamp_at(:breaker(9), sitting.state.current_round().off) is :dark
   expect answer_at(edit sitting, "J", if is_dark { "d" } else { "l" }).contains("double-checked")
   expect press_at(edit sitting, "J", "o").contains("Then visit 1 outlet.")
   expect sitting.press("m").contains("Round 6: 1 stop left") and stop_letters(sitting) == "K"
@@ -948,7 +942,7 @@ fn mapped_with_unmarked_pair(lower: Breaker) -> Sitting {
     var off = copy proposal.round.off
     if off.has(lower) or off.has(lower + 2) { off.extend([lower, lower + 2]) }
     _ = sitting.press("m")
-    sitting.answer_stops(cottage_wiring(), off)
+    sitting.answer_stops(cottage_wiring, off)
     _ = sitting.press("\r")
   }
 
@@ -979,7 +973,7 @@ test "a late tie unsettles the outlets that the pair could feed, and one round s
 
   _ = sitting.press("t2m")
   expect stop_letters(sitting) == "CIJKL"
-  sitting.answer_stops(cottage_wiring(), copy sitting.state.current_round().off)
+  sitting.answer_stops(cottage_wiring, copy sitting.state.current_round().off)
   expect sitting.press("\r").contains("Every outlet is mapped.")
   expect letters_with(sitting, "Breaker 7.") == "CIL"
   expect letters_with(sitting, "Breaker 9+11.") == "JK"
@@ -994,7 +988,7 @@ test "a pair that every round split could feed any outlet, until more rounds say
   expect letters_with(sitting, "Could be 3, 5+7.") == "ABD"
 
   _ = sitting.press("2")
-  _ = sitting.follow_rounds(cottage_wiring())
+  _ = sitting.follow_rounds(cottage_wiring)
   for outlet, breaker in cottage_breakers {
     expect sitting.state.project.survey.verdict(outlet)
       == :assigned(if breaker == 7 { 5 } else { breaker })
@@ -1054,12 +1048,8 @@ test "a double-check that she quit, or ended early, takes two more trips at most
   var sitting = in_mapped_cottage()
   (answered, is_quit) = (each(0, 8, 15), each(true, false))
   _ = sitting.press("cm")
-  for _ in 0..answered {
-    _ = sitting.press(" ")
-    outlet = sitting.state.outlet_underfoot() else panic("Space leads to an outlet")
-    is_dark = sitting.state.current_round().off.has(cottage_breakers[outlet])
-    _ = sitting.press(if is_dark { "d" } else { "l" })
-  }
+  off = copy sitting.state.current_round().off
+  for _ in 0..answered { sitting.answer_next_stop(cottage_wiring, off) }
 
   expect stop_letters(sitting).contains("M") and stop_letters(sitting).size == 16 - answered
   if is_quit { sitting = reopened(sitting) } else { _ = sitting.press("\ry") }
@@ -1079,7 +1069,7 @@ test "a double-check takes two trips at most after two checks by o" {
 test "a double-check with no answers doesn't cost a trip" {
   var sitting = in_cottage()
   _ = sitting.press("p\x7f\x7f30\r2")
-  _ = sitting.follow_rounds(cottage_wiring())
+  _ = sitting.follow_rounds(cottage_wiring)
   _ = sitting.press("cm")
   sitting = reopened(sitting)
   expect trips_to_check(edit sitting).size == 1
@@ -1089,7 +1079,7 @@ test "a double-check with no answers doesn't cost a trip" {
 fn checking_while_4_stays_on() -> Sitting {
   var sitting = in_cottage()
   _ = sitting.press("5{to_number(4)}k2")
-  _ = sitting.follow_rounds(cottage_wiring())
+  _ = sitting.follow_rounds(cottage_wiring)
   _ = sitting.press("cm")
   sitting
 }
@@ -1174,7 +1164,7 @@ test "a double-check that reopens after a mark can be dropped, or kept by flippi
 
 // Opens the cottage's first walk, with these notes at A and D.
 fn walking_with_notes(at_a: Str, at_d: Str, columns: Size = 80) -> Sitting {
-  var current = in_cottage().state.project
+  var current = cottage()
   current.change_sketch(:rename(at(1, 1), at_a))
   current.change_sketch(:rename(at(1, 7), at_d))
   var sitting = Sitting.new(current, columns)
@@ -1211,7 +1201,7 @@ test "a note of 500 letters leaves the finding, the question and the keys in sig
 
 test "two names of 60 columns are whole, underfoot and as the next stop, and so is a retest's" {
   note = "behind the big sofa by the window, upper socket"
-  var current = in_cottage().state.project
+  var current = cottage()
   for spot in [at(1, 1), at(6, 1)] { current.change_sketch(:rename(spot, note)) }
   var sitting = Sitting.new(current)
   sitting.state.save_problem = "the disk is full"
