@@ -2,10 +2,10 @@
 import json
 import random
 import extra/tui
-import ./reading { can_be_set, check_in_sight, has_dialog }
+import ./reading { can_be_set, check_in_sight, has_dialog, setting_on_show }
 import ./samples { SmallBreaker, at, finish_testing, flat, great_hall, lamp_at }
 import ./survey { Answer, Survey }
-import ./typing { Sitting, down, escape, left, right, up }
+import ./typing { Sitting, down, escape, in_flat, in_mapped_flat, left, right, up }
 
 // Most of these are several keys, so that a short run gets deep into a survey.
 const moves: List<Text> = [
@@ -186,11 +186,6 @@ fn check_stops(state: App, screen: Str) {
   expect screen.contains(": {due.size.with_noun("stop", "stops")} left")
 }
 
-// Returns the setting that the panel screen shows, if that screen is up.
-fn setting_on_show(state: App) -> Round? {
-  if state.screen is :test and state.stage is :at_panel(proposal) { proposal.round } else { none }
-}
-
 // If the key has just brought up a setting, she hasn't read it yet, so a bounce mustn't confirm it.
 fn check_second_press(before: App, sitting: Sitting, key: tui.Event) {
   setting = setting_on_show(sitting.state) else return
@@ -352,7 +347,7 @@ fn check_keys(edit sitting: Sitting, keys: Str) {
 }
 
 test "the stops follow a change that's made on another screen during a walk" {
-  var sitting = Sitting.new(Project.untested(flat(), 4))
+  var sitting = in_flat()
   check_keys(edit sitting, "2m d")
   (keys, stops) = each(
     ("1{right}o", "3 stops"),
@@ -365,9 +360,7 @@ test "the stops follow a change that's made on another screen during a walk" {
 }
 
 test "a double-check stops only where it could catch a slip" {
-  var sitting = Sitting.new(Project.untested(flat(), 4))
-  _ = sitting.press("2")
-  _ = sitting.follow_rounds([:breaker(1), :breaker(2), :breaker(4)])
+  var sitting = in_mapped_flat([:breaker(1), :breaker(2), :breaker(4)])
   check_keys(edit sitting, "c{each("", " ", "{down} ")}m")
   expect sitting.state.current_round().is_check
   check_keys(edit sitting, " du lry d l")
@@ -375,7 +368,7 @@ test "a double-check stops only where it could catch a slip" {
 
 // The keys come from the screen itself, so one that's added later is tried too.
 test "no key on any screen both brings up a setting and confirms it" {
-  var sitting = Sitting.new(Project.untested(flat(), 4))
+  var sitting = in_flat()
   match each(0..3) {
     // These lead to a new round, a walk with stops left, and a finished one.
     0 => _ = sitting.press(each("2", "2m", "2m d d l"))
@@ -387,8 +380,7 @@ test "no key on any screen both brings up a setting and confirms it" {
     }
     // A double-check or a retest can follow.
     else => {
-      _ = sitting.press("2")
-      _ = sitting.follow_rounds([:breaker(1), :breaker(2), :breaker(4)])
+      _ = sitting.map_house([:breaker(1), :breaker(2), :breaker(4)])
       _ = sitting.press(each("", " ry", " ", " om3"))
     }
   }
@@ -406,7 +398,7 @@ test "no key on any screen both brings up a setting and confirms it" {
 
 test "the rules hold whatever keys are pressed" (choices: List<u8>) {
   set_time_limit(120s)
-  var sitting = Sitting.new(Project.untested(flat(), 4))
+  var sitting = in_flat()
   _ = sitting.press("2m")
   for choice in choices { check_keys(edit sitting, moves[choice % moves.size]) }
 
@@ -415,7 +407,7 @@ test "the rules hold whatever keys are pressed" (choices: List<u8>) {
 
 test "the rules hold whatever is marked in the middle of testing" (choices: List<u8>) {
   set_time_limit(120s)
-  var sitting = Sitting.new(Project.untested(flat(), 4))
+  var sitting = in_flat()
   _ = sitting.press("2m")
   for choice in choices {
     check_keys(edit sitting, marking_moves[choice % marking_moves.size])
@@ -430,8 +422,7 @@ test "the rules hold whatever interrupts a check of one breaker" (
 ) {
   set_time_limit(120s)
   var sitting = Sitting.new(Project.untested(flat(), 7))
-  _ = sitting.press("2")
-  _ = sitting.follow_rounds(wiring.map(breaker => survey.Feed.breaker(breaker)))
+  _ = sitting.map_house(wiring.map(breaker => survey.Feed.breaker(breaker)))
   check_keys(edit sitting, " o")
   for choice in choices {
     check_keys(edit sitting, lone_check_moves[choice % lone_check_moves.size])

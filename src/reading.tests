@@ -3,7 +3,7 @@ import extra/tui
 import ./app { App }
 import ./house
 import ./panel { Panel }
-import ./survey { Breaker, OutletId }
+import ./survey { Breaker, OutletId, Round }
 import ./wording
 
 // The sidebar has the rest of the screen's width.
@@ -83,6 +83,11 @@ pub fn can_be_set(marks: Panel, off: [Breaker]) -> Bool {
   not marks.empty.any(number => off.has(number))
     and not marks.staying_on.any(number => off.has(number))
     and marks.partners.all((number, other) => off.has(number) == off.has(other))
+}
+
+// Returns the setting that she's being asked to confirm, if any.
+pub fn setting_on_show(state: App) -> Round? {
+  if state.screen is :test and state.stage is :at_panel(proposal) { proposal.round } else { none }
 }
 
 pub fn has_dialog(state: App) -> Bool {

@@ -4,9 +4,10 @@ import ./reading { read_card, sidebar_words }
 import ./samples {
   Fates, at, cottage, cottage_breakers, cottage_wiring, flat, lamp_at, room_names, tested_house,
 }
-import ./typing { Sitting, down, escape, left, right, up }
-
-fn in_flat() -> Sitting { Sitting.new(Project.untested(flat(), 4)) }
+import ./typing {
+  Sitting, down, escape, in_cottage, in_flat, in_mapped_cottage, in_mapped_flat, left, right,
+  to_number, up,
+}
 
 test "a house can be sketched from nothing" {
   var sitting = Sitting.new(Project.new())
@@ -216,21 +217,14 @@ test "an outlet can't be erased while it has answers that count" {
   expect sitting.state.project.survey.answers_at(0).size == 2
 
   // The file keeps its answers, and an outlet that's sketched in its place doesn't get them.
-  sitting = Sitting.new(json.decode_saved<Project>(json.encode(sitting.state.project)))
+  sitting = sitting.reopened()
   expect sitting.press("{up}o3").contains("Could be 1-4.")
   expect sitting.state.project.survey.answers_at(0).size == 2
   expect sitting.state.project.survey.answers_at(3).is_empty()
 }
 
-fn after_mapping(wiring: [survey.Feed]) -> Sitting {
-  var sitting = in_flat()
-  _ = sitting.press("2")
-  _ = sitting.follow_rounds(wiring)
-  sitting
-}
-
 test "the last round ends in a plan, with each outlet in its breaker's color" {
-  var sitting = after_mapping([:breaker(2), :breaker(4), :breaker(2)])
+  var sitting = in_mapped_flat([:breaker(2), :breaker(4), :breaker(2)])
   screen = sitting.press("")
   expect screen.contains("Every outlet is mapped.") and screen.contains("3/3 mapped")
   expect screen.contains(" 2 Kitchen, Den") and screen.contains(" 4 Kitchen")
@@ -286,24 +280,17 @@ test "the legend and the finding name a pair, and the map shows its lower number
 test "an outlet that's never lit or never dark gets no breaker, and can be retested alone" {
   (feed, reason) =
     each((survey.Feed.nothing, "Never lit."), (survey.Feed.elsewhere, "Never went dark."))
-  var sitting = after_mapping([:breaker(2), feed, :breaker(2)])
+  var sitting = in_mapped_flat([:breaker(2), feed, :breaker(2)])
   screen = sitting.press("")
   expect screen.contains("1 to retest  2/3 mapped") and screen.contains(reason)
   expect sitting.press("ry2").contains("Then visit 1 outlet.")
-  expect sitting.follow_rounds([:breaker(2), :breaker(3), :breaker(2)]).contains("3/3 mapped")
+  expect sitting.map_house([:breaker(2), :breaker(3), :breaker(2)]).contains("3/3 mapped")
 }
 
 test "Space on the plan goes to the conflicts first, and then to each other outlet" {
-  var sitting = after_mapping([:breaker(1), :breaker(1), :nothing])
+  var sitting = in_mapped_flat([:breaker(1), :breaker(1), :nothing])
   expect sitting.press("{left} ").contains("Den C")
   expect sitting.press(" ").contains("Kitchen A") and sitting.press(" ").contains("Kitchen B")
-}
-
-// Presses c and follows the round, until there's nothing left to check.
-fn double_check(edit sitting: Sitting, wiring: [survey.Feed]) {
-  while sitting.press("c").contains("a double-check") and sitting.state.stage is :at_panel(_) {
-    _ = sitting.follow_rounds(wiring)
-  }
 }
 
 test "a double-check catches a wrong answer, and a retest puts it right" {
@@ -312,14 +299,14 @@ test "a double-check catches a wrong answer, and a retest puts it right" {
 
   // Kitchen A is really dark in the first round.
   _ = sitting.press("2m l l d\r")
-  expect sitting.follow_rounds(wiring).contains("Press c to double-check")
+  expect sitting.map_house(wiring).contains("Press c to double-check")
   expect sitting.state.project.survey.verdict(0) == :assigned(3)
 
-  double_check(edit sitting, wiring)
+  _ = sitting.double_check(wiring)
   expect sitting.state.project.outlets_that_are(:conflict) == [0]
-  _ = sitting.press("ry2")
-  _ = sitting.follow_rounds(wiring)
-  double_check(edit sitting, wiring)
+  _ = sitting.press("ry")
+  _ = sitting.map_house(wiring)
+  _ = sitting.double_check(wiring)
   expect sitting.press("2").contains("mapped and double-checked")
   expect sitting.press(" ").contains("Breaker 1, double-checked.")
 }
@@ -384,18 +371,14 @@ test "Space flips both halves of a pair, and refuses on an empty slot or one tha
 }
 
 test "a double-check can be dropped at the panel" {
-  var sitting = after_mapping([:breaker(2), :breaker(4), :breaker(1)])
+  var sitting = in_mapped_flat([:breaker(2), :breaker(4), :breaker(1)])
   before = copy sitting.state.project
   expect sitting.press("c{escape}").contains("Every outlet is mapped.")
   expect sitting.state.project == before
 }
 
-fn in_cottage() -> Sitting { Sitting.new(cottage()) }
-
 test "the example cottage is mapped in four rounds" {
-  var sitting = in_cottage()
-  _ = sitting.press("2")
-  _ = sitting.follow_rounds(cottage_wiring)
+  var sitting = in_mapped_cottage()
   record = sitting.state.project.survey
   expect record.rounds.size == 4
   for outlet, breaker in cottage_breakers { expect record.verdict(outlet) == :assigned(breaker) }
@@ -407,8 +390,7 @@ test "the directory screen counts the unsettled outlets, and has none once the c
   expect screen.contains("│ Maybe: 16 unsettled outlets     │  1 │")
   expect not screen.contains("no outlet found")
 
-  _ = sitting.press("2")
-  _ = sitting.follow_rounds(cottage_wiring)
+  _ = sitting.map_house(cottage_wiring)
   expect not sitting.press("4").contains("Maybe")
   expect sitting.state.directory == """
     PANEL DIRECTORY
@@ -496,11 +478,6 @@ test "keys that are repeated as a round is ended early don't confirm the next" {
   expect sitting.state.project.survey.rounds.size == 1
 }
 
-// Returns the keys that choose this number on either screen that shows the panel.
-fn to_number(number: Breaker) -> Text {
-  "\x1b[H{down.repeat((number - 1) / 2)}{right.repeat((number - 1) % 2)}"
-}
-
 test "the panel screen shows each number with its marks and label, as they are at the panel" {
   var sitting = in_cottage()
   expect sitting.press("2").contains("5 Panel.")
@@ -532,17 +509,12 @@ test "the last number can be reached on the largest panel, and marked once that 
   expect sitting.press("k1p\x7f\r5e").contains(" 9 Empty slot")
 }
 
-fn expect_refused(edit sitting: Sitting, keys: Str, reason: Str) {
-  before = copy sitting.state.project
-  expect sitting.press(keys).contains(reason) and sitting.state.project == before
-}
-
 test "a mark, a label or a size that doesn't fit the rest is refused, with the reason" {
   var sitting = in_cottage()
-  expect_refused(edit sitting, "5{to_number(11)}t", "There's no number below")
+  sitting.expect_refused("5{to_number(11)}t", "There's no number below")
   _ = sitting.press("{to_number(5)}t")
-  expect_refused(edit sitting, "{to_number(3)}t", "already tied")
-  expect_refused(edit sitting, "{to_number(7)}e", "clear those first")
+  sitting.expect_refused("{to_number(3)}t", "already tied")
+  sitting.expect_refused("{to_number(7)}e", "clear those first")
 
   screen = sitting.press("kt")
   expect screen.contains("5 Stays on") and screen.contains("7 Stays on")
@@ -550,11 +522,11 @@ test "a mark, a label or a size that doesn't fit the rest is refused, with the r
 
   _ = sitting.press("{to_number(9)}e")
   for key in ["k", "t", "n"] {
-    expect_refused(edit sitting, key, "An empty slot can't have another mark or a label.")
+    sitting.expect_refused(key, "An empty slot can't have another mark or a label.")
   }
 
-  expect_refused(edit sitting, "{to_number(7)}t", "The number below is an empty slot")
-  expect_refused(edit sitting, "1p\x7f\x7f8\r", "A higher number has a mark")
+  sitting.expect_refused("{to_number(7)}t", "The number below is an empty slot")
+  sitting.expect_refused("1p\x7f\x7f8\r", "A higher number has a mark")
   expect sitting.press("\x7f9\r").contains("Panel of 9 breakers")
 }
 
@@ -563,11 +535,11 @@ test "a panel whose only breaker stays on takes one round" {
   sketch.remove(:outlet(2))
   var sitting = Sitting.new(Project.untested(sketch, 2))
   _ = sitting.press("5e")
-  expect_refused(edit sitting, "{right}e", "no breaker")
-  expect_refused(edit sitting, "1p\x7f1\r", "no breaker")
+  sitting.expect_refused("{right}e", "no breaker")
+  sitting.expect_refused("1p\x7f1\r", "no breaker")
   expect sitting.press("{escape}5k2").contains("Switch every breaker on.")
 
-  _ = sitting.follow_rounds([:breaker(2), :nothing])
+  _ = sitting.map_house([:breaker(2), :nothing])
   record = sitting.state.project.survey
   expect record.rounds.size == 1 and sitting.state.screen == :plan
   expect wording.finding(record, 0) == "Could be 2, which stays on."
@@ -607,8 +579,8 @@ test "a mark ends the walk, and a label or a refused mark doesn't" {
 
 test "a mark during a double-check reopens it at the panel, unless there's an outlet to settle" {
   var sitting = in_cottage()
-  _ = sitting.press("5{to_number(4)}k2")
-  _ = sitting.follow_rounds(cottage_wiring)
+  _ = sitting.press("5{to_number(4)}k")
+  _ = sitting.map_house(cottage_wiring)
   screen = sitting.press("cm5{to_number(12)}k2")
   expect screen.contains("a double-check") and screen.contains("my panel matches")
   expect screen.contains("12 ──■ on")
@@ -630,9 +602,8 @@ test "the tabs close up to keep long counts in sight" {
 test "testing ends at the outlet whose breaker stays on, and goes on once the mark is cleared" {
   var sitting = in_cottage()
   _ = sitting.press("5{to_number(4)}knUpstairs bath\r{to_number(11)}e{to_number(6)}t")
-  sitting = Sitting.new(json.decode_saved<Project>(json.encode(sitting.state.project)))
-  _ = sitting.press("2")
-  screen = sitting.follow_rounds(cottage_wiring)
+  sitting = sitting.reopened()
+  screen = sitting.map_house(cottage_wiring)
   record = copy sitting.state.project.survey
   expect record.rounds.size <= 4
   for round in record.rounds {
@@ -651,7 +622,7 @@ test "testing ends at the outlet whose breaker stays on, and goes on once the ma
 
   expect sitting.press("2").contains("Press c to double-check") and sitting.state.screen == :plan
   var checked = copy sitting
-  double_check(edit checked, cottage_wiring)
+  _ = checked.double_check(cottage_wiring)
   expect checked.press("2").contains("No test can tell you more.")
 
   expect sitting.press("5{to_number(4)}k2").contains("Switch OFF 4.")
@@ -662,14 +633,12 @@ test "testing ends at the outlet whose breaker stays on, and goes on once the ma
 }
 
 test "a double-check that a breaker which stays on cuts short isn't called done" {
-  var sitting = in_cottage()
-  _ = sitting.press("2")
-  _ = sitting.follow_rounds(cottage_wiring)
+  var sitting = in_mapped_cottage()
   expect sitting.state.project.survey.rounds.map(round => wording.numbers(round.off))
     == ["1-6", "1-3, 7-9", "1, 4, 7, 10, 11", "2, 5, 8, 10, 12"]
 
   _ = sitting.press("5{to_number(12)}k3")
-  double_check(edit sitting, cottage_wiring)
+  _ = sitting.double_check(cottage_wiring)
   record = copy sitting.state.project.survey
   expect record.rounds.size > 4 and record.rounds[4..].all(round => not round.off.has(12))
   expect directory.text(sitting.state.project).contains("Double-checked: 15.")
@@ -678,32 +647,14 @@ test "a double-check that a breaker which stays on cuts short isn't called done"
   expect sitting.press("2").contains("Every outlet is mapped. 1 can't be double-checked.")
 }
 
-fn in_mapped_cottage() -> Sitting {
-  var sitting = in_cottage()
-  _ = sitting.press("2")
-  _ = sitting.follow_rounds(cottage_wiring)
-  sitting
-}
-
-// Quits, and opens what was saved.
-fn reopened(sitting: Sitting) -> Sitting {
-  Sitting.new(json.decode_saved<Project>(json.encode(sitting.state.project)))
-}
-
-// Returns the letters of the stops that are left, in alphabetical order.
-fn stop_letters(sitting: Sitting) -> Text {
-  :walking(walk) = sitting.state.stage else panic("she isn't walking")
-  walk.stops.sorted().map(outlet => house.tag(outlet)).join("")
-}
-
 test "a saved check of one breaker resumes with just its outlets, until a breaker is flipped" {
   var current = in_mapped_cottage().state.project
   current.start_round(Round { off: [9], is_check: true, lone_breaker: 9 })
-  var sitting = reopened(Sitting.new(current))
+  var sitting = Sitting.new(current).reopened()
   screen = sitting.press("3cb")
   expect screen.contains("Round 5, a double-check") and screen.contains("Then visit 2 outlets.")
   _ = sitting.press("m")
-  expect stop_letters(sitting) == "JK"
+  expect sitting.stop_letters() == "JK"
 
   flipped_back = sitting.press("3cb  ")
   expect flipped_back.contains("Switch OFF 9.") and flipped_back.contains("Then visit 12 outlets.")
@@ -719,37 +670,10 @@ test "a double-check in an older file keeps its whole walk, even with just one b
   expect sitting.press("3cbm").contains("Round 5: 12 stops left")
 }
 
-// Opens the plan, and presses Space until the cursor is at the outlet with this letter.
-fn look_at(edit sitting: Sitting, letter: Str) {
-  _ = sitting.press("3")
-  while sitting.state.project.sketch.outlet_at(sitting.state.cursor).map(house.tag) != letter {
-    _ = sitting.press(" ")
-  }
-}
-
-fn press_at(edit sitting: Sitting, letter: Str, keys: Str) -> Text {
-  look_at(edit sitting, letter)
-  sitting.press(keys)
-}
-
-// Presses Space until the figure is at this stop, and returns the screen after the answer.
-fn answer_at(edit sitting: Sitting, letter: Str, key: Str) -> Text {
-  expect stop_letters(sitting).contains(letter)
-  while sitting.state.outlet_underfoot().map(house.tag) != letter { _ = sitting.press(" ") }
-  sitting.press(key)
-}
-
-// Confirms the round that's on show, answers its stops truly, and ends it.
-fn follow_round(edit sitting: Sitting) -> Text {
-  _ = sitting.press("m")
-  sitting.answer_stops(cottage_wiring, copy sitting.state.current_round().off)
-  sitting.press("\r")
-}
-
 // The plan stays on show with the reason, and nothing else changes.
 fn expect_no_lone_check(edit sitting: Sitting, reason: Str) {
   before = copy sitting.state
-  expect_refused(edit sitting, "o", reason)
+  sitting.expect_refused("o", reason)
   expect sitting.state.screen == :plan and sitting.state.stage == before.stage
   expect sitting.state.cursor == before.cursor
 }
@@ -757,13 +681,13 @@ fn expect_no_lone_check(edit sitting: Sitting, reason: Str) {
 test "o switches off just the outlet's breaker, and visits just that breaker's outlets" {
   var sitting = in_mapped_cottage()
   expect sitting.press("").contains("o      check just its breaker")
-  screen = press_at(edit sitting, "J", "o")
+  screen = sitting.press_at("J", "o")
   expect screen.contains("Switch OFF 9. Switch all the others on.")
   expect screen.contains("Round 5, a double-check") and screen.contains("Then visit 2 outlets.")
 
-  expect sitting.press("m").contains("Round 5: 2 stops left") and stop_letters(sitting) == "JK"
+  expect sitting.press("m").contains("Round 5: 2 stops left") and sitting.stop_letters() == "JK"
   for letter in ["J", "K"] {
-    expect answer_at(edit sitting, letter, "d").contains("{letter}: Breaker 9, double-checked.")
+    expect sitting.answer_at(letter, "d").contains("{letter}: Breaker 9, double-checked.")
   }
 
   expect sitting.press("\r").contains("Every outlet is mapped.")
@@ -773,16 +697,16 @@ test "o switches off just the outlet's breaker, and visits just that breaker's o
 test "o catches a slip, and the plan opens at that outlet with all of its answers" {
   var sitting = in_cottage()
   _ = sitting.press("2")
-  for _ in 0..2 { _ = follow_round(edit sitting) }
+  for _ in 0..2 { _ = sitting.follow_round(cottage_wiring) }
   _ = sitting.press("m")
-  expect answer_at(edit sitting, "K", "d").contains("Bedroom K: Breaker 7.")
+  expect sitting.answer_at("K", "d").contains("Bedroom K: Breaker 7.")
   sitting.answer_stops(cottage_wiring, [1, 4, 7, 10, 11])
   _ = sitting.press("\r")
-  _ = sitting.follow_rounds(cottage_wiring)
+  _ = sitting.map_house(cottage_wiring)
 
-  expect press_at(edit sitting, "K", "o").contains("Switch OFF 7. Switch all the others on.")
+  expect sitting.press_at("K", "o").contains("Switch OFF 7. Switch all the others on.")
   _ = sitting.press("m")
-  expect stop_letters(sitting) == "CIKL"
+  expect sitting.stop_letters() == "CIKL"
   sitting.answer_stops(cottage_wiring, [7])
   screen = sitting.press("\r")
   expect sitting.state.screen == :plan and screen.contains("Bedroom K")
@@ -792,19 +716,17 @@ test "o catches a slip, and the plan opens at that outlet with all of its answer
   }
 
   expect_no_lone_check(edit sitting, "it needs a retest first.")
-  for letter in ["C", "I", "L"] {
-    expect press_at(edit sitting, letter, "").contains("Breaker 7.")
-  }
+  for letter in ["C", "I", "L"] { expect sitting.press_at(letter, "").contains("Breaker 7.") }
 }
 
 test "o can be had before the house is mapped, and the proposals then go on" {
   var sitting = in_cottage()
   _ = sitting.press("2")
-  for _ in 0..3 { _ = follow_round(edit sitting) }
-  screen = press_at(edit sitting, "G", "o")
+  for _ in 0..3 { _ = sitting.follow_round(cottage_wiring) }
+  screen = sitting.press_at("G", "o")
   expect screen.contains("Round 4, a double-check") and screen.contains("Switch OFF 4. Switch")
   _ = sitting.press("m")
-  expect stop_letters(sitting) == "G"
+  expect sitting.stop_letters() == "G"
 
   next = sitting.press(" d\r")
   expect next.contains("Round 5") and not next.contains("double-check")
@@ -815,14 +737,14 @@ test "o says why it has nothing to offer on bare floor, or at an outlet that isn
   var sitting = in_cottage()
   _ = sitting.press(each("3{right}", "2m d3{right}"))
   expect_no_lone_check(edit sitting, "Put the cursor on the outlet to check.")
-  look_at(edit sitting, "A")
+  sitting.look_at("A")
   expect_no_lone_check(edit sitting, "That outlet isn't mapped yet")
 }
 
 test "o pressed twice doesn't confirm its setting, and Esc drops it" {
   var sitting = in_mapped_cottage()
   before = copy sitting.state.project
-  screen = press_at(edit sitting, "J", "oo\r")
+  screen = sitting.press_at("J", "oo\r")
   expect screen.contains("Switch OFF 9.") and screen.contains("my panel matches")
   _ = sitting.press(escape)
   expect sitting.state.screen == :plan and sitting.state.project == before
@@ -831,57 +753,56 @@ test "o pressed twice doesn't confirm its setting, and Esc drops it" {
 
 test "o or b resumes the short walk, in this sitting or the next" {
   var sitting = in_mapped_cottage()
-  _ = press_at(edit sitting, "J", "om")
-  _ = answer_at(edit sitting, "J", "d")
-  if each(false, true) { sitting = reopened(sitting) }
-  screen = press_at(edit sitting, each("J", "K"), each("o", "cb"))
+  _ = sitting.press_at("J", "om")
+  _ = sitting.answer_at("J", "d")
+  if each(false, true) { sitting = sitting.reopened() }
+  screen = sitting.press_at(each("J", "K"), each("o", "cb"))
   expect screen.contains("Round 5, a double-check") and screen.contains("Switch OFF 9. Switch")
   expect screen.contains("Then visit 1 outlet.")
-  expect sitting.press("m").contains("Round 5: 1 stop left") and stop_letters(sitting) == "K"
+  expect sitting.press("m").contains("Round 5: 1 stop left") and sitting.stop_letters() == "K"
 }
 
 test "a flip makes the round from o an ordinary double-check" {
   var sitting = in_mapped_cottage()
-  screen = press_at(edit sitting, "J", "o{to_number(8)} ")
+  screen = sitting.press_at("J", "o{to_number(8)} ")
   expect screen.contains("Switch OFF 8, 9.") and screen.contains("Then visit 13 outlets.")
   expect sitting.press("32").contains("Switch OFF 8, 9.")
   _ = sitting.press("m")
-  expect stop_letters(sitting) == "ABCDEFGHIJKLP"
+  expect sitting.stop_letters() == "ABCDEFGHIJKLP"
 }
 
 test "o switches off both halves of a pair, and no breaker that stays on" {
   var sitting = in_mapped_cottage()
   _ = sitting.press("5{to_number(4)}k")
-  look_at(edit sitting, "G")
+  sitting.look_at("G")
   expect_no_lone_check(edit sitting, "That outlet's breaker stays on.")
   _ = sitting.press("5{to_number(5)}t")
-  expect press_at(edit sitting, "C", "o").contains("Switch OFF 5, 7. Switch")
+  expect sitting.press_at("C", "o").contains("Switch OFF 5, 7. Switch")
 
   // A flip that's refused leaves the walk short.
   expect sitting.press("{to_number(4)} ").contains("4 stays on.")
   _ = sitting.press("m")
-  expect stop_letters(sitting) == "CIL"
+  expect sitting.stop_letters() == "CIL"
 }
 
 test "o ends a walk, and makes no stop where there's nothing left to tell" {
   var sitting = in_mapped_cottage()
   _ = sitting.press("cm")
   is_dark = lamp_at(:breaker(9), sitting.state.current_round().off) is :dark
-  expect answer_at(edit sitting, "J", if is_dark { "d" } else { "l" }).contains("double-checked")
-  expect press_at(edit sitting, "J", "o").contains("Then visit 1 outlet.")
-  expect sitting.press("m").contains("Round 6: 1 stop left") and stop_letters(sitting) == "K"
+  expect sitting.answer_at("J", if is_dark { "d" } else { "l" }).contains("double-checked")
+  expect sitting.press_at("J", "o").contains("Then visit 1 outlet.")
+  expect sitting.press("m").contains("Round 6: 1 stop left") and sitting.stop_letters() == "K"
 
   _ = sitting.press(" d\r")
-  look_at(edit sitting, "K")
+  sitting.look_at("K")
   expect_no_lone_check(edit sitting, "is already double-checked.")
 }
 
 test "o doesn't send her to an outlet that only a lit answer could double-check" {
   var sitting = Sitting.new(Project.untested(flat(), 1))
-  _ = sitting.press("2")
-  _ = sitting.follow_rounds([:breaker(1), :breaker(1), :breaker(1)])
-  expect press_at(edit sitting, "A", "om d d d\r").contains("Press c to double-check")
-  look_at(edit sitting, "A")
+  _ = sitting.map_house([:breaker(1), :breaker(1), :breaker(1)])
+  expect sitting.press_at("A", "om d d d\r").contains("Press c to double-check")
+  sitting.look_at("A")
   expect_no_lone_check(edit sitting, "can't tell you more, but a double-check could.")
 }
 
@@ -894,25 +815,25 @@ test "an outlet that she passes can be answered, and isn't counted when the walk
 
   // B is mapped to 2, and this answer maps A to it as well.
   var sitting = Sitting.new(current)
-  expect press_at(edit sitting, "B", "om{up}d").contains("Kitchen A: Breaker 2.")
+  expect sitting.press_at("B", "om{up}d").contains("Kitchen A: Breaker 2.")
   expect sitting.press("3o").contains("Then visit 1 outlet.")
-  expect sitting.press("m").contains("Round 3: 1 stop left") and stop_letters(sitting) == "B"
+  expect sitting.press("m").contains("Round 3: 1 stop left") and sitting.stop_letters() == "B"
 }
 
 test "a setting from o follows its outlet's breaker through a tie, and back" {
   var sitting = in_mapped_cottage()
-  _ = press_at(edit sitting, "C", "o")
+  _ = sitting.press_at("C", "o")
   expect sitting.press("5{to_number(5)}t2").contains("Switch OFF 5, 7. Switch")
   expect sitting.press("5t2").contains("Switch OFF 7. Switch")
   _ = sitting.press("m")
-  expect stop_letters(sitting) == "CIL"
+  expect sitting.stop_letters() == "CIL"
 }
 
 test "a setting from o is dropped once o would refuse it" {
   var sitting = in_mapped_cottage()
-  _ = press_at(edit sitting, "J", "o")
+  _ = sitting.press_at("J", "o")
   var retested = copy sitting
-  screen = press_at(edit retested, "J", "ry2")
+  screen = retested.press_at("J", "ry2")
   expect screen.contains("That outlet isn't mapped yet") and not screen.contains("double-check")
 
   expect sitting.press("5{to_number(9)}k2").contains("switch your breakers on.")
@@ -922,31 +843,15 @@ test "a setting from o is dropped once o would refuse it" {
 test "a mark during a short walk reopens at the panel with just that breaker, or else ends it" {
   // Tying 1 to 3 leaves every outlet mapped.
   var sitting = in_mapped_cottage()
-  _ = press_at(edit sitting, "E", "om")
-  _ = answer_at(edit sitting, "E", "d")
+  _ = sitting.press_at("E", "om")
+  _ = sitting.answer_at("E", "d")
   screen = sitting.press("5{to_number(4)}k2")
   expect screen.contains("Switch OFF 1. Switch") and screen.contains("Round 5, a double-check")
   expect sitting.press("m5{to_number(1)}t2").contains("Switch OFF 1, 3. Switch")
-  expect sitting.press("m").contains("Round 6: 4 stops left") and stop_letters(sitting) == "ABDH"
+  expect sitting.press("m").contains("Round 6: 4 stops left") and sitting.stop_letters() == "ABDH"
 
   expect sitting.press(each("5k2", " d d d d5t2")).contains("switch your breakers on.")
   expect sitting.state.screen == :plan
-}
-
-// Maps the cottage before she has noticed that this number shares a handle with the one below it.
-// Both go off whenever either is listed.
-fn mapped_with_unmarked_pair(lower: Breaker) -> Sitting {
-  var sitting = in_cottage()
-  _ = sitting.press("2")
-  while sitting.state.stage is :at_panel(proposal) {
-    var off = copy proposal.round.off
-    if off.has(lower) or off.has(lower + 2) { off.extend([lower, lower + 2]) }
-    _ = sitting.press("m")
-    sitting.answer_stops(cottage_wiring, off)
-    _ = sitting.press("\r")
-  }
-
-  sitting
 }
 
 // Returns the letters of the outlets that have this finding.
@@ -957,7 +862,7 @@ fn letters_with(sitting: Sitting, finding: Str) -> Text {
 }
 
 test "a late tie unsettles the outlets that the pair could feed, and one round settles them" {
-  var sitting = mapped_with_unmarked_pair(9)
+  var sitting = in_mapped_cottage(unmarked_pair: [9, 11])
   expect letters_with(sitting, "Breaker 7.") == "CIJKL"
   before = directory.text(sitting.state.project)
 
@@ -972,7 +877,7 @@ test "a late tie unsettles the outlets that the pair could feed, and one round s
   expect directory.text(sitting.state.project) == before
 
   _ = sitting.press("t2m")
-  expect stop_letters(sitting) == "CIJKL"
+  expect sitting.stop_letters() == "CIJKL"
   sitting.answer_stops(cottage_wiring, copy sitting.state.current_round().off)
   expect sitting.press("\r").contains("Every outlet is mapped.")
   expect letters_with(sitting, "Breaker 7.") == "CIL"
@@ -980,15 +885,14 @@ test "a late tie unsettles the outlets that the pair could feed, and one round s
 }
 
 test "a pair that every round split could feed any outlet, until more rounds say otherwise" {
-  var sitting = mapped_with_unmarked_pair(5)
+  var sitting = in_mapped_cottage(unmarked_pair: [5, 7])
   expect sitting.press("").contains("3 to retest")
   screen = sitting.press("5{to_number(5)}t")
   expect screen.contains(" 0/16 mapped") and not screen.contains("to retest")
   expect screen.contains("13 outlets are now unsettled.")
   expect letters_with(sitting, "Could be 3, 5+7.") == "ABD"
 
-  _ = sitting.press("2")
-  _ = sitting.follow_rounds(cottage_wiring)
+  _ = sitting.map_house(cottage_wiring)
   for outlet, breaker in cottage_breakers {
     expect sitting.state.project.survey.verdict(outlet)
       == :assigned(if breaker == 7 { 5 } else { breaker })
@@ -999,7 +903,7 @@ test "both lit and dark in a round that split a pair still needs a retest" {
   var sitting = in_cottage()
   expect sitting.press("2").contains("Switch OFF 1-6.")
   _ = sitting.press("m")
-  _ = answer_at(edit sitting, "P", "ld")
+  _ = sitting.answer_at("P", "ld")
   screen = sitting.press("5{to_number(5)}t")
   expect screen.contains("1 to retest") and not screen.contains("unsettled")
   expect letters_with(sitting, "No breaker fits all of its answers.") == "P"
@@ -1016,25 +920,19 @@ test "a tie says nothing unless it unsettles an outlet, and says if 2 alone can'
 test "a resumed double-check promises just the stops that are left" {
   var sitting = in_cottage()
   _ = sitting.press("2")
-  for _ in 0..3 { _ = follow_round(edit sitting) }
-  _ = press_at(edit sitting, "G", "o{to_number(2)} m")
-  for (letter, key) in [("H", "l"), ("G", "d"), ("F", "d")] {
-    _ = answer_at(edit sitting, letter, key)
-  }
+  for _ in 0..3 { _ = sitting.follow_round(cottage_wiring) }
+  _ = sitting.press_at("G", "o{to_number(2)} m")
+  for (letter, key) in [("H", "l"), ("G", "d"), ("F", "d")] { _ = sitting.answer_at(letter, key) }
 
-  sitting = reopened(sitting)
+  sitting = sitting.reopened()
   expect sitting.press("2b").contains("Then visit 7 outlets.")
   expect sitting.press("m").contains("Round 4: 7 stops left")
 }
 
-// Follows c until all of the cottage is double-checked, and returns the setting for each trip.
+// Expects c to double-check all of the cottage, and returns the setting for each trip.
 fn trips_to_check(edit sitting: Sitting) -> List<Text> {
-  var trips = List<Text>()
-  while not sitting.press("3c").contains("No mapped outlet is waiting") {
-    _ = follow_round(edit sitting)
-    trips.push(wording.numbers(sitting.state.current_round().off))
-  }
-
+  trips = sitting.double_check(cottage_wiring)
+  expect sitting.press("").contains("No mapped outlet is waiting")
   expect sitting.state.project.double_checked_count() == 16
   trips
 }
@@ -1051,16 +949,16 @@ test "a double-check that she quit, or ended early, takes two more trips at most
   off = copy sitting.state.current_round().off
   for _ in 0..answered { sitting.answer_next_stop(cottage_wiring, off) }
 
-  expect stop_letters(sitting).contains("M") and stop_letters(sitting).size == 16 - answered
-  if is_quit { sitting = reopened(sitting) } else { _ = sitting.press("\ry") }
+  expect sitting.stop_letters().contains("M") and sitting.stop_letters().size == 16 - answered
+  if is_quit { sitting = sitting.reopened() } else { _ = sitting.press("\ry") }
   expect trips_to_check(edit sitting).size <= 2
 }
 
 test "a double-check takes two trips at most after two checks by o" {
   var sitting = in_mapped_cottage()
   for letter in ["A", "J"] {
-    _ = press_at(edit sitting, letter, "o")
-    _ = follow_round(edit sitting)
+    _ = sitting.press_at(letter, "o")
+    _ = sitting.follow_round(cottage_wiring)
   }
 
   expect trips_to_check(edit sitting).size <= 2
@@ -1068,18 +966,18 @@ test "a double-check takes two trips at most after two checks by o" {
 
 test "a double-check with no answers doesn't cost a trip" {
   var sitting = in_cottage()
-  _ = sitting.press("p\x7f\x7f30\r2")
-  _ = sitting.follow_rounds(cottage_wiring)
+  _ = sitting.press("p\x7f\x7f30\r")
+  _ = sitting.map_house(cottage_wiring)
   _ = sitting.press("cm")
-  sitting = reopened(sitting)
+  sitting = sitting.reopened()
   expect trips_to_check(edit sitting).size == 1
 }
 
 // Returns the cottage as she starts to double-check it, with G unsettled because 4 stays on.
 fn checking_while_4_stays_on() -> Sitting {
   var sitting = in_cottage()
-  _ = sitting.press("5{to_number(4)}k2")
-  _ = sitting.follow_rounds(cottage_wiring)
+  _ = sitting.press("5{to_number(4)}k")
+  _ = sitting.map_house(cottage_wiring)
   _ = sitting.press("cm")
   sitting
 }
@@ -1091,7 +989,7 @@ test "two marks during a double-check reopen an ordinary round, if an outlet can
   expect screen.contains("Round 6") and not screen.contains("double-check")
   expect screen.contains("Switch OFF 4.")
   _ = sitting.press("m")
-  expect stop_letters(sitting) == "G"
+  expect sitting.stop_letters() == "G"
 }
 
 test "a mark that's cleared and set again reopens the double-check" {
@@ -1105,17 +1003,12 @@ test "a mark that's cleared and set again reopens the double-check" {
 test "three marks during a double-check leave it one round to go" {
   var sitting = in_mapped_cottage()
   _ = sitting.press("c")
-  _ = follow_round(edit sitting)
+  _ = sitting.follow_round(cottage_wiring)
   _ = sitting.press("cm5{to_number(11)}e{to_number(4)}k{to_number(7)}k")
   var asked = copy sitting
   expect sitting.press("2") == asked.press("3c")
-  _ = follow_round(edit sitting)
+  _ = sitting.follow_round(cottage_wiring)
   expect sitting.press("c").contains("No mapped outlet is waiting for a double-check.")
-}
-
-fn setting_after(edit sitting: Sitting, keys: Str) -> Round? {
-  _ = sitting.press(keys)
-  if sitting.state.stage is :at_panel(proposal) { proposal.round } else { none }
 }
 
 // There are few, so that a mark is often cleared again. The cottage's J and K are on 9.
@@ -1130,7 +1023,7 @@ test "whatever marks interrupt a double-check, it reopens as a new sitting would
   set_time_limit(120s)
   var sitting = if is_4_on { checking_while_4_stays_on() } else { in_mapped_cottage() }
   key = if is_lone { "o" } else { "c" }
-  _ = press_at(edit sitting, "J", "{key}m")
+  _ = sitting.press_at("J", "{key}m")
   for (mark, number, looks) in changes.first_items(6) {
     mark_key = match mark {
       :empty => "e"
@@ -1141,13 +1034,13 @@ test "whatever marks interrupt a double-check, it reopens as a new sitting would
     _ = sitting.press("5{to_number(number)}{mark_key}")
     if sitting.state.stage is :walking(_) { continue }  // Every mark so far was refused.
 
-    var fresh = reopened(sitting), seen = copy sitting
-    expected = setting_after(edit fresh, "2") else {
-      look_at(edit fresh, "J")
-      setting_after(edit fresh, key)
+    var fresh = sitting.reopened(), seen = copy sitting
+    expected = fresh.setting_after("2") else {
+      fresh.look_at("J")
+      fresh.setting_after(key)
     }
 
-    expect setting_after(edit seen, "2") == expected
+    expect seen.setting_after("2") == expected
     if looks and expected is not none { sitting = seen }
   }
 }
@@ -1158,8 +1051,8 @@ test "a double-check that reopens after a mark can be dropped, or kept by flippi
   var dropped = copy sitting
   expect dropped.press("{escape}2").contains("Every outlet is mapped.")
 
-  flipped = setting_after(edit sitting, "{to_number(5)} ")
-  expect setting_after(edit sitting, "5e2") == flipped
+  flipped = sitting.setting_after("{to_number(5)} ")
+  expect sitting.setting_after("5e2") == flipped
 }
 
 // Opens the cottage's first walk, with these notes at A and D.
@@ -1179,8 +1072,8 @@ test "a note can be read whole at its stop, and on the plan" {
   for (letter, note) in [("A", upper), ("D", lower)] {
     name = "Living room {letter} ({note})"
     _ = sitting.press("2")
-    expect sidebar_words(answer_at(edit sitting, letter, ""), columns).contains(name)
-    expect sidebar_words(press_at(edit sitting, letter, ""), columns).contains(name)
+    expect sidebar_words(sitting.answer_at(letter, ""), columns).contains(name)
+    expect sidebar_words(sitting.press_at(letter, ""), columns).contains(name)
   }
 }
 
@@ -1206,7 +1099,7 @@ test "two names of 60 columns are whole, underfoot and as the next stop, and so 
   var sitting = Sitting.new(current)
   sitting.state.save_problem = "the disk is full"
   _ = sitting.press("2m")
-  words = sidebar_words(answer_at(edit sitting, "B", "d"), 80)
+  words = sidebar_words(sitting.answer_at("B", "d"), 80)
   expect words.contains("Living room B ({note}) Could be 1-6. Next: Living room A ({note})")
   expect sitting.press("r").contains("Retest Living room B ({note})?")
 }
