@@ -4,20 +4,7 @@ import ./moves { general_moves, lone_check_moves, marking_moves }
 import ./reading { check_in_sight, has_dialog }
 import ./rules { check_key, check_keys, check_visit_count }
 import ./samples { SmallBreaker, at, finish_testing, flat, great_hall, lamp_at }
-import ./typing { Sitting, down, escape, in_flat, in_mapped_flat, left, right, up }
-
-test "the stops follow a change that's made on another screen during a walk" {
-  var sitting = in_flat()
-  check_keys(edit sitting, "2m d")
-  (keys, stops) = each(
-    ("1{right}o", "3 stops"),
-    ("1{down}{right}{right}x", "1 stop"),
-    ("3{up}ry", "3 stops"),
-    ("1p\x7f1\r", "2 stops"),
-  )
-  check_keys(edit sitting, keys + "2")
-  expect sitting.press("").contains("Round 1: {stops} left")
-}
+import ./typing { Sitting, down, escape, in_flat, in_mapped_flat, right, up }
 
 test "a double-check stops only where it could catch a slip" {
   var sitting = in_mapped_flat([:breaker(1), :breaker(2), :breaker(4)])

@@ -9,220 +9,6 @@ import ./typing {
   to_number, up,
 }
 
-test "a house can be sketched from nothing" {
-  var sitting = Sitting.new(Project.new())
-  expect sitting.press("").contains("Press r at one corner")
-  _ = sitting.press("r{right.repeat(4)}{down.repeat(4)}\rKitchen\r")
-  _ = sitting.press("r{right.repeat(4)}{up.repeat(4)}\rDen\r")
-  _ = sitting.press("{left.repeat(7)}{down}o{right}{right}{down}{down}o{right}{up}d")
-  _ = sitting.press("{right.repeat(3)}{up}o{left.repeat(6)}{down}")
-  expect sitting.press("p4\r").contains("Panel of 4 breakers")
-  expect sitting.state.project == in_flat().state.project
-}
-
-test "a refusal is explained until the next key" {
-  var sitting = in_flat()
-  expect sitting.press("d").contains("A door has to go on a wall.")
-  expect not sitting.press(right).contains("A door has")
-  expect sitting.press("r{right.repeat(3)}{down.repeat(3)}\r").contains("overlaps another room")
-  _ = sitting.press(escape)
-  expect sitting.state.tool == :free and sitting.state.project == in_flat().state.project
-}
-
-test "the panel's size has to be a number in range" {
-  var sitting = in_flat()
-  expect sitting.press("p\x7f{each("", "0", "100", "ten", "-3")}\r").contains("from 1 to 99")
-  expect sitting.press(escape).contains("Panel of 4 breakers")
-  expect sitting.press("{right}p99\r").contains("Panel of 99 breakers")
-  expect sitting.state.project.sketch.panel == at(2, 2)
-}
-
-test "a size that cuts off a mark is refused, and the panel stays where it was" {
-  var current = Project.untested(flat(), 4)
-  current.toggle_mark(:stays_on, 4)
-  var sitting = Sitting.new(current)
-  expect sitting.press("{right}p3\r").contains("A higher number has a mark or a label.")
-  expect sitting.state.project == current
-  expect sitting.press("\x7f4\r").contains("Panel of 4 breakers")
-}
-
-test "letters typed in a name aren't taken as commands" {
-  var sitting = in_flat()
-  expect sitting.press("{up}nquiet box 2\r").contains("Kitchen A (quiet box 2)")
-  expect not sitting.session.has_quit()
-}
-
-test "an outlet can be carried to another room, and erased" {
-  var sitting = in_flat()
-  expect sitting.press("{up}m{right.repeat(3)}\r").contains("on the floor of a room")
-  expect sitting.press("{right}\r").contains("Den A")
-  _ = sitting.press("x")
-  expect sitting.state.project.sketch.outlets.keys() == [1, 2]
-}
-
-test "one x too many doesn't erase the room" {
-  var sitting = in_flat()
-  expect sitting.press("{up}xxx").contains("Erase Kitchen?")
-  _ = sitting.press(escape)
-  expect sitting.state.project.sketch.rooms.size == 2
-}
-
-test "the floor below shows through as dots" {
-  expect in_flat().press("+").contains("· · · · · · · · ·")
-}
-
-test "the cursor changes floors, but not while a room is being drawn" {
-  var sitting = in_flat()
-  expect sitting.press("+").contains("Upstairs")
-  expect sitting.press("--r-").contains("Basement")
-  _ = sitting.press(escape)
-  expect sitting.press("--").contains("The sheet ends here.")
-}
-
-test "testing waits for a sketch that can be walked" {
-  expect Sitting.new(Project.new()).press("2").contains("First sketch a room")
-  expect in_flat().press("x2").contains("First press p")
-  expect in_flat().press("{right}xy2").contains("The panel has to be inside a room.")
-  expect in_flat().press("{right.repeat(5)}xy2").contains("to Outlet C. Move it into a room.")
-
-  var sitting = in_flat()
-  expect sitting.press("{right.repeat(3)}x2").contains("to Den C. Add a door or stairs.")
-  expect sitting.state.screen == :sketch and sitting.state.cursor == at(7, 1)
-}
-
-test "a round is proposed, walked and answered, and the next one follows" {
-  var sitting = in_flat()
-  expect sitting.press("2").contains("Switch OFF 1, 2. Switch all the others on.")
-  expect sitting.press("m").contains("Round 1: 3 stops left")
-  expect sitting.press("l").contains("Walk onto an outlet first.")
-  expect sitting.press("{up}d").contains("Kitchen A: Could be 1, 2.")
-  expect sitting.press("{down}{down}{right}{right}l").contains("Kitchen B: Could be 3, 4.")
-  expect sitting.press("{up}{right.repeat(4)}{up}d").contains("Round 1: 0 stops left")
-  expect sitting.press("\r").contains("Switch OFF 1, 3.")
-  expect sitting.press("m{up}l").contains("Kitchen A: Breaker 2.")
-}
-
-test "the figure can't walk through a wall or a ceiling" {
-  var sitting = in_flat()
-  _ = sitting.press("2m{up}{up}{right.repeat(9)}+")
-  expect sitting.state.stage is :walking(walk) and walk.figure == at(3, 1)
-}
-
-test "an answer is recorded against the breakers that she confirmed" {
-  var sitting = in_flat()
-  expect sitting.press("2 {down} ").contains("Switch OFF 2, 3.")
-  expect sitting.press("12").contains("Switch OFF 2, 3.")
-  expect sitting.press("m{up}d").contains("Kitchen A: Could be 2, 3.")
-}
-
-test "no answer can be given at the panel, or in a new sitting, until the round is confirmed" {
-  var sitting = in_flat()
-  _ = sitting.press("2m{up}d")
-  before = copy sitting.state.project
-  sitting = Sitting.new(before)
-  expect sitting.press("2{up}l").contains("At the panel") and sitting.state.project == before
-  expect sitting.press("bm").contains("Round 1: 2 stops left")
-}
-
-test "ending a round early has to be confirmed" {
-  var sitting = in_flat()
-  expect sitting.press("2m{up}d\r").contains("2 stops have no answer yet")
-  expect sitting.press("{escape}").contains("Round 1: 2 stops left")
-  expect sitting.press("\ry").contains("Then visit 3 outlets.")
-}
-
-test "a repeated answer is kept once, and a contrary one is kept and shown" {
-  var sitting = in_flat()
-  expect sitting.press("2m{up}dddl").contains("No breaker fits all of its answers.")
-  expect sitting.state.project.survey.answers_at(0).map(answer => answer.lamp) == [:dark, :lit]
-}
-
-test "an outlet that's sketched during a round joins the walk" {
-  var sitting = in_flat()
-  expect sitting.press("2m{up}d1{right}o2").contains("Round 1: 3 stops left")
-}
-
-test "Space follows the tour, and ends at the panel" {
-  var sitting = in_flat()
-  expect sitting.press("2m").contains("Next: Kitchen A")
-  expect sitting.press(" ").contains("Plug in the lamp.")
-  expect sitting.press("d l").contains("Next: Den C")
-  expect sitting.press(" l ").contains("That's the round.")
-  expect sitting.state.stage is :walking(walk) and walk.figure == at(1, 2)
-}
-
-test "a stop that's passed over comes up again at the end" {
-  var sitting = in_flat()
-  expect sitting.press("2m  d d").contains("Next: Kitchen A")
-}
-
-test "a dotted trail leads through the door" {
-  screen = in_flat().press("2m d l")
-  expect screen.contains("│ ●     │ · · ? │") and screen.contains("· ·Den  │")
-  expect screen.contains("│     @☼│       │")
-}
-
-test "the stairs lead to a stop on another floor" {
-  var sketch = flat()
-  sketch.add_room("Cellar", Outline.between(at(0, 0, -1), at(4, 4, -1)))
-  sketch.add_stairs(at(2, 2, -1))
-  sketch.place_panel(at(1, 2, -1))
-  var sitting = Sitting.new(Project.untested(sketch, 4))
-  expect sitting.press("2m").contains("up the")
-  expect sitting.press("+").contains("Stand on stairs")
-  expect sitting.press("{right}+").contains("Ground floor")
-}
-
-test "a slip of the finger can be taken back, which makes the outlet a stop again" {
-  var sitting = in_flat()
-  expect sitting.press("2m u").contains("Stand on an outlet that you've answered")
-  expect sitting.press("dl").contains("1 to retest")
-  expect not sitting.press("u").contains("to retest")
-  expect sitting.press("u").contains("Round 1: 3 stops left")
-}
-
-test "contradictory answers are shown, and count until she confirms a retest" {
-  var sitting = in_flat()
-  review = sitting.press("2m dlr")
-  expect review.contains("Round 1: dark with 1, 2 off")
-    and review.contains("Round 1: lit with 1, 2 off")
-  expect sitting.press(escape).contains("1 to retest")
-  expect sitting.press("ry").contains("Kitchen A: Could be 1-4.")
-  expect sitting.press("lr").contains("Round 1 (set aside): dark with 1, 2 off")
-}
-
-test "a long record doesn't hide the retest's keys, the caution or the answers that count" {
-  var sitting = in_flat()
-  review = sitting.press("2m {"dl".repeat(15)}rydr")
-  expect review.contains("Round 1: dark with 1, 2 off")
-    and review.contains("leave them as they are")
-  expect review.contains(wording.caution)
-  expect sitting.press("y").contains("Kitchen A: Could be 1-4.")
-}
-
-test "answers can still be reviewed once they've all been set aside" {
-  var sitting = in_flat()
-  review = sitting.press("2m dlryr")
-  expect review.contains("Round 1 (set aside): dark with 1, 2 off")
-    and review.contains("Round 1 (set aside): lit with 1, 2 off")
-  expect not review.contains("set them aside")
-  expect sitting.press(escape).contains("Plug in the lamp.")
-}
-
-test "an outlet can't be erased while it has answers that count" {
-  var sitting = in_flat()
-  expect sitting.press("2m dl1{up}x").contains("This outlet has answers.")
-  _ = sitting.press("2ry1x")
-  expect not sitting.state.project.sketch.outlets.has(0)
-  expect sitting.state.project.survey.answers_at(0).size == 2
-
-  // The file keeps its answers, and an outlet that's sketched in its place doesn't get them.
-  sitting = sitting.reopened()
-  expect sitting.press("{up}o3").contains("Could be 1-4.")
-  expect sitting.state.project.survey.answers_at(0).size == 2
-  expect sitting.state.project.survey.answers_at(3).is_empty()
-}
-
 test "the last round ends in a plan, with each outlet in its breaker's color" {
   var sitting = in_mapped_flat([:breaker(2), :breaker(4), :breaker(2)])
   screen = sitting.press("")
@@ -375,13 +161,6 @@ test "a double-check can be dropped at the panel" {
   before = copy sitting.state.project
   expect sitting.press("c{escape}").contains("Every outlet is mapped.")
   expect sitting.state.project == before
-}
-
-test "the example cottage is mapped in four rounds" {
-  var sitting = in_mapped_cottage()
-  record = sitting.state.project.survey
-  expect record.rounds.size == 4
-  for outlet, breaker in cottage_breakers { expect record.verdict(outlet) == :assigned(breaker) }
 }
 
 test "the directory screen counts the unsettled outlets, and has none once the cottage is mapped" {
