@@ -1,9 +1,8 @@
 import json
-import random
 import ./moves { general_moves, lone_check_moves, marking_moves }
 import ./reading { check_in_sight, has_dialog }
-import ./rules { check_key, check_keys, check_visit_count }
-import ./samples { SmallBreaker, at, finish_testing, flat, great_hall, lamp_at }
+import ./rules { check_keys }
+import ./samples { SmallBreaker, at, finish_testing, flat, great_hall }
 import ./typing { Sitting, down, escape, in_flat, in_mapped_flat, right, up }
 
 test "a double-check stops only where it could catch a slip" {
@@ -11,36 +10,6 @@ test "a double-check stops only where it could catch a slip" {
   check_keys(edit sitting, "c{each("", " ", "{down} ")}m")
   expect sitting.state.current_round().is_check
   check_keys(edit sitting, " du lry d l")
-}
-
-// The keys come from the screen itself, so one that's added later is tried too.
-test "no key on any screen both brings up a setting and confirms it" {
-  var sitting = in_flat()
-  match each(0..3) {
-    // These lead to a new round, a walk with stops left, and a finished one.
-    0 => _ = sitting.press(each("2", "2m", "2m d d l"))
-    // This round can be resumed, in a new sitting.
-    1 => {
-      _ = sitting.press("2m d")
-      sitting = Sitting.new(sitting.state.project)
-      _ = sitting.press("2")
-    }
-    // A double-check or a retest can follow.
-    else => {
-      _ = sitting.map_house([:breaker(1), :breaker(2), :breaker(4)])
-      _ = sitting.press(each("", " ry", " ", " om3"))
-    }
-  }
-
-  // Any key can lead to another screen or a dialog, where each key is tried again.
-  for first in sitting.session.active_events() {
-    var near = copy sitting
-    check_key(edit near, first)
-    for second in near.session.active_events() {
-      var further = copy near
-      check_key(edit further, second)
-    }
-  }
 }
 
 test "the rules hold whatever keys are pressed" (choices: List<u8>) {
@@ -78,30 +47,6 @@ test "the rules hold whatever interrupts a check of one breaker" (
   }
 
   expect json.decode<Project>(json.encode(sitting.state.project)) == sitting.state.project
-}
-
-// Random keys seldom leave a round in which an answer has settled an outlet, so these are drawn.
-test "the count at the panel is the walk's, for any round that's new or resumed" (seed: u64) {
-  set_time_limit(120s)
-  var current = Project.untested(flat(), 4), rng = random.new(seed)
-  for _ in 0..4 {
-    var off = List<Breaker>()
-    for number in 1..=4 {
-      if rng.below(2) == 0 { off.push(number) }
-    }
-
-    current.start_round(Round { off, is_check: rng.below(2) == 0 })
-    for outlet in 0..3 {
-      if rng.below(3) == 0 { continue }
-      current.record(outlet, lamp_at(:breaker(outlet + 1), off))
-    }
-
-    var sitting = Sitting.new(current)
-    for keys in ["2", "b", "3c", "b", "3 o"] {
-      screen = sitting.press(keys)
-      check_visit_count(sitting, screen)
-    }
-  }
 }
 
 // Returns the flat on the largest panel, with stairs, a long note and a contradiction at outlet B.

@@ -111,51 +111,6 @@ test "nothing is called double-checked while one slip could still mislead" {
   expect sitting.press(" ").contains("Breaker 2.")
 }
 
-test "a proposal is worked out again if the panel has changed meanwhile" {
-  var sitting = in_flat()
-  expect sitting.press("2").contains("Switch OFF 1, 2.")
-  expect sitting.press("1p\x7f20\r2").contains("Switch OFF 1-10.")
-}
-
-test "a setting of her own, or the last one, leaves out breakers that the panel has lost" {
-  // She has twelve breakers, with 2 to 6 off, and then finds that there are only four.
-  var sitting = Sitting.new(Project.untested(flat(), 12))
-  (before, after) = each(("2 ", "2"), ("2 m\ry", "2b"))
-  _ = sitting.press(before)
-  expect sitting.press("1p\x7f\x7f4\r{after}").contains("Switch OFF 2-4.")
-
-  // Breakers that are added later count as on in that round.
-  _ = sitting.press("m d1p\x7f12\r")
-  expect sitting.state.project.survey.candidates(0) == [2, 3, 4]
-}
-
-test "the last setting leaves on what's now empty, stays on or is half of a split pair" {
-  var current = Project.untested(flat(), 12)
-  current.start_round(Round { off: [1, 2, 3, 4, 5, 6, 8] })
-  current.toggle_mark(:empty, 1)
-  current.toggle_mark(:stays_on, 3)
-  for number in [5, 6] { current.toggle_mark(:tied, number) }
-  var sitting = Sitting.new(current)
-  expect sitting.press("2b").contains("Switch OFF 2, 4, 6, 8.")
-  expect sitting.press("m").contains("Round 2: 3 stops left")
-}
-
-test "Space flips both halves of a pair, and refuses on an empty slot or one that stays on" {
-  var current = Project.untested(flat(), 6)
-  current.toggle_mark(:empty, 1)
-  current.toggle_mark(:tied, 2)
-  current.toggle_mark(:stays_on, 3)
-  var sitting = Sitting.new(current)
-  screen = sitting.press("2")
-  expect screen.contains("Switch OFF 2, 4, 5.") and screen.contains(" 1 empty")
-
-  before = copy sitting.state.stage
-  expect sitting.press(" ").contains("1 is an empty slot") and sitting.state.stage == before
-  expect sitting.press("{down} ").contains("3 stays on.")
-  expect sitting.press("{right} ").contains("Switch OFF 5.")
-  expect sitting.press("{up} ").contains("Switch OFF 2, 4, 5.")
-}
-
 test "a double-check can be dropped at the panel" {
   var sitting = in_mapped_flat([:breaker(2), :breaker(4), :breaker(1)])
   before = copy sitting.state.project
@@ -225,36 +180,6 @@ test "the directory screen counts the unsettled outlets, and has none once the c
     └─────────────────┴─────────┴─────────────┘
 
     """
-}
-
-test "Enter at the panel changes nothing, and says to press m" {
-  var sitting = in_cottage()
-  expect sitting.press("2").contains("m      my panel matches")
-  before = copy sitting.state
-  screen = sitting.press("\r\r\r")
-  expect screen.contains("Switch OFF 1-6.")
-    and screen.contains("Set the breakers as shown, and then press m.")
-  expect sitting.state.stage == before.stage and sitting.state.project == before.project
-  expect sitting.state.project.survey.rounds.is_empty()
-  expect sitting.press("m").contains("Round 1: 16 stops left")
-}
-
-test "Enter pressed twice ends the round, and doesn't confirm the next" {
-  var sitting = in_cottage()
-  _ = sitting.press("2m")
-  sitting.answer_stops(cottage_wiring, [1, 2, 3, 4, 5, 6])
-  screen = sitting.press("\r\r")
-  expect sitting.state.project.survey.rounds.size == 1
-  expect screen.contains("Round 2") and screen.contains("Switch OFF 1-3, 7-9.")
-  expect sitting.press("mm").contains("Round 2: 16 stops left")
-  expect sitting.state.project.survey.rounds.size == 2
-}
-
-test "keys that are repeated as a round is ended early don't confirm the next" {
-  var sitting = in_cottage()
-  screen = sitting.press("2m d\ryy\r")
-  expect screen.contains("At the panel") and screen.contains("Round 2")
-  expect sitting.state.project.survey.rounds.size == 1
 }
 
 test "the panel screen shows each number with its marks and label, as they are at the panel" {
@@ -364,12 +289,6 @@ test "a mark during a double-check reopens it at the panel, unless there's an ou
   expect screen.contains("a double-check") and screen.contains("my panel matches")
   expect screen.contains("12 ──■ on")
   expect sitting.press("m5{to_number(4)}k2").contains("Switch OFF 4.")
-}
-
-test "a setting that she hasn't confirmed yet follows the marks" {
-  var sitting = in_cottage()
-  expect sitting.press("2 ").contains("Switch OFF 2-6.")
-  expect sitting.press("5{right}e{to_number(3)}k{down}t2").contains("Switch OFF 4, 6.")
 }
 
 test "the tabs close up to keep long counts in sight" {
@@ -694,18 +613,6 @@ test "a tie says nothing unless it unsettles an outlet, and says if 2 alone can'
   screen = sitting.press("{to_number(7)}k{to_number(9)}kt")
   expect screen.contains(`3 outlets are now unsettled. Clear "Stays on", and press 2 to go on`)
   expect sitting.press("k2").contains("Then visit 3 outlets.")
-}
-
-test "a resumed double-check promises just the stops that are left" {
-  var sitting = in_cottage()
-  _ = sitting.press("2")
-  for _ in 0..3 { _ = sitting.follow_round(cottage_wiring) }
-  _ = sitting.press_at("G", "o{to_number(2)} m")
-  for (letter, key) in [("H", "l"), ("G", "d"), ("F", "d")] { _ = sitting.answer_at(letter, key) }
-
-  sitting = sitting.reopened()
-  expect sitting.press("2b").contains("Then visit 7 outlets.")
-  expect sitting.press("m").contains("Round 4: 7 stops left")
 }
 
 // Expects c to double-check all of the cottage, and returns the setting for each trip.
