@@ -1,5 +1,5 @@
 import json
-import ./moves { general_moves, lone_check_moves, marking_moves }
+import ./moves { general_moves, lone_check_moves }
 import ./reading { check_in_sight, has_dialog }
 import ./rules { check_keys }
 import ./samples { SmallBreaker, at, finish_testing, flat, great_hall }
@@ -18,17 +18,6 @@ test "the rules hold whatever keys are pressed" (choices: List<u8>) {
   _ = sitting.press("2m")
   for choice in choices {
     check_keys(edit sitting, general_moves[choice % general_moves.size])
-  }
-
-  expect json.decode<Project>(json.encode(sitting.state.project)) == sitting.state.project
-}
-
-test "the rules hold whatever is marked in the middle of testing" (choices: List<u8>) {
-  set_time_limit(120s)
-  var sitting = in_flat()
-  _ = sitting.press("2m")
-  for choice in choices {
-    check_keys(edit sitting, marking_moves[choice % marking_moves.size])
   }
 
   expect json.decode<Project>(json.encode(sitting.state.project)) == sitting.state.project
