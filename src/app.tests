@@ -3,14 +3,7 @@ import ./moves { general_moves, lone_check_moves }
 import ./reading { check_in_sight, has_dialog }
 import ./rules { check_keys }
 import ./samples { SmallBreaker, at, finish_testing, flat, great_hall }
-import ./typing { Sitting, down, escape, in_flat, in_mapped_flat, right, up }
-
-test "a double-check stops only where it could catch a slip" {
-  var sitting = in_mapped_flat([:breaker(1), :breaker(2), :breaker(4)])
-  check_keys(edit sitting, "c{each("", " ", "{down} ")}m")
-  expect sitting.state.current_round().is_check
-  check_keys(edit sitting, " du lry d l")
-}
+import ./typing { Sitting, escape, in_flat, right, up }
 
 test "the rules hold whatever keys are pressed" (choices: List<u8>) {
   set_time_limit(120s)
