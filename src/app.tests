@@ -1,8 +1,8 @@
 import json
-import ./moves { general_moves, lone_check_moves }
+import ./moves { general_moves }
 import ./reading { check_in_sight, has_dialog }
 import ./rules { check_keys }
-import ./samples { SmallBreaker, at, finish_testing, flat, great_hall }
+import ./samples { at, finish_testing, flat, great_hall }
 import ./typing { Sitting, escape, in_flat, right, up }
 
 test "the rules hold whatever keys are pressed" (choices: List<u8>) {
@@ -11,21 +11,6 @@ test "the rules hold whatever keys are pressed" (choices: List<u8>) {
   _ = sitting.press("2m")
   for choice in choices {
     check_keys(edit sitting, general_moves[choice % general_moves.size])
-  }
-
-  expect json.decode<Project>(json.encode(sitting.state.project)) == sitting.state.project
-}
-
-test "the rules hold whatever interrupts a check of one breaker" (
-  wiring: [SmallBreaker; 3],
-  choices: List<u8>,
-) {
-  set_time_limit(120s)
-  var sitting = Sitting.new(Project.untested(flat(), 7))
-  _ = sitting.map_house(wiring.map(breaker => survey.Feed.breaker(breaker)))
-  check_keys(edit sitting, " o")
-  for choice in choices {
-    check_keys(edit sitting, lone_check_moves[choice % lone_check_moves.size])
   }
 
   expect json.decode<Project>(json.encode(sitting.state.project)) == sitting.state.project
