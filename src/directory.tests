@@ -1,8 +1,11 @@
 import ./house { Outline }
 import ./panel { Mark }
 import ./reading { read_card }
-import ./samples { Fates, SmallBreaker, at, flat, play_round, room_names, tested_house }
+import ./samples {
+  Fates, SmallBreaker, at, cottage_wiring, flat, play_round, room_names, tested_house,
+}
 import ./survey { Breaker, Lamp, Round }
+import ./typing { in_cottage }
 
 // Breaker 1 is off in the first round and breaker 2 in the second. Each outlet has two answers.
 fn tested(answers: [(Lamp, Lamp)]) -> Project {
@@ -36,6 +39,70 @@ test "the directory lists each breaker's outlets, and shows where they are" {
     │ []Kit…   Den  │
     │     B │       │
     └───────┴───────┘
+
+    """
+}
+
+test "the directory screen counts the unsettled outlets, and has none once the cottage is mapped" {
+  var sitting = in_cottage()
+  screen = sitting.press("4")
+  expect screen.contains("│ Maybe: 16 unsettled outlets     │  1 │")
+  expect not screen.contains("no outlet found")
+
+  _ = sitting.map_house(cottage_wiring)
+  expect not sitting.press("4").contains("Maybe")
+  expect sitting.state.directory == """
+    PANEL DIRECTORY
+    These are lamp test results only. Treat all wiring as live.
+    Mapped: 16 of 16 outlets. Double-checked: 0.
+
+    ┌─────────────────────────────────┬────┬────┬─────────────────────────────────┐
+    │ Kitchen: E, H                   │  1 │  2 │ Kitchen: F (by the sink)        │
+    ├─────────────────────────────────┼────┼────┼─────────────────────────────────┤
+    │ Living room: A, B, D (behind    │  3 │  4 │ Kitchen: G (refrigerator)       │
+    │ the sofa)                       │    │    │                                 │
+    ├─────────────────────────────────┼────┼────┼─────────────────────────────────┤
+    │ no outlet found                 │  5 │  6 │ Bath: M                         │
+    ├─────────────────────────────────┼────┼────┼─────────────────────────────────┤
+    │ Living room: C                  │  7 │  8 │ no outlet found                 │
+    │ Hall: I                         │    │    │                                 │
+    │ Bedroom: L                      │    │    │                                 │
+    ├─────────────────────────────────┼────┼────┼─────────────────────────────────┤
+    │ Bedroom: J, K                   │  9 │ 10 │ Study: N, O (desk)              │
+    ├─────────────────────────────────┼────┼────┼─────────────────────────────────┤
+    │ no outlet found                 │ 11 │ 12 │ Cellar: P (washer)              │
+    └─────────────────────────────────┴────┴────┴─────────────────────────────────┘
+    A breaker may also feed lights, appliances, and outlets that weren't tested.
+
+    Basement
+    ┌───────────────────┐
+    │ []              P │
+    │                   │
+    │       Cellar      │
+    │                   │
+    │                   │
+    │               ▲   │
+    └───────────────────┘
+
+    Ground floor
+    ┌─────────────────────┬───────────────────┐
+    │ A         B         │ E       F         │
+    │                   C │                   │
+    │                     │                 G │
+    │     Living room     │      Kitchen      │
+    │                                         │
+    │                     │                   │
+    │ D                   │                 H │
+    ├───────  ────────────┴─────  ────────────┤
+    │     Hall    I                           │
+    │                                     ▼   │
+    ├───────────  ────┬───  ────┬───  ────────┤
+    │                 │         │             │
+    │ J               │         │           O │
+    │     Bedroom     │  Bath M │    Study    │
+    │                 │         │             │
+    │   K           L │         │ N           │
+    └─────────────────┴─────────┴─────────────┘
 
     """
 }

@@ -129,3 +129,22 @@ fn try_alone(edit current: Project, outlet: OutletId, breaker: Breaker, restored
   play_round(edit current, [breaker], [(outlet, :dark)])
   play_round(edit current, [], [(outlet, restored)])
 }
+
+// Returns the flat on the largest panel, with stairs, a long note and a contradiction at outlet B.
+// In its one round, the pattern's low six bits say which of every six breakers are off.
+pub fn crowded_flat(pattern: u8) -> Project {
+  var current = Project.untested(flat(), 99), off = List<Breaker>()
+  current.change_sketch(:add_room("Cellar", Outline.between(at(0, 0, -1), at(4, 4, -1))))
+  current.change_sketch(:add_stairs(at(2, 2, -1)))
+  current.change_sketch(:rename(at(7, 1), "behind the bookcase, ".repeat(9)))
+  for breaker in 1..=99 {
+    if ((pattern >> (breaker % 6)) & 1) == 1 { off.push(breaker) }
+  }
+
+  current.start_round(Round { off })
+  for lamp in [Lamp.dark, :lit] { current.record(1, lamp) }
+  current
+}
+
+// Two of every three, which makes the longest list.
+pub const longest_pattern: u8 = 0b110110
