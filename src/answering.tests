@@ -1,5 +1,5 @@
 // Giving answers, taking them back, and retesting an outlet.
-import ./typing { Sitting, down, escape, in_flat, up }
+import ./typing { Sitting, down, escape, in_cottage, in_flat, up }
 import ./wording
 
 test "an answer is recorded against the breakers that she confirmed" {
@@ -58,4 +58,10 @@ test "answers can still be reviewed once they've all been set aside" {
     and review.contains("Round 1 (set aside): lit with 1, 2 off")
   expect not review.contains("set them aside")
   expect sitting.press(escape).contains("Plug in the lamp.")
+}
+
+test "an outlet with no answers has nothing to retest" {
+  var sitting = in_cottage()
+  sitting.look_at("A")
+  sitting.expect_refused("r", "There are no answers here to retest.")
 }

@@ -143,6 +143,23 @@ test "two marks during a double-check reopen an ordinary round, if an outlet can
   expect sitting.stop_letters() == "G"
 }
 
+test "an ordinary round in place of a double-check can't be dropped, and ends that check" {
+  var sitting = checking_while_4_stays_on()
+  screen = sitting.press("5{to_number(4)}k2")
+  expect screen.contains("Round 6") and screen.contains("Switch OFF 4. Switch")
+  expect not screen.contains("drop this setting")
+  before = copy sitting.state
+  expect sitting.press(escape) == screen and sitting.state.stage == before.stage
+
+  _ = sitting.press("m")
+  _ = sitting.answer_at("G", "d")
+  for keys in ["\r", "2"] {
+    expect sitting.press(keys)
+      .contains("Every outlet is mapped. Press c to double-check, or switch your breakers on.")
+    expect sitting.state.screen == :plan
+  }
+}
+
 test "a mark that's cleared and set again reopens the double-check" {
   var sitting = checking_while_4_stays_on()
   _ = sitting.press("5{to_number(4)}{each("kk", "k25k")}")

@@ -214,6 +214,18 @@ test "a mark during a short walk reopens at the panel with just that breaker, or
   expect sitting.state.screen == :plan
 }
 
+test "a short walk that a mark interrupted gives way to a retest, with no message" {
+  var sitting = in_mapped_cottage()
+  screen = sitting.press_at("J", "om5{to_number(8)}e2")
+  expect screen.contains("Round 5, a double-check") and screen.contains("Switch OFF 9. Switch")
+  expect screen.contains("Then visit 2 outlets.") and screen.contains("drop this setting")
+
+  retested = sitting.press_at("J", "ry2")
+  expect retested.contains("Round 6") and not retested.contains("double-check")
+  expect retested.contains("Switch OFF 1-6. Switch") and retested.contains("Then visit 1 outlet.")
+  expect retested.lines()[22].is_blank()  // This is the row for messages.
+}
+
 test "the rules hold whatever interrupts a check of one breaker" (
   wiring: [SmallBreaker; 3],
   choices: List<u8>,

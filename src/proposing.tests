@@ -4,7 +4,9 @@ import ./project { Project }
 import ./rules { check_key, check_visit_count }
 import ./samples { cottage_wiring, flat, lamp_at }
 import ./survey { Breaker, Round }
-import ./typing { Sitting, down, in_cottage, in_flat, right, to_number, up }
+import ./typing {
+  Sitting, down, escape, in_cottage, in_flat, in_mapped_cottage, right, to_number, up,
+}
 
 test "a proposal is worked out again if the panel has changed meanwhile" {
   var sitting = in_flat()
@@ -28,6 +30,19 @@ test "a setting that she hasn't confirmed yet follows the marks" {
   var sitting = in_cottage()
   expect sitting.press("2 ").contains("Switch OFF 2-6.")
   expect sitting.press("5{right}e{to_number(3)}k{down}t2").contains("Switch OFF 4, 6.")
+}
+
+test "a setting from c is kept through a tie that unsettles outlets, until she drops it" {
+  var sitting = in_mapped_cottage(unmarked_pair: [9, 11])
+  for keys in ["c", "5{to_number(9)}t2"] {
+    screen = sitting.press(keys)
+    expect screen.contains("Round 5, a double-check")
+    expect screen.contains("Switch OFF 1, 2, 6, 8, 9, 11, 12. Switch")
+  }
+
+  dropped = sitting.press(escape)
+  expect dropped.contains("Round 5") and not dropped.contains("double-check")
+  expect dropped.contains("Switch OFF 7. Switch") and dropped.contains("Then visit 5 outlets.")
 }
 
 test "the last setting leaves on what's now empty, stays on or is half of a split pair" {

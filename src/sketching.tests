@@ -1,6 +1,10 @@
 // Sketching a house, key by key.
-import ./samples { at, flat }
-import ./typing { Sitting, down, escape, in_flat, left, right, up }
+import ./reading { read_card }
+import ./samples { at, cottage, flat }
+import ./typing {
+  Sitting, down, escape, in_cottage, in_flat, in_mapped_cottage, left, page_down, page_up, right,
+  up,
+}
 
 test "a house can be sketched from nothing" {
   var sitting = Sitting.new(Project.new())
@@ -20,6 +24,13 @@ test "a refusal is explained until the next key" {
   expect sitting.press("r{right.repeat(3)}{down.repeat(3)}\r").contains("overlaps another room")
   _ = sitting.press(escape)
   expect sitting.state.tool == :free and sitting.state.project == in_flat().state.project
+}
+
+test "a key that has nothing to work on says so" {
+  var sitting = in_cottage()
+  sitting.expect_refused("m", "Put the cursor on the outlet to move.")
+  sitting.expect_refused("{up}{up}n", "Put the cursor on an outlet, or inside a room.")
+  sitting.expect_refused("x", "There's nothing here.")
 }
 
 test "the panel's size has to be a number in range" {
@@ -53,6 +64,15 @@ test "an outlet can be carried to another room, and erased" {
   expect sitting.state.project.sketch.outlets.keys() == [1, 2]
 }
 
+test "an outlet that's moved to another room keeps its breaker" {
+  var sitting = in_mapped_cottage()
+  screen = sitting.press_at("A", "1m{right.repeat(13)}{down.repeat(2)}\r")
+  expect screen.contains("Kitchen A") and screen.contains("16/16 mapped")
+  _ = sitting.press("4")
+  expect read_card(sitting.state.directory)[3].join(" ")
+    == "Kitchen: A Living room: B, D (behind the sofa)"
+}
+
 test "one x too many doesn't erase the room" {
   var sitting = in_flat()
   expect sitting.press("{up}xxx").contains("Erase Kitchen?")
@@ -70,6 +90,13 @@ test "the cursor changes floors, but not while a room is being drawn" {
   expect sitting.press("--r-").contains("Basement")
   _ = sitting.press(escape)
   expect sitting.press("--").contains("The sheet ends here.")
+}
+
+test "Page Up and Page Down change floors too" {
+  var sitting = in_cottage()
+  expect sitting.press(page_up).contains("Ground floor")
+  expect sitting.press(page_down).contains("Basement")
+  expect sitting.state.project == cottage()
 }
 
 test "an outlet can't be erased while it has answers that count" {

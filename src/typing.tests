@@ -15,6 +15,8 @@ pub const up = "\x1b[A"
 pub const down = "\x1b[B"
 pub const right = "\x1b[C"
 pub const left = "\x1b[D"
+pub const page_up = "\x1b[5~"
+pub const page_down = "\x1b[6~"
 pub const escape = "\x1b"
 
 // Returns the keys that choose this number on either screen that shows the panel.

@@ -1,9 +1,10 @@
 // Opening a round, and walking it from stop to stop.
 import ./house { Outline }
 import ./project { Project }
+import ./reading { sidebar_words }
 import ./rules { check_keys }
 import ./samples { at, cottage_breakers, flat }
-import ./typing { Sitting, down, escape, in_flat, in_mapped_cottage, right, up }
+import ./typing { Sitting, down, escape, in_cottage, in_flat, in_mapped_cottage, right, up }
 
 test "testing waits for a sketch that can be walked" {
   expect Sitting.new(Project.new()).press("2").contains("First sketch a room")
@@ -72,6 +73,13 @@ test "the stairs lead to a stop on another floor" {
   expect sitting.press("{right}+").contains("Ground floor")
 }
 
+test "the directions say when the next stop is downstairs" {
+  var sitting = in_cottage()
+  screen = sitting.press("2m{" ".repeat(16)}d")
+  expect screen.contains("Bath M: Could be 1-6.")
+  expect sidebar_words(screen, 80).contains("Next: Cellar P (washer), down the stairs")
+}
+
 test "ending a round early has to be confirmed" {
   var sitting = in_flat()
   expect sitting.press("2m{up}d\r").contains("2 stops have no answer yet")
@@ -82,6 +90,16 @@ test "ending a round early has to be confirmed" {
 test "an outlet that's sketched during a round joins the walk" {
   var sitting = in_flat()
   expect sitting.press("2m{up}d1{right}o2").contains("Round 1: 3 stops left")
+}
+
+test "the figure goes back to the panel if the room that it's in is erased" {
+  var sitting = in_cottage()
+  _ = sitting.press("2m")
+  _ = sitting.answer_at("M", "")
+  expect sitting.press_at("M", "1xx").contains("Erase Bath?")
+  screen = sitting.press("y2")
+  expect screen.contains("Round 1: 15 stops left") and screen.contains("Next: Cellar P (washer)")
+  expect sitting.state.stage is :walking(walk) and walk.figure == sitting.state.project.sketch.panel
 }
 
 test "the stops follow a change that's made on another screen during a walk" {
