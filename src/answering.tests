@@ -1,6 +1,5 @@
 // Giving answers, taking them back, and retesting an outlet.
 import ./typing { Sitting, down, escape, in_cottage, in_flat, up }
-import ./wording
 
 test "an answer is recorded against the breakers that she confirmed" {
   var sitting = in_flat()

@@ -1,5 +1,5 @@
 // The state of the interface, and what the owner can do to it. It uses no ports.
-part describing, sketching, testing
+part answering, describing, sketching, stops, testing, walking
 
 import ./directory
 import ./drawing { Window }

@@ -20,94 +20,6 @@ pub data Proposal {
   interrupted: Check? = none,
 }
 
-// `stops` has the outlets that are still to be visited, in the order that's suggested.
-pub data Walk { figure: Spot, stops: List<OutletId>, is_confirming_end: Bool = false }
-
-// Returns the outlets in this round's scope where an answer would tell her something.
-fn useful_outlets(current: Project, round: Round) -> List<OutletId> {
-  claim every outlet: OutletId {
-    result.has(outlet)
-      == (current.sketch.outlets.has(outlet) and is_useful(current.survey, outlet, round))
-  }
-
-  current.sketch.outlets.keys().filter(outlet => {
-    planner.is_in_scope(current.survey, outlet, round)
-      and planner.is_worth_visiting(current.survey, outlet, round)
-  })
-}
-
-spec fn is_useful(record: Survey, outlet: OutletId, round: Round) -> Bool {
-  planner.would_tell(record, outlet, round)
-    and if round.lone_breaker is some(breaker) { record.verdict(outlet) == :assigned(breaker) }
-}
-
-// Returns how many outlets she's told that she'll visit, before she confirms this round.
-pub fn App.visit_count(self, round: Round) -> Size {
-  var confirmed = copy @project
-  if not @would_resume(round) { confirmed.start_round(round) }
-  stops_in(confirmed).size
-}
-
-// The stops are just the outlets in this round's scope that have no answer in it, and where one
-// would tell her something.
-spec fn are_stops_of(current: Project, stops: [OutletId]) -> Bool {
-  every outlet: OutletId { stops.has(outlet) == needs_visit(current, outlet) }
-}
-
-spec fn needs_visit(current: Project, outlet: OutletId) -> Bool {
-  opaque
-  current.sketch.outlets.has(outlet)
-    and current.survey.rounds.last() is some(round)
-    and current.survey.latest_lamp(outlet) is none
-    and is_useful(current.survey, outlet, round)
-}
-
-// **No stray stop.** A check of one breaker never sends her to an outlet that isn't mapped to it.
-pub proof fn lone_walk_keeps_to_its_breaker(state: App, walk: Walk, breaker: Breaker) {
-  require state.screen is :test and state.stage == :walking(walk)
-  require state.project.survey.rounds.last() is some(round) and round.lone_breaker == breaker
-
-  claim every outlet in walk.stops { state.project.survey.verdict(outlet) == :assigned(breaker) }
-}
-
-// Changing one outlet's answers doesn't add or remove a stop at any other.
-proof fn other_stops_stay(was: Project, now: Project, changed: OutletId) {
-  require identical(now.sketch, was.sketch)
-  require now.survey.breaker_count == was.survey.breaker_count
-  require identical(now.survey.panel, was.survey.panel) and now.survey.rounds == was.survey.rounds
-  require every outlet: OutletId {
-    outlet == changed or now.survey.answers_at(outlet) == was.survey.answers_at(outlet)
-  }
-
-  claim every outlet: OutletId {
-    if outlet != changed { needs_visit(now, outlet) == needs_visit(was, outlet) }
-  } by {
-    survey.outlets_are_independent(was.survey, now.survey, outlet)
-  }
-}
-
-// Returns whether the outlet still needs a visit in the current round.
-fn is_stop(current: Project, outlet: OutletId) -> Bool {
-  claim result == needs_visit(current, outlet)
-
-  current.sketch.outlets.has(outlet)
-    and current.survey.latest_lamp(outlet) is none
-    and current.survey.rounds.last() is some(round)
-    and planner.is_in_scope(current.survey, outlet, round)
-    and planner.is_worth_visiting(current.survey, outlet, round)
-}
-
-fn stops_in(current: Project) -> List<OutletId> {
-  claim are_stops_of(current, result)
-
-  current.sketch.outlets.keys().filter(outlet => is_stop(current, outlet))
-}
-
-// Returns whether this is just the current round, with stops left to visit.
-pub fn App.would_resume(self, round: Round) -> Bool {
-  @project.survey.rounds.last() == round and not stops_in(@project).is_empty()
-}
-
 pub fn App.current_round(self) -> Round {
   @project.survey.rounds.last() else panic("walks and answers come after a round has started")
 }
@@ -174,39 +86,6 @@ fn brought_up_to_date(current: Project, proposal: Proposal) -> Proposal {
   }
 
   Proposal { ..proposal, round, selected: min(proposal.selected, current.survey.breaker_count - 1) }
-}
-
-// Plans the rest of the round's walk, which ends back at the panel.
-fn App.walk_from(edit self, figure: Spot) {
-  proved require @project.survey.rounds.last() is some(round)
-    and @project.survey.panel.allows(round.off)
-  claim @stage is :walking(walk) and are_stops_of(@project, walk.stops)
-
-  stops = stops_in(@project)
-  order = @routes.tour(figure, stops.map(id => @project.sketch.outlets[id].at), @panel_spot())
-  @stage = :walking(Walk { figure, stops: order.map(position => stops[position]) })
-}
-
-// Returns the next stop, or the panel if there are none left.
-pub fn App.destination(self, walk: Walk) -> Spot {
-  if walk.stops.first() is some(id) { @project.sketch.outlets[id].at } else { @panel_spot() }
-}
-
-// Returns the spots on the way from the figure to its destination.
-pub fn App.trail(self, walk: Walk) -> List<Spot> {
-  @routes.trail(walk.figure, @destination(walk)) else panic("a walk starts only if it can be done")
-}
-
-// Moves the figure to its destination. If it's there already, that stop is left for last.
-pub fn App.go_on(edit self) {
-  :walking(current) = @stage else return
-  var walk = current
-  if not walk.stops.is_empty() and walk.figure == @destination(walk) {
-    walk.stops.push(walk.stops.remove(0))
-  }
-
-  walk.figure = @destination(walk)
-  @stage = :walking(walk)
 }
 
 // Returns what stops the sketch from being walked, and where to mend it.
@@ -426,141 +305,4 @@ pub fn App.confirm_panel(edit self) {
   :at_panel(proposal) = @stage else return
   if not @would_resume(proposal.round) { @project.start_round(proposal.round) }
   @walk_from(@panel_spot())
-}
-
-pub fn App.step(edit self, right: Int, down: Int, floors_up: Int) {
-  :walking(walk) = edit @stage else return
-  if walk.figure.moved(right, down, floors_up) is some(to) and @routes.can_step(walk.figure, to) {
-    walk.figure = to
-  } else if floors_up != 0 {
-    @notice = "Stand on stairs that go that way."
-  }
-}
-
-// Returns the outlet that the figure is standing at.
-pub fn App.outlet_underfoot(self) -> OutletId? {
-  claim every id: OutletId { (result == id) == @is_standing_at(id) }
-
-  :walking(walk) = @stage else return none
-  @project.sketch.outlet_at(walk.figure)
-}
-
-spec fn App.is_standing_at(self, id: OutletId) -> Bool {
-  @stage is :walking(walk) and @project.sketch.outlets.get(id)?.at == walk.figure
-}
-
-// Any outlet can be answered, even one that's settled, and even against an earlier answer.
-pub fn App.answer(edit self, lamp: Lamp) {
-  spec was = (old @project).survey
-
-  // **It's recorded against the confirmed round,** at the outlet underfoot and nowhere else.
-  claim every id: OutletId {
-    if (old self).is_standing_at(id) and was.latest_lamp(id) != lamp {
-      @project.survey.answers_at(id)
-        == was.answers_at(id) + [Answer { round: was.rounds.size - 1, lamp }]
-    } else {
-      @project.survey.answers_at(id) == was.answers_at(id)
-    }
-  }
-
-  // **It's never ignored.** Dark rules out each breaker that's on, and lit each one that's off.
-  claim every id: OutletId {
-    every breaker: Breaker {
-      if (old self).is_standing_at(id) and @project.survey.explains(id, breaker) {
-        (lamp is :dark) == was.rounds[was.rounds.size - 1].off.has(breaker)
-      }
-    }
-  }
-
-  outlet = @outlet_underfoot() else {
-    @notice = "Walk onto an outlet first."
-    return
-  }
-
-  // Otherwise a key that's held down would fill the record.
-  if @project.survey.latest_lamp(outlet) != lamp { @project.record(outlet, lamp) }
-  proof other_stops_stay(old @project, @project, outlet)
-  @stage.update_stop(@project, outlet)
-  @announce(outlet)
-}
-
-pub fn App.take_back(edit self) {
-  spec was = (old @project).survey
-  claim every id: OutletId {
-    if (old self).is_standing_at(id) {
-      @project.survey.has_taken_back(was, id)
-    } else {
-      @project.survey.answers_at(id) == was.answers_at(id)
-    }
-  }
-
-  if @outlet_underfoot() is some(outlet) and @project.survey.latest_lamp(outlet) is not none {
-    @project.take_back(outlet)
-    proof other_stops_stay(old @project, @project, outlet)
-    @stage.update_stop(@project, outlet)
-    @announce(outlet)
-  } else {
-    @notice = "Stand on an outlet that you've answered in this round."
-  }
-}
-
-pub fn App.ask_to_retest(edit self, spot: Spot) {
-  // **Every answer can be reviewed,** and the retest on offer is of the outlet that she's at.
-  claim every id, outlet in @project.sketch.outlets {
-    if outlet.at == spot and not @project.survey.answers_at(id).is_empty() { @retesting == id }
-  }
-
-  claim @retesting == old @retesting or @retesting == @project.sketch.outlet_at(spot)
-
-  if @project.sketch.outlet_at(spot) is some(outlet)
-      and not @project.survey.answers_at(outlet).is_empty() {
-    @retesting = outlet
-  } else {
-    @notice = "There are no answers here to retest."
-  }
-}
-
-pub fn App.cancel_retest(edit self) { @retesting = none }
-
-pub fn App.confirm_retest(edit self) {
-  // A setting on show may rest on these answers.
-  require @screen is not :test or @stage is :walking(_)
-
-  spec was = (old @project).survey
-  claim every id: OutletId {
-    if old @retesting == id {
-      @project.survey.answers_at(id)
-        == was.answers_at(id).map(answer => Answer { ..answer, is_set_aside: true })
-    } else {
-      @project.survey.answers_at(id) == was.answers_at(id)
-    }
-  }
-
-  outlet = @retesting.take() else return
-  @project.retest(outlet)
-  proof other_stops_stay(old @project, @project, outlet)
-  @stage.update_stop(@project, outlet)
-  @announce(outlet)
-}
-
-// Brings any walk up to date, after this outlet's answers have changed.
-fn Stage.update_stop(edit self, current: Project, outlet: OutletId) {
-  :walking(walk) = edit self else return
-  walk.stops.retain(stop => stop != outlet)
-  if is_stop(current, outlet) { walk.stops.insert(0, outlet) }
-}
-
-// Says what's now known about the outlet.
-fn App.announce(edit self, outlet: OutletId) {
-  @notice = "{@project.sketch.outlet_name(outlet)}: {wording.finding(@project.survey, outlet)}"
-}
-
-// Asks first if there are stops that she hasn't answered.
-pub fn App.end_round(edit self) {
-  if stops_in(@project).is_empty() { return @go_to_panel() }
-  @set_confirming_end(true)
-}
-
-pub fn App.set_confirming_end(edit self, is_confirming: Bool) {
-  if edit @stage is :walking(walk) { walk.is_confirming_end = is_confirming }
 }

@@ -1,6 +1,4 @@
 // Opening a round, and walking it from stop to stop.
-import ./house { Outline }
-import ./project { Project }
 import ./reading { sidebar_words }
 import ./rules { check_keys }
 import ./samples { at, cottage_breakers, flat }
