@@ -1,5 +1,5 @@
 // The state of the interface, and what the owner can do to it. It uses no ports.
-part answering, describing, sketching, stops, testing, walking
+part answering, closing, describing, lone_check, proposing, sketching, stops, testing, walking
 
 import ./directory
 import ./drawing { Window }

@@ -1,10 +1,8 @@
 // The check of one breaker by itself, which o offers.
 import json
 import ./moves { lone_check_moves }
-import ./project { Project }
 import ./rules { check_keys }
 import ./samples { SmallBreaker, cottage_wiring, flat, lamp_at }
-import ./survey { Round }
 import ./typing { Sitting, escape, in_cottage, in_mapped_cottage, right, to_number, up }
 
 // The plan stays on show with the reason, and nothing else changes.

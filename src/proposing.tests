@@ -1,9 +1,7 @@
 // The setting at the panel: choosing it, keeping it up to date, and confirming it.
 import random
-import ./project { Project }
 import ./rules { check_key, check_visit_count }
 import ./samples { cottage_wiring, flat, lamp_at }
-import ./survey { Breaker, Round }
 import ./typing {
   Sitting, down, escape, in_cottage, in_flat, in_mapped_cottage, right, to_number, up,
 }
