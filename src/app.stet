@@ -68,7 +68,7 @@ pub type App {
   // **Only its own breaker.** A check of one outlet switches off no other.
   claim if @screen is :test
       and @stage is :at_panel(proposal)
-      and proposal.lone_outlet is some(outlet) {
+      and proposal.lone_outlet() is some(outlet) {
         is_lone_check_of(@project.survey, outlet, proposal.round)
       }
   // **No wasted stop, and no missed one.** On other screens the stops may be out of date, since the

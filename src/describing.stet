@@ -18,7 +18,7 @@ pub fn App.toggle_mark(edit self, mark: Mark, number: Breaker) {
     @notice = notice_of_tie(@project.survey, mapped)
   }
 
-  if @stage is :walking(walk) { @stage = stage_after_mark(@project, walk) }
+  if @stage is :walking(walk) { @stage = :at_panel(proposal_after_mark(@project, walk)) }
 }
 
 // Says how many of the outlets that were mapped the new pair could feed as well, if any.
@@ -32,18 +32,6 @@ fn notice_of_tie(record: Survey, were_mapped: [OutletId]) -> Text {
   }
 
   "{unsettled.size.with_noun("outlet is", "outlets are")} now unsettled. {remedy}"
-}
-
-// An ordinary round is proposed when testing reopens, but a double-check only if she has asked for
-// it, so one that was under way is remembered. No setting is chosen yet, since more marks may come.
-fn stage_after_mark(current: Project, walk: Walk) -> Stage {
-  claim result is :idle | :interrupted(_)
-
-  walked = current.survey.rounds.last() else panic("a walk comes after a round has started")
-  if not walked.is_check { return :idle }
-  if walked.lone_breaker is none { return :interrupted(:whole_house) }
-  next_stop = walk.stops.first() else return :idle
-  :interrupted(:breaker_of(next_stop))
 }
 
 pub fn App.start_labeling(edit self, number: Breaker) {

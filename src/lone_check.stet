@@ -5,7 +5,7 @@ pub fn App.propose_lone_check(edit self, spot: Spot) {
   // **It's a check of the outlet that she's at,** or else a refusal that changes just the notice.
   claim identical(self, App { ..old self, notice: @notice })
     or (@stage is :at_panel(proposal)
-      and proposal.lone_outlet is some(id)
+      and proposal.reason is :lone_check(id)
       and @project.sketch.outlets.get(id)?.at == spot)
 
   outlet = @project.sketch.outlet_at(spot) else {
@@ -18,7 +18,7 @@ pub fn App.propose_lone_check(edit self, spot: Spot) {
     return
   }
 
-  @stage = :at_panel(Proposal { round, is_her_own: true, lone_outlet: outlet })
+  @stage = :at_panel(Proposal { round, reason: :lone_check(outlet) })
   @open_testing()
 }
 

@@ -1,54 +1,74 @@
 // The setting that she's shown at the panel, and what she can do with it.
 part of app
 
-// `selected` is the position of a breaker, counted from 0. A proposal that she changed or asked
-// for is kept while she looks at other screens, and any other is worked out again. So is a check of
-// one outlet's breaker, from its `lone_outlet`, since a mark or a retest can change that breaker.
-// And so is what's offered in place of an `interrupted` check, until she flips a breaker.
-pub data Proposal {
-  round: Round,
-  selected: Size = 0,
-  is_her_own: Bool = false,
-  lone_outlet: OutletId? = none,
-  interrupted: Check? = none,
-}
+// Why a setting is proposed.
+pub type Reason =
+  | next_round                        // It's the planner's next ordinary round.
+  | chosen                            // She pressed c or b, or flipped a breaker.
+  | lone_check(OutletId)              // She pressed o at this outlet.
+  | interrupted_check                 // A mark ended a double-check's walk.
+  | interrupted_lone_check(OutletId)  // A mark ended a walk from o, whose next stop was this.
 
-// What she was double-checking when a mark ended her walk.
-pub type Check = whole_house | breaker_of(OutletId)
+// `selected` is the position of a breaker, counted from 0. While she's on another screen, the round
+// may be out of date, so it's renewed before she sees it.
+pub data Proposal { round: Round, reason: Reason, selected: Size = 0 }
 
-// Returns an ordinary round if an outlet can be settled, and otherwise what `c` or `o` would offer.
-fn proposal_after(current: Project, interrupted: Check) -> Proposal? {
+// Returns what to show when testing reopens, since the sketch, the marks or the answers may have
+// changed. It's none if there's nothing left to offer. It fails if she asked for a check of one
+// breaker that `o` would now refuse, so that she can be told why.
+fn Proposal.renewed(self, current: Project) -> Proposal? {
+  record = current.survey
   outlets = current.sketch.outlets.keys()
-  if planner.propose(current.survey, outlets) is some(round) {
-    return Proposal { round, interrupted }
+  round = match @reason {
+    :next_round => try planner.propose(record, outlets)
+    // Only this one isn't worked out again. It just loses what she can no longer switch off.
+    :chosen => record.on_panel(@round)
+    :lone_check(outlet) => lone_check(current, outlet)
+    // An outlet that can be settled comes before a double-check that was interrupted.
+    :interrupted_check =>
+      try (planner.propose(record, outlets) else planner.propose_check(record, outlets))
+    :interrupted_lone_check(outlet) =>
+      planner.propose(record, outlets) else (lone_check(current, outlet) catch _ { return none })
   }
 
-  match interrupted {
-    :whole_house => {
-      round = try planner.propose_check(current.survey, outlets)
-      Proposal { round, is_her_own: true, interrupted }
-    }
-    :breaker_of(outlet) => {
-      round = lone_check(current, outlet) catch _ { return none }
-      Proposal { round, is_her_own: true, lone_outlet: outlet, interrupted }
-    }
-  }
+  // In a setting that she asked for, she keeps her place among the breakers.
+  selected = if @reason is :chosen | :lone_check(_) { @selected } else { 0 }
+  Proposal { round, reason: @reason, selected: min(selected, record.breaker_count - 1) }
 }
 
-// Fails if it's a check of one outlet's breaker, and that's no longer on offer.
-fn brought_up_to_date(current: Project, proposal: Proposal) -> Proposal {
-  round = match proposal.lone_outlet {
-    some(outlet) => lone_check(current, outlet)
-    none => current.survey.on_panel(proposal.round)
+// Returns what a walk leaves when a mark ends it. More marks may come, so its round stays as it was
+// until it's renewed.
+fn proposal_after_mark(current: Project, walk: Walk) -> Proposal {
+  round = current.survey.rounds.last() else panic("a walk comes after a round has started")
+  reason: Reason = if not round.is_check {
+    :next_round
+  } else if round.lone_breaker is none {
+    :interrupted_check
+  } else if walk.stops.first() is some(next_stop) {
+    :interrupted_lone_check(next_stop)
+  } else {
+    :next_round
   }
 
-  Proposal { ..proposal, round, selected: min(proposal.selected, current.survey.breaker_count - 1) }
+  Proposal { round, reason }
+}
+
+// Dropping a setting brings up the planner's next round, so there's no dropping that round itself.
+pub fn Proposal.can_be_dropped(self) -> Bool { @reason is :chosen or @round.is_check }
+
+// Returns the outlet whose breaker this is meant to check by itself, if any.
+spec fn Proposal.lone_outlet(self) -> OutletId? {
+  match @reason {
+    :lone_check(outlet) => outlet
+    :interrupted_lone_check(outlet) if @round.is_check => outlet
+    else => none
+  }
 }
 
 // Ends any walk, and proposes the next round.
 pub fn App.go_to_panel(edit self) {
   match planner.propose(@project.survey, @project.sketch.outlets.keys()) {
-    some(round) => @stage = :at_panel(Proposal { round })
+    some(round) => @stage = :at_panel(Proposal { round, reason: :next_round })
     none => @show_results()
   }
 }
@@ -63,14 +83,14 @@ pub fn App.propose_check(edit self) {
     return
   }
 
-  @stage = :at_panel(Proposal { round, is_her_own: true })
+  @stage = :at_panel(Proposal { round, reason: :chosen })
   @open_testing()
 }
 
 // For when the breakers are still as they were at the end of the last sitting.
 pub fn App.propose_last_round(edit self) {
   if @project.survey.rounds.last() is some(round) {
-    @stage = :at_panel(Proposal { round: @project.survey.on_panel(round), is_her_own: true })
+    @stage = :at_panel(Proposal { round: @project.survey.on_panel(round), reason: :chosen })
   }
 }
 
@@ -91,11 +111,9 @@ pub fn App.flip_selected(edit self) {
   } else if marks.staying_on.has(number) {
     @notice = "{number} stays on. To switch it off, first press 5 and clear its mark."
   } else {
-    proposal.round.off = with_breaker_flipped(@project.survey, proposal.round.off, number)
-    proposal.round.lone_breaker = none
-    proposal.lone_outlet = none
-    proposal.interrupted = none
-    proposal.is_her_own = true
+    off = with_breaker_flipped(@project.survey, proposal.round.off, number)
+    proposal.round = Round { off, is_check: proposal.round.is_check }
+    proposal.reason = :chosen
   }
 }
 

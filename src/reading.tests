@@ -158,7 +158,7 @@ pub fn check_in_sight(state: App, screen: Str, columns: Size) {
   if state.screen is not :test { return }
   words = main_words(screen, columns)
   match state.stage {
-    :idle | :interrupted(_) => expect false
+    :idle => expect false
     :at_panel(proposal) => {
       off = proposal.round.off.map(breaker => Int(breaker))
       if off.is_empty() {

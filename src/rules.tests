@@ -35,10 +35,12 @@ pub fn check_key(edit sitting: Sitting, key: tui.Event) {
   // A walk is always of the round that she confirmed.
   if sitting.state.stage is :walking(_) {
     match before.stage {
-      :at_panel(proposal) =>
-        expect now.rounds.last() == proposal.round and key == :key(:char('m'), :plain)
+      :at_panel(proposal) => {
+        expect before.screen == :test and key == :key(:char('m'), :plain)
+        expect now.rounds.last() == proposal.round
+      }
       :walking(_) => expect now.rounds == was.rounds
-      :idle | :interrupted(_) => expect false
+      :idle => expect false
     }
   }
 
@@ -132,7 +134,7 @@ fn check_lone_check(before: App, sitting: Sitting, key: tui.Event) {
         and expected_lone_check(before.project, outlet) is some(round) {
       expect state.stage is :at_panel(asked)
         and asked.round == round
-        and asked.lone_outlet == outlet
+        and asked.reason == :lone_check(outlet)
     } else {
       expect state.screen == :plan and state.stage == before.stage and not state.notice.is_empty()
     }
@@ -148,7 +150,11 @@ fn check_lone_check(before: App, sitting: Sitting, key: tui.Event) {
 
   if state.screen is not :test { return }
   :at_panel(proposal) = state.stage else return
-  if proposal.lone_outlet is some(outlet) {
-    expect proposal.round == expected_lone_check(state.project, outlet)
+  outlet = match proposal.reason {
+    :lone_check(asked_at) => asked_at
+    :interrupted_lone_check(next_stop) if proposal.round.is_check => next_stop
+    else => return
   }
+
+  expect proposal.round == expected_lone_check(state.project, outlet)
 }

@@ -3,7 +3,7 @@ part of app
 
 // Answers can be given only while walking, and the only way there is to confirm a round at the
 // panel. A stage isn't saved, since the breakers may have been switched back on between sittings.
-pub type Stage = idle | interrupted(Check) | at_panel(Proposal) | walking(Walk)
+pub type Stage = idle | at_panel(Proposal) | walking(Walk)
 
 pub fn App.current_round(self) -> Round {
   @project.survey.rounds.last() else panic("walks and answers come after a round has started")
@@ -21,19 +21,14 @@ pub fn App.open_testing(edit self) {
   }
 
   match @stage {
-    :interrupted(check) | :at_panel(Proposal { interrupted: some(check), .. }) => {
-      match proposal_after(@project, check) {
-        some(proposal) => @stage = :at_panel(proposal)
-        none => @show_results()
-      }
-    }
-    :at_panel(proposal) if proposal.is_her_own => {
-      @stage = :at_panel(brought_up_to_date(@project, proposal))
+    :idle => @go_to_panel()
+    :at_panel(proposal) => match proposal.renewed(@project) {
+      some(renewed) => @stage = :at_panel(renewed)
+      none => @show_results()
     } catch refusal {
       @notice = refusal.message
       @go_to_panel()
     }
-    :idle | :at_panel(_) => @go_to_panel()
     :walking(walk) => {
       // The room that she was in may have been erased.
       is_stranded = @routes.trail(walk.figure, @panel_spot()) is none

@@ -9,7 +9,7 @@ const question_rows = 2
 
 fn test_screen(edit state: App) {
   match state.stage {
-    :idle | :interrupted(_) => panic("the test screen is left when there's nothing to test")
+    :idle => panic("the test screen is left when there's nothing to test")
     :at_panel(proposal) => panel_screen(edit state, proposal)
     :walking(walk) => walk_screen(edit state, walk)
   }
@@ -58,7 +58,7 @@ fn panel_sidebar(edit state: App, proposal: Proposal) {
     state.propose_last_round()
   }
 
-  if proposal.is_her_own and offer(:escape, "drop this setting") { state.go_to_panel() }
+  if proposal.can_be_dropped() and offer(:escape, "drop this setting") { state.go_to_panel() }
 
   // No key that leads to this screen may confirm it, since she might press that key twice.
   if offer(:char('m'), "my panel matches") { state.confirm_panel() }
