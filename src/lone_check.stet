@@ -26,8 +26,7 @@ pub fn App.propose_lone_check(edit self, spot: Spot) {
 fn lone_check(current: Project, outlet: OutletId) -> Round {
   claim if succeeds {
     is_lone_check_of(current.survey, outlet, result)
-      and current.survey.has_breakers(result.off)
-      and current.survey.panel.allows(result.off)
+      and planner.can_be_proposed(current.survey, result)
   }
 
   // **No trip for nothing.**
@@ -44,7 +43,7 @@ fn lone_check(current: Project, outlet: OutletId) -> Round {
 
   if not record.panel.can_switch(breaker) { fail NoLoneCheck.stays_on }
   round = Round { off: record.panel.numbers_of([breaker]), is_check: true, lone_breaker: breaker }
-  if not useful_outlets(current, round).is_empty() { return round }
+  if current.sketch.outlets.any((id, _) => is_useful_visit(record, id, round)) { return round }
 
   is_done = current.outlets_that_are(:assigned(breaker)).all(id => record.is_double_checked(id))
   fail if is_done { NoLoneCheck.all_checked } else { NoLoneCheck.nothing_to_tell }

@@ -182,12 +182,6 @@ pub fn doubts_at(survey: Survey, outlet: OutletId) -> List<Doubt> {
   rivals.map(rival => (assigned, rival))
 }
 
-// Returns whether the round's walk may go to this outlet.
-pub fn is_in_scope(survey: Survey, outlet: OutletId, round: Round) -> Bool {
-  breaker = round.lone_breaker else return true
-  survey.verdict(outlet) == :assigned(breaker)
-}
-
 // Returns whether an answer at this outlet in this round would rule something out.
 pub fn is_worth_visiting(survey: Survey, outlet: OutletId, round: Round) -> Bool {
   claim result == would_tell(survey, outlet, round)

@@ -14,21 +14,18 @@ fn is_stop(current: Project, outlet: OutletId) -> Bool {
   current.sketch.outlets.has(outlet)
     and current.survey.latest_lamp(outlet) is none
     and current.survey.rounds.last() is some(round)
-    and planner.is_in_scope(current.survey, outlet, round)
-    and planner.is_worth_visiting(current.survey, outlet, round)
+    and is_useful_visit(current.survey, outlet, round)
 }
 
-// Returns the outlets in this round's scope where an answer would tell her something.
-fn useful_outlets(current: Project, round: Round) -> List<OutletId> {
-  claim every outlet: OutletId {
-    result.has(outlet)
-      == (current.sketch.outlets.has(outlet) and is_useful(current.survey, outlet, round))
+// Returns whether the round may go to this outlet, and an answer there would tell her something.
+fn is_useful_visit(record: Survey, outlet: OutletId, round: Round) -> Bool {
+  claim result == is_useful(record, outlet, round)
+
+  if round.lone_breaker is some(breaker) and record.verdict(outlet) != :assigned(breaker) {
+    return false
   }
 
-  current.sketch.outlets.keys().filter(outlet => {
-    planner.is_in_scope(current.survey, outlet, round)
-      and planner.is_worth_visiting(current.survey, outlet, round)
-  })
+  planner.is_worth_visiting(record, outlet, round)
 }
 
 // Returns whether this is just the current round, with stops left to visit.
