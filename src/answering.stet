@@ -29,11 +29,7 @@ pub fn App.answer(edit self, lamp: Lamp) {
     return
   }
 
-  // Otherwise a key that's held down would fill the record.
-  if @project.survey.latest_lamp(outlet) != lamp { @project.record(outlet, lamp) }
-  proof other_stops_stay(old @project, @project, outlet)
-  @stage.update_stop(@project, outlet)
-  @announce(outlet)
+  @change_answers(outlet, :give(lamp))
 }
 
 pub fn App.take_back(edit self) {
@@ -47,10 +43,7 @@ pub fn App.take_back(edit self) {
   }
 
   if @outlet_underfoot() is some(outlet) and @project.survey.latest_lamp(outlet) is not none {
-    @project.take_back(outlet)
-    proof other_stops_stay(old @project, @project, outlet)
-    @stage.update_stop(@project, outlet)
-    @announce(outlet)
+    @change_answers(outlet, :take_back)
   } else {
     @notice = "Stand on an outlet that you've answered in this round."
   }
@@ -89,20 +82,27 @@ pub fn App.confirm_retest(edit self) {
   }
 
   outlet = @retesting.take() else return
-  @project.retest(outlet)
+  @change_answers(outlet, :retest)
+}
+
+type AnswerChange = give(Lamp) | take_back | retest
+
+// Makes the change, brings any walk up to date, and says what's now known about the outlet.
+fn App.change_answers(edit self, outlet: OutletId, change: AnswerChange) {
+  proved require @screen is not :test or @stage is :walking(_)
+
+  match change {
+    // A repeat is skipped, or a key that's held down would fill the record.
+    :give(lamp) => if @project.survey.latest_lamp(outlet) != lamp { @project.record(outlet, lamp) }
+    :take_back => @project.take_back(outlet)
+    :retest => @project.retest(outlet)
+  }
+
   proof other_stops_stay(old @project, @project, outlet)
-  @stage.update_stop(@project, outlet)
-  @announce(outlet)
-}
+  if edit @stage is :walking(walk) {
+    walk.stops.retain(stop => stop != outlet)
+    if is_stop(@project, outlet) { walk.stops.insert(0, outlet) }
+  }
 
-// Brings any walk up to date, after this outlet's answers have changed.
-fn Stage.update_stop(edit self, current: Project, outlet: OutletId) {
-  :walking(walk) = edit self else return
-  walk.stops.retain(stop => stop != outlet)
-  if is_stop(current, outlet) { walk.stops.insert(0, outlet) }
-}
-
-// Says what's now known about the outlet.
-fn App.announce(edit self, outlet: OutletId) {
   @notice = "{@project.sketch.outlet_name(outlet)}: {wording.finding(@project.survey, outlet)}"
 }
