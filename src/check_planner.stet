@@ -60,40 +60,58 @@ fn plan_checks(survey: Survey, doubts: Set<Doubt>) -> List<Round> {
   plan
 }
 
-// Returns the survey as it stood before each of the latest rounds that changed no outlet's
-// suspects, newest first. Last comes the moment when the last ordinary round had done its job,
-// without any extra answers that she gave on that walk.
+// Returns the earlier surveys that are worth planning from, newest first. They go back a round at a
+// time, to the moment when the house was mapped. In each, every outlet that's mapped now has the
+// same suspects as now, and only answers that it still has.
 fn since_mapping(survey: Survey, outlets: [OutletId]) -> List<Survey> {
   claim every state in result {
     state.breaker_count == survey.breaker_count and identical(state.panel, survey.panel)
   }
 
   var states = List<Survey>(), later = copy survey
-  while later.before_latest_round() is some(before) {
-    var earlier = before
+  while later.before_latest_round() is some(earlier) {
     narrowed = outlets.filter(outlet => earlier.suspects(outlet) != later.suspects(outlet))
-    if narrowed.is_empty() {
-      states.push(earlier)
-      later = earlier
-      continue
+    if not narrowed.is_empty() {
+      if when_just_mapped(earlier, later, narrowed) is some(mapped) { states.push(mapped) }
+      break
     }
 
-    if later.rounds.last() is some(round) and not round.is_check {
-      earlier.start_round(round)
-      for outlet in narrowed {
-        if later.latest_lamp(outlet) is some(lamp) { earlier.record(outlet, lamp) }
-      }
-
-      states.push(earlier)
-    }
-
-    break
+    states.push(earlier)
+    later = earlier
   }
 
   states
 }
 
-// Returns the plan's rounds that it takes to clear these doubts, which are among its own.
+// Rebuilds the survey as it was when the last round of the mapping had done its job. The surveys
+// are from before and after that round, which narrowed down these outlets.
+//
+// On that walk she may also have answered at outlets that were already mapped. Those answers clear
+// some doubts, which can lead `plan_checks` to a longer plan than it would have made without them.
+// The shorter plan still clears all that's left, so making it again saves that trip. True answers
+// narrow down just an ordinary round's stops, so replaying only those leaves out the extra ones.
+//
+// It's none for a double-check, whose stops include mapped outlets. The file doesn't keep the order
+// of answers across outlets, so there's no telling which came first. README.md's limits say so.
+fn when_just_mapped(before: Survey, after: Survey, narrowed: [OutletId]) -> Survey? {
+  round = try after.rounds.last()
+  if round.is_check { return none }
+
+  var mapped = copy before
+  mapped.start_round(round)
+  for outlet in narrowed {
+    if after.latest_lamp(outlet) is some(lamp) { mapped.record(outlet, lamp) }
+  }
+
+  mapped
+}
+
+// Returns the rounds of an earlier plan that it takes to clear today's doubts.
+//
+// The plan clears them all, since each was a doubt when it was made. By `since_mapping`, a mapped
+// outlet had the same breaker then, and no other feed fitted, so each of today's rivals had at
+// least one answer against it. The outlet has only gained answers since, and the rival has just one
+// against it now. So it had just one then, and was a rival then too.
 fn still_needed(plan: [Round], doubts: Set<Doubt>) -> List<Round> {
   claim every round in result { plan.has(round) }
 
@@ -103,7 +121,7 @@ fn still_needed(plan: [Round], doubts: Set<Doubt>) -> List<Round> {
     left.retain(doubt => not clears(round.off, doubt))
   }
 
-  if not left.is_empty() { panic("answers that change no suspects add no doubts") }
+  if not left.is_empty() { panic("an earlier plan clears every doubt that's left") }
   needed
 }
 
