@@ -1,5 +1,14 @@
 // The state of the interface, and what the owner can do to it. It uses no ports.
-part answering, closing, describing, lone_check, proposing, sketching, stops, testing, walking
+part answering
+part asking
+part closing
+part describing
+part lone_check
+part proposing
+part sketching
+part stops
+part testing
+part walking
 
 import ./directory
 import ./drawing { Window }
@@ -101,6 +110,9 @@ pub fn App.open(edit self, screen: Screen) {
   if screen is :directory { @directory = directory.text(@project) }
   if screen is :test { @open_testing() } else { @screen = screen }
 }
+
+// Puts down any tool, and closes the dialogs of the sketch and the Panel screen.
+pub fn App.cancel(edit self) { (@tool, @question, @erasing) = (:free, none, none) }
 
 pub fn App.move_cursor(edit self, right: Int, down: Int, floors_up: Int) {
   // A room is on one floor.

@@ -86,26 +86,6 @@ fn next_step(sketch: house.House) -> Str {
   }
 }
 
-fn question_dialog(edit state: App, question: Question) {
-  title = match question {
-    :new_room(_) => "What's this room called?"
-    :new_name if state.project.sketch.outlet_at(state.cursor) is none => "What's this room called?"
-    :new_name => "Where is this outlet? (by the sink…)"
-    :breaker_count => "What's the highest number on the panel?"
-    :old_label(number) => "What does the old label at {number} say?"
-  }
-
-  ui.dialog("question", title, () => {
-    if ui.text_input("answer", edit state.typed) { state.submit() }
-    if ui.is_pressed(:escape) { state.cancel() }
-    if state.notice.is_empty() {
-      ui.label("Enter accepts, and Esc cancels.", style: faint)
-    } else {
-      ui.text(state.notice, style: attention)
-    }
-  })
-}
-
 fn erase_dialog(edit state: App, room: house.Room) {
   ui.dialog("erase", "Erase {room.name}?", () => {
     ui.text("Its outlets stay where they are, so you can draw it again around them.")

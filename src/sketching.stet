@@ -4,9 +4,6 @@ part of app
 
 pub type Tool = free | drawing(corner: Spot) | carrying(OutletId)
 
-// What a dialog is asking her to type.
-pub type Question = new_room(Outline) | new_name | breaker_count | old_label(Breaker)
-
 fn App.change_sketch(edit self, change: SketchChange) -> Bool {
   require @screen is :sketch  // A walk's stops are worked out again when its screen opens.
 
@@ -19,10 +16,6 @@ fn App.change_sketch(edit self, change: SketchChange) -> Bool {
 }
 
 fn App.refuse(edit self, refusal: Refusal) { @notice = refusal.message }
-
-fn App.ask(edit self, take question: Question, suggestion: Str) {
-  (@question, @typed) = (question, suggestion)
-}
 
 pub fn App.start_room(edit self) { @tool = :drawing(@cursor) }
 
@@ -71,18 +64,6 @@ pub fn App.use_tool(edit self) {
   }
 }
 
-// The question stays open if what she typed is refused.
-pub fn App.submit(edit self) {
-  is_accepted = match @question else return {
-    :new_room(outline) => @change_sketch(:add_room(@typed, outline))
-    :new_name => @change_sketch(:rename(@cursor, @typed))
-    :breaker_count => @place_panel(@typed)
-    :old_label(number) => @set_label(number, @typed)
-  }
-
-  if is_accepted { @cancel() }
-}
-
 fn App.place_panel(edit self, typed_count: Str) -> Bool {
   require @screen is :sketch
 
@@ -100,8 +81,6 @@ fn App.place_panel(edit self, typed_count: Str) -> Bool {
   @notice = "Type a number from 1 to 99."
   false
 }
-
-pub fn App.cancel(edit self) { (@tool, @question, @erasing) = (:free, none, none) }
 
 pub fn App.erase(edit self) {
   thing = @project.sketch.thing_at(@cursor) else return @refuse(:nothing_here)

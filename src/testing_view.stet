@@ -5,17 +5,17 @@ part of view
 const finding_rows = 6
 
 // What the question about the lamp takes in the sidebar.
-const question_rows = 2
+const lamp_question_rows = 2
 
 fn test_screen(edit state: App) {
   match state.stage {
     :idle => panic("the test screen is left when there's nothing to test")
-    :at_panel(proposal) => panel_screen(edit state, proposal)
+    :at_panel(proposal) => proposal_screen(edit state, proposal)
     :walking(walk) => walk_screen(edit state, walk)
   }
 }
 
-fn panel_screen(edit state: App, proposal: Proposal) {
+fn proposal_screen(edit state: App, proposal: Proposal) {
   off = proposal.round.off
   ui.row(height: :fill, () => {
     ui.panel("At the panel", width: :fill, height: :fill, padding: (1, 0), () => {
@@ -30,7 +30,7 @@ fn panel_screen(edit state: App, proposal: Proposal) {
       state.select_breaker(selected)
     })
 
-    sidebar(() => panel_sidebar(edit state, proposal))
+    sidebar(() => proposal_sidebar(edit state, proposal))
   })
 }
 
@@ -42,7 +42,7 @@ fn breaker_switch(number: Breaker, is_off: Bool, is_empty: Bool) {
   )
 }
 
-fn panel_sidebar(edit state: App, proposal: Proposal) {
+fn proposal_sidebar(edit state: App, proposal: Proposal) {
   (round, rounds) = (proposal.round, state.project.survey.rounds)
   number = if state.would_resume(round) { rounds.size } else { rounds.size + 1 }
   ui.label("Round {number}{if round.is_check { ", a double-check" } else { "" }}", style: strong)
@@ -147,7 +147,7 @@ fn walk_guidance(state: App, walk: Walk, rows: Size) {
     wanted = sidebar_rows(shown_name(state, id)) + min(sidebar_rows(finding), finding_rows)
     is_roomy = wanted + sidebar_rows(what_next) + 2 <= rows
     if is_roomy { blank_line() }
-    ui.column(height: :fixed(min(wanted, max(rows - question_rows, 0))), () => {
+    ui.column(height: :fixed(min(wanted, max(rows - lamp_question_rows, 0))), () => {
       outlet_summary(state, id)
     })
 

@@ -1,6 +1,6 @@
 // What the screen shows, and what each key does. The view runs several times for each key, so the
 // project is changed only inside a handler, such as `if ui.is_pressed(…)`.
-part describing_view, outlet_view, plan_view, sketch_view, testing_view
+part outlet_view, panel_view, plan_view, question_view, sketch_view, testing_view
 
 import extra/term_ui as ui
 import extra/tui { Frame, Run, Style }
@@ -34,7 +34,7 @@ pub fn show(edit state: App) {
     :test => test_screen(edit state)
     :plan => plan_screen(edit state)
     :directory => directory_screen(edit state)
-    :panel => describing_screen(edit state)
+    :panel => panel_screen(edit state)
   }
 
   if state.retesting is some(id) { retest_dialog(edit state, id) }

@@ -1,7 +1,7 @@
 // The screen on which the owner describes her panel.
 part of view
 
-fn describing_screen(edit state: App) {
+fn panel_screen(edit state: App) {
   ui.panel("Your panel", width: :fill, height: :fill, padding: (1, 0), () => {
     survey = state.project.survey
     selected = ui.grid("numbers", survey.breaker_count, state.selected_slot, 2, index => {
