@@ -40,16 +40,27 @@ fn shown_name(state: App, id: OutletId) -> Text {
   tui.truncate(state.project.sketch.outlet_name(id), name_columns)
 }
 
-fn outlet_summary(state: App, id: OutletId) {
-  survey = state.project.survey
-  name = shown_name(state, id)
+// What the sidebar says of one outlet.
+type Summary { name: Text, finding: Text, is_conflict: Bool }
 
+fn Summary.new(state: App, id: OutletId) -> Summary {
+  survey = state.project.survey
+  Summary {
+    name: shown_name(state, id),
+    finding: wording.finding(survey, id),
+    is_conflict: survey.verdict(id) is :conflict,
+  }
+}
+
+// Returns how many rows it takes, if the finding is cut short after this many.
+fn Summary.rows(self, max_finding_rows: Size) -> Int {
+  sidebar_rows(@name) + min(sidebar_rows(@finding), max_finding_rows)
+}
+
+fn Summary.show(self) {
   // A fixed height keeps the name whole when the sidebar is short of rows.
-  ui.column(height: :fixed(sidebar_rows(name)), () => ui.text(name, style: strong))
-  ui.text(
-    wording.finding(survey, id),
-    style: if survey.verdict(id) is :conflict { alarm } else { Style {} },
-  )
+  ui.column(height: :fixed(sidebar_rows(@name)), () => ui.text(@name, style: strong))
+  ui.text(@finding, style: if @is_conflict { alarm } else { Style {} })
 }
 
 // Lists the answers that count first, since there may not be room for all.

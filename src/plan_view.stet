@@ -79,7 +79,7 @@ fn plan_sidebar(edit state: App) {
 }
 
 fn outlet_record(state: App, id: OutletId) {
-  outlet_summary(state, id)
+  Summary.new(state, id).show()
 
   // The answers get only the rows that are left.
   ui.column(height: :fill, () => {

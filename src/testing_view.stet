@@ -7,6 +7,9 @@ const finding_rows = 6
 // What the question about the lamp takes in the sidebar.
 const lamp_question_rows = 2
 
+// If there's room, the outlet underfoot has a blank line above it and another below.
+const blank_rows_around_summary = 2
+
 fn test_screen(edit state: App) {
   match state.stage {
     :idle => panic("the test screen is left when there's nothing to test")
@@ -143,14 +146,12 @@ fn walk_sidebar(edit state: App, walk: Walk) {
 fn walk_guidance(state: App, walk: Walk, rows: Size) {
   what_next = directions(state, walk)
   if state.outlet_underfoot() is some(id) {
-    finding = wording.finding(state.project.survey, id)
-    wanted = sidebar_rows(shown_name(state, id)) + min(sidebar_rows(finding), finding_rows)
-    is_roomy = wanted + sidebar_rows(what_next) + 2 <= rows
+    summary = Summary.new(state, id)
+    wanted = summary.rows(finding_rows)
+    is_roomy = wanted + blank_rows_around_summary + sidebar_rows(what_next) <= rows
     if is_roomy { blank_line() }
-    ui.column(height: :fixed(min(wanted, max(rows - lamp_question_rows, 0))), () => {
-      outlet_summary(state, id)
-    })
-
+    available = max(rows - lamp_question_rows, 0)
+    ui.column(height: :fixed(min(wanted, available)), () => summary.show())
     if is_roomy { blank_line() }
   } else {
     blank_line()
