@@ -26,7 +26,7 @@ fn notice_of_tie(record: Survey, were_mapped: [OutletId]) -> Text {
   unsettled = were_mapped.filter(outlet => record.verdict(outlet) is :open)
   if unsettled.is_empty() { return "" }
   remedy = if unsettled.all(outlet => record.is_blocked(outlet)) {
-    "Clear \"Stays on\", and press 2 to go on testing."
+    "Clear \"{wording.stays_on}\", and press 2 to go on testing."
   } else {
     "Press 2 to go on testing."
   }

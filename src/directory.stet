@@ -70,15 +70,15 @@ fn card_rule(left: Str, middle: Str, right: Str) -> Text {
 // Returns all that the card has beside one number.
 fn entry_text(current: Project, entry: CardEntry) -> Text {
   (marks, number) = (current.survey.panel, entry.circuit.breaker)
-  if marks.empty.has(number) { return "Empty slot" }
+  if marks.empty.has(number) { return wording.empty_slot }
 
   var text = if marks.is_breaker(number) {
     outlets_text(current.sketch, entry)
   } else {
-    "Tied to {marks.other_half(number)}"
+    wording.tied_to(marks.other_half(number))
   }
 
-  if marks.staying_on.has(number) { text.add("\nStays on") }
+  if marks.staying_on.has(number) { text.add("\n{wording.stays_on}") }
   if marks.labels.get(number) is some(label) { text.add("\nOld label: {label}") }
   text
 }

@@ -32,9 +32,9 @@ fn panel_screen(edit state: App) {
 
 fn slot(marks: Panel, number: Breaker) {
   var words = List<Text>()
-  if marks.empty.has(number) { words.push("Empty slot") }
-  if marks.partners.get(number) is some(other) { words.push("Tied to {other}") }
-  if marks.staying_on.has(number) { words.push("Stays on") }
+  if marks.empty.has(number) { words.push(wording.empty_slot) }
+  if marks.partners.get(number) is some(other) { words.push(wording.tied_to(other)) }
+  if marks.staying_on.has(number) { words.push(wording.stays_on) }
   if marks.labels.get(number) is some(label) { words.push("\"{label}\"") }
   ui.row(gap: 1, () => {
     ui.label("{number}".pad_start(3), style: strong, width: :fixed(3))

@@ -6,6 +6,12 @@ import ./survey { Answer, Breaker, OutletId, Survey }
 // This is on every screen and every printout. A dark lamp only shows that the lamp was dark.
 pub const caution = "These are lamp test results only. Treat all wiring as live."
 
+// The marks on the panel's numbers.
+pub const empty_slot = "Empty slot"
+pub const stays_on = "Stays on"
+
+pub fn tied_to(other_half: Breaker) -> Text { "Tied to {other_half}" }
+
 // Returns the first and last of each run of neighbors.
 fn runs_of(breakers: [Breaker]) -> List<(Breaker, Breaker)> {
   // **The list names just these breakers.** A range never takes in one that should stay on.
