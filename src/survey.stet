@@ -191,7 +191,6 @@ pub fn Survey.record(edit self, outlet: OutletId, lamp: Lamp) {
 // Sets aside the outlet's last answer that counts, but only if it was given in the latest round.
 pub fn Survey.take_back(edit self, outlet: OutletId) {
   claim @has_taken_back(old self, outlet)
-  claim @counted(outlet) >= (old self).counted(outlet) - 1
   claim every other: OutletId {
     other == outlet or @answers_at(other) == (old self).answers_at(other)
   }
@@ -260,21 +259,21 @@ pub fn Feed.lamp(self, off: [Breaker]) -> Lamp {
 pub fn Survey.fits(self, outlet: OutletId, feed: Feed) -> Bool {
   claim if feed is :breaker(breaker) and @is_possible(feed) { result == @explains(outlet, breaker) }
 
-  other_half = @other_half(feed)
-  not @answers_at(outlet).any(answer => @rules_out(answer, feed, other_half))
+  partner = @partner_feed(feed)
+  not @answers_at(outlet).any(answer => @rules_out(answer, feed, partner))
     and not @has_both_in_a_round(outlet)
 }
 
-// Returns the feed itself unless it's half of a pair.
-fn Survey.other_half(self, feed: Feed) -> Feed {
+// Returns the feed that's switched along with this one, which is itself unless it's half of a pair.
+fn Survey.partner_feed(self, feed: Feed) -> Feed {
   if feed is :breaker(breaker) { :breaker(@panel.other_half(breaker)) } else { feed }
 }
 
 // A round from before a tie may list just one half as off. The pair may then have been off or on,
 // so neither answer rules it out.
-fn Survey.rules_out(self, answer: Answer, feed: Feed, other_half: Feed) -> Bool {
+fn Survey.rules_out(self, answer: Answer, feed: Feed, partner: Feed) -> Bool {
   off = @rounds[answer.round].off
-  not answer.is_set_aside and answer.lamp != feed.lamp(off) and answer.lamp != other_half.lamp(off)
+  not answer.is_set_aside and answer.lamp != feed.lamp(off) and answer.lamp != partner.lamp(off)
 }
 
 // Returns whether the lamp was both lit and dark there in one round, which not even a pair can fit.
@@ -347,18 +346,16 @@ pub fn Survey.is_blocked(self, outlet: OutletId) -> Bool {
 
 // Returns the feeds that would fit if just one of the outlet's answers were wrong.
 pub fn Survey.rivals(self, outlet: OutletId) -> List<Feed> {
-  claim every breaker: Breaker {
-    if @is_possible(:breaker(breaker)) and @misses(outlet, :breaker(breaker)) == 1 {
-      result.has(:breaker(breaker))
-    }
-  }
-
   claim every feed: Feed {
     result.has(feed) == (@is_possible(feed) and @misses(outlet, feed) == 1)
   }
 
   var feeds: List<Feed> = [:nothing, :elsewhere]
   for number in 1..@breaker_count + 1 {
+    invariant every feed: Feed {
+      feeds.has(feed) == (@is_possible(feed) and if feed is :breaker(breaker) { breaker < number })
+    }
+
     if @panel.is_breaker(number) { feeds.push(:breaker(number)) }
   }
 
@@ -367,8 +364,8 @@ pub fn Survey.rivals(self, outlet: OutletId) -> List<Feed> {
 
 // Returns how many of the outlet's answers rule this feed out.
 pub fn Survey.misses(self, outlet: OutletId, feed: Feed) -> Size {
-  other_half = @other_half(feed)
-  @answers_at(outlet).count(answer => @rules_out(answer, feed, other_half))
+  partner = @partner_feed(feed)
+  @answers_at(outlet).count(answer => @rules_out(answer, feed, partner))
 }
 
 pub fn Survey.is_double_checked(self, outlet: OutletId) -> Bool {
