@@ -27,6 +27,16 @@ test "a round is proposed, walked and answered, and the next one follows" {
   expect sitting.press("m{up}l").contains("Kitchen A: Breaker 2.")
 }
 
+test "the cottage's first answer goes as README.md shows" {
+  var sitting = in_cottage()
+  expect sitting.press("2").contains("Switch OFF 1-6. Switch all the others on.")
+  screen = sitting.press("m l")
+  expect screen.contains("Cellar P (washer): Could be 7-12.")
+  expect sidebar_words(screen, 80).starts_with(
+    "Round 1: 15 stops left Cellar P (washer) Could be 7-12. Next: Study N, up the stairs"
+  )
+}
+
 test "the example cottage is mapped in four rounds" {
   var sitting = in_mapped_cottage()
   record = sitting.state.project.survey
