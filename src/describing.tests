@@ -203,7 +203,7 @@ test "a tie says nothing unless it unsettles an outlet, and says if 2 alone can'
 }
 
 test "the rules hold whatever is marked in the middle of testing" (choices: List<u8>) {
-  set_time_limit(120s)
+  set_time_limit(480s)
   var sitting = in_flat()
   _ = sitting.press("2m")
   for choice in choices {

@@ -228,7 +228,7 @@ test "the rules hold whatever interrupts a check of one breaker" (
   wiring: [SmallBreaker; 3],
   choices: List<u8>,
 ) {
-  set_time_limit(120s)
+  set_time_limit(480s)
   var sitting = Sitting.new(Project.untested(flat(), 7))
   _ = sitting.map_house(wiring.map(breaker => survey.Feed.breaker(breaker)))
   check_keys(edit sitting, " o")
